@@ -1,0 +1,3 @@
+# Proof of Identity Checklist
+
+Decides whether a customer's documents together establish name, birth date and address.

@@ -1,0 +1,56 @@
+// Decides when two things that staff typed are the same. Nothing here guesses: "Ann" isn't "Anne",
+// and "Rd" isn't "Road", since a wrong guess would credit a customer with somebody else's papers.
+import unicode
+
+// A name, an address or the name of a document type. Two phrases match if they differ only in case,
+// spacing, commas, full stops, hyphens or the shape of an apostrophe.
+pub type Phrase { written: Text, pub readonly key: Text }
+
+pub Phrase is Shown, FromText {
+  misfit = "must not be blank"
+
+  fn text(self) -> Text { @written }
+
+  fn read(text: Str) -> Phrase? {
+    words = plain_words(text)
+    if words.is_empty() { return none }
+    Phrase { written: unicode.trim(text), key: words.join(" ") }
+  }
+}
+
+pub fn Phrase.matches(self, other: Phrase) -> Bool { @key == other.key }
+
+// What tells one paper from another, such as its serial number. It's compared as a Phrase is,
+// except that the gaps between words don't count at all, so "PA 12-34" is the same as "pa1234".
+pub type DocumentId { written: Text, pub readonly key: Text }
+
+pub DocumentId is Shown, FromText {
+  misfit = "must not be blank"
+
+  fn text(self) -> Text { @written }
+
+  fn read(text: Str) -> DocumentId? {
+    words = plain_words(text)
+    if words.is_empty() { return none }
+    DocumentId { written: unicode.trim(text), key: words.join("") }
+  }
+}
+
+fn plain_words(text: Str) -> List<Text> {
+  // Invisible characters come along with pasted text, and would make one paper look like two.
+  var visible = ""
+  for char in text.chars {
+    if not unicode.is_default_ignorable(char) { visible.push_char(plain_char(char)) }
+  }
+
+  key = unicode.name_key(visible)
+  unicode.words(key).map(word => copy word)
+}
+
+fn plain_char(char: Char) -> Char {
+  match char {
+    ',' | '.' | '-' | '\u{2010}'..='\u{2015}' => ' '
+    '\u{2018}' | '\u{2019}' | '\u{2bc}' => '\''
+    else => char
+  }
+}

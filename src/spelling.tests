@@ -1,0 +1,33 @@
+fn do_match(a: Str, b: Str) -> Bool {
+  first = Phrase.read(a) else panic("it isn't blank")
+  first.matches(Phrase.read(b) else panic("it isn't blank"))
+}
+
+test "case, spacing and light punctuation don't matter" {
+  expect do_match("Ann Smith-Jones", "  ANN   SMITH JONES ")
+  expect do_match("Seán O'Neill", "SEA\u{301}N O\u{2019}NEILL")
+  expect do_match("1 High St., Leeds", "1 high st\nleeds")
+}
+
+test "nothing else is guessed" {
+  expect not do_match("Ann Smith", "Anne Smith")
+  expect not do_match("Ann Smith", "Smith, Ann")
+  expect not do_match("Ann Smith", "Ann M. Smith")
+  expect not do_match("Seán", "Sean")
+  expect not do_match("1-2 High St", "12 High St")
+  expect not do_match("1/23 High St", "12/3 High St")
+}
+
+test "an id is the same however it's spaced" {
+  id = each("PA1234", "pa 12-34", " P.A. 1234", "PA\u{200b}1234")
+  expect DocumentId.read(id)?.key == "pa1234"
+}
+
+test "blank text is refused" {
+  text = each("", " \t", "-", "\u{a0}\u{200b}")
+  expect Phrase.read(text) is none and DocumentId.read(text) is none
+}
+
+test "a phrase is shown as it was written" {
+  expect Phrase.read(" Ann McLeod ").map(name => "{name}") == "Ann McLeod"
+}
