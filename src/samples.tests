@@ -1,8 +1,9 @@
 // Short ways for tests to make values.
 import json
 import time { Date }
+import ./documents { Customer, Document }
 import ./policy { Policy }
-import ./spelling { Phrase }
+import ./spelling { DocumentId, Phrase }
 
 pub const policy_json: [u8] = embed "../examples/policy.json"
 
@@ -13,3 +14,25 @@ pub fn sample_policy() -> Policy {
 pub fn date(text: Str) -> Date { Date.read(text) else panic("that's a date") }
 
 pub fn phrase(text: Str) -> Phrase { Phrase.read(text) else panic("that isn't blank") }
+
+pub fn today() -> Date { date("2027-01-06") }
+
+pub fn ann() -> Customer {
+  Customer {
+    name: phrase("Ann Brown"),
+    birth_date: date("1980-05-17"),
+    address: phrase("1 High St"),
+  }
+}
+
+// A recent document that agrees with all of Ann's details.
+pub fn paper(id: Str, kind: Str, name: Str = "Ann Brown") -> Document {
+  Document {
+    id: DocumentId.read(id) else panic("that isn't blank"),
+    kind: phrase(kind),
+    name: phrase(name),
+    birth_date: ann().birth_date,
+    address: ann().address,
+    issued: date("2026-12-01"),
+  }
+}

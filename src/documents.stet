@@ -1,0 +1,94 @@
+// What a customer brings to the counter, and whether each paper is valid when taken by itself.
+import json { Json }
+import time { Date }
+import ./policy { Fact, Policy }
+import ./spelling { DocumentId, Phrase }
+
+// The details that the customer gives, which the documents have to establish.
+pub data Customer { name: Phrase, birth_date: Date, address: Phrase }
+
+// The details that are printed on one paper.
+pub data Document {
+  id: DocumentId,
+  kind: Phrase,
+  name: Phrase,  // On a record of a change of name, this is the new name.
+  former_name: Phrase? = none,
+  birth_date: Date? = none,
+  address: Phrase? = none,
+  issued: Date,
+  expires: Date? = none,  // The last day on which it's valid.
+}
+
+pub data Application { customer: Customer, documents: List<Document> }
+
+pub Document is Json { kind as "type" }
+pub Application is Json
+
+pub type Flaw = type_not_accepted | not_yet_issued | expired | too_old
+
+pub spec fn is_valid(policy: Policy, document: Document, today: Date) -> Bool {
+  policy.find_type(document.kind) is some(kind)
+    and document.issued <= today
+    and (if document.expires is some(last_day) { today <= last_day })
+    and (if kind.max_age is some(limit) { limit.allows(document.issued, today) })
+}
+
+// Returns why the document can't be used today, whoever it belongs to.
+pub fn Document.flaw(self, policy: Policy, today: Date) -> Flaw? {
+  claim (result is none) == is_valid(policy, self, today)
+
+  kind = policy.find_type(@kind) else return :type_not_accepted
+  if @issued > today { return :not_yet_issued }
+  if @expires is some(last_day) and last_day < today { return :expired }
+  if kind.max_age is some(limit) and not limit.allows(@issued, today) { return :too_old }
+  none
+}
+
+// Whether the document establishes this fact, provided that it's valid and is the customer's own.
+// Its type has to prove the fact, and the paper has to show what the customer gave.
+pub fn Document.proves(self, fact: Fact, policy: Policy, customer: Customer) -> Bool {
+  kind = policy.find_type(@kind) else return false
+  kind.proves.has(fact) and match fact {
+    :name => true  // The customer's own papers are in the current name, or one that's linked to it.
+    :birth_date => @birth_date == customer.birth_date
+    :address => @address is some(address) and address.matches(customer.address)
+    :name_change => @former_name is not none
+  }
+}
+
+// Whether the document at this position has the id of an earlier one.
+pub fn is_repeat(documents: [Document], at: Size) -> Bool {
+  require at < documents.size
+
+  documents[..at].any(earlier => earlier.id.key == documents[at].id.key)
+}
+
+pub spec fn has_distinct_ids(documents: [Document]) -> Bool {
+  every i in 0..documents.size {
+    every j in 0..i { documents[i].id.key != documents[j].id.key }
+  }
+}
+
+// Returns the valid documents, each of them once.
+pub fn usable_documents(policy: Policy, documents: [Document], today: Date) -> List<Document> {
+  claim has_distinct_ids(result)
+  claim every document in result {
+    documents.has(document) and is_valid(policy, document, today)
+  }
+
+  claim every at, document in documents {
+    if is_valid(policy, document, today) and not is_repeat(documents, at) { result.has(document) }
+  }
+
+  var usable = List<Document>()
+  for at, document in documents {
+    invariant has_distinct_ids(usable)
+    invariant every kept in usable { documents[..at].has(kept) and is_valid(policy, kept, today) }
+
+    if not is_repeat(documents, at) and document.flaw(policy, today) is none {
+      usable.push(document)
+    }
+  }
+
+  usable
+}
