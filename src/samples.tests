@@ -36,3 +36,7 @@ pub fn paper(id: Str, kind: Str, name: Str = "Ann Brown") -> Document {
     issued: date("2026-12-01"),
   }
 }
+
+pub fn marriage(id: Str, former_name: Str, name: Str) -> Document {
+  Document { ..paper(id, "marriage certificate", name), former_name: phrase(former_name) }
+}
