@@ -1,0 +1,61 @@
+// Finds details that can't all be true. Every document is looked at, including those that wouldn't
+// count: an expired passport with another birth date is still a reason to ask a person.
+import time { Date }
+import ./documents { Application, Document }
+
+pub type Contradiction =
+  | born_in_future
+  | other_birth_date(Document)
+  | issued_before_birth(Document)
+  | issued_in_future(Document)
+  | expires_before_issue(Document)
+  | entries_differ(Document)  // An earlier entry has the same id and other details.
+
+pub spec fn is_consistent(application: Application, today: Date) -> Bool {
+  born = application.customer.birth_date
+  born <= today and every at, document in application.documents {
+    (document.birth_date is none or document.birth_date == born)
+      and born <= document.issued <= today
+      and (if document.expires is some(last_day) { document.issued <= last_day })
+      and every earlier in application.documents[..at] {
+        if earlier.id.key == document.id.key { has_same_details(earlier, document) }
+      }
+  }
+}
+
+pub fn find_contradictions(application: Application, today: Date) -> List<Contradiction> {
+  claim result.is_empty() == is_consistent(application, today)
+
+  born = application.customer.birth_date
+  var found = List<Contradiction>()
+  if born > today { found.push(:born_in_future) }
+  for at, document in application.documents {
+    if document.birth_date is some(shown) and shown != born {
+      found.push(:other_birth_date(document))
+    }
+
+    if document.issued < born { found.push(:issued_before_birth(document)) }
+    if document.issued > today { found.push(:issued_in_future(document)) }
+    if document.expires is some(last_day) and last_day < document.issued {
+      found.push(:expires_before_issue(document))
+    }
+
+    if application.documents[..at].any(
+      earlier => earlier.id.key == document.id.key and not has_same_details(earlier, document)
+    ) {
+      found.push(:entries_differ(document))
+    }
+  }
+
+  found
+}
+
+fn has_same_details(a: Document, b: Document) -> Bool {
+  a.kind.matches(b.kind)
+    and a.name.matches(b.name)
+    and a.former_name?.key == b.former_name?.key
+    and a.birth_date == b.birth_date
+    and a.address?.key == b.address?.key
+    and a.issued == b.issued
+    and a.expires == b.expires
+}
