@@ -1,0 +1,100 @@
+// Weighs documents together. Those that are passed in have to be valid, and each there only once.
+import ./chains { leads_to, names_leading_to }
+import ./documents { Customer, Document, has_distinct_ids }
+import ./policy { DocumentType, Fact, Policy, required_facts }
+
+// What a set of documents adds up to.
+pub data Standing { points: Int, missing_facts: List<Fact> }
+
+pub spec fn linked_documents(
+  policy: Policy,
+  customer: Customer,
+  documents: [Document],
+) -> [Document] {
+  documents.filter(document => leads_to(policy, documents, document.name.key, customer.name.key))
+}
+
+spec fn type_points(kind: DocumentType, documents: [Document]) -> Int {
+  count = documents.count(document => document.kind.key == kind.name.key)
+  kind.points * if kind.max_counted is some(most) and count > most { most } else { count }
+}
+
+pub spec fn total_points(policy: Policy, documents: [Document]) -> Int {
+  policy.document_types.sum(kind => type_points(kind, documents))
+}
+
+spec fn type_proves(policy: Policy, document: Document, fact: Fact) -> Bool {
+  policy.find_type(document.kind) is some(kind) and kind.proves.has(fact)
+}
+
+// The rule for acceptance. Only the records among these same documents can link a former name.
+pub spec fn establishes_identity(
+  policy: Policy,
+  customer: Customer,
+  documents: [Document],
+) -> Bool {
+  linked = linked_documents(policy, customer, documents)
+  total_points(policy, linked) >= policy.required_points
+    and linked.any(document => type_proves(policy, document, :name))
+    and linked.any(
+      document => type_proves(policy, document, :birth_date)
+        and document.birth_date == customer.birth_date
+    )
+    and linked.any(
+      document => type_proves(policy, document, :address)
+        and document.address?.key == customer.address.key
+    )
+}
+
+pub fn weigh(policy: Policy, customer: Customer, documents: [Document]) -> Standing {
+  claim result.points == total_points(policy, linked_documents(policy, customer, documents))
+  claim result.is_enough(policy) == establishes_identity(policy, customer, documents)
+
+  names = names_leading_to(policy, documents, customer.name.key)
+  linked = documents.filter(document => names.has(document.name.key))
+  prove linked == linked_documents(policy, customer, documents)
+  missing_facts = required_facts.filter(
+    fact => not linked.any(document => document.proves(fact, policy, customer))
+  )
+  Standing { points: add_points(policy, linked), missing_facts }
+}
+
+fn add_points(policy: Policy, documents: [Document]) -> Int {
+  claim result == total_points(policy, documents)
+
+  var points = 0
+  for at, kind in policy.document_types {
+    invariant points == policy.document_types[..at].sum(done => type_points(done, documents))
+
+    points += kind.points_for(documents.count(document => document.kind.matches(kind.name)))
+  }
+
+  points
+}
+
+pub fn Standing.is_enough(self, policy: Policy) -> Bool {
+  @points >= policy.required_points and @missing_facts.is_empty()
+}
+
+// Narrows documents that are enough to a set that has none to spare, in the order they were given.
+pub fn select(policy: Policy, customer: Customer, documents: [Document]) -> List<Document> {
+  proved require establishes_identity(policy, customer, documents) and has_distinct_ids(documents)
+  claim establishes_identity(policy, customer, result) and has_distinct_ids(result)
+  claim every document in result { documents.has(document) }
+
+  // The weakest are tried first, so that a few strong documents remain. One pass is enough, since
+  // a document that's needed now is still needed when there are fewer others.
+  var chosen = copy documents
+  for spare in documents.sorted_by(
+    document => policy.find_type(document.kind)?.points
+      else panic("a valid document has an accepted type")
+  ) {
+    invariant establishes_identity(policy, customer, chosen) and has_distinct_ids(chosen)
+    invariant every document in chosen { documents.has(document) }
+
+    others = chosen.filter(document => document.id.key != spare.id.key)
+    if weigh(policy, customer, others).is_enough(policy) { chosen = others }
+  }
+
+  chosen
+}
