@@ -1,0 +1,68 @@
+// The library's entry point. It uses no files and no clock.
+import time { Date }
+import ./contradictions { Contradiction, find_contradictions, is_consistent }
+import ./documents { Application, Document, has_distinct_ids, is_valid, usable_documents }
+import ./evidence { Standing, establishes_identity, select, weigh }
+import ./policy { Policy }
+
+pub type Decision =
+  | accepted(Selection)
+  | incomplete(Shortfall)
+  | referred(List<Contradiction>)  // A person has to decide.
+
+// The documents to rely on, none of which could be left out, and their points.
+pub data Selection { documents: List<Document>, points: Int }
+
+// What the documents add up to so far.
+pub data Shortfall { standing: Standing }
+
+pub fn decide(policy: Policy, application: Application, today: Date) -> Decision {
+  spec presented = application.documents
+
+  // Conflicting birth dates always send the case to a person, and only a contradiction does.
+  claim if presented.any(
+    document => document.birth_date is some(born) and born != application.customer.birth_date
+  ) {
+    result is :referred(_)
+  }
+
+  claim every a in presented {
+    every b in presented {
+      if a.birth_date is some(one) and b.birth_date is some(other) and one != other {
+        result is :referred(_)
+      }
+    }
+  }
+
+  claim (result is :referred(_)) == not is_consistent(application, today)
+
+  // The selected documents were presented, are valid, are all different, and are enough alone.
+  claim if result is :accepted(selection) {
+    selection.documents.all(
+      document => presented.has(document) and is_valid(policy, document, today)
+    )
+      and has_distinct_ids(selection.documents)
+      and establishes_identity(policy, application.customer, selection.documents)
+  }
+
+  // Nobody who has enough is sent away for more.
+  claim if result is :incomplete(_) {
+    not establishes_identity(
+      policy,
+      application.customer,
+      usable_documents(policy, presented, today),
+    )
+  }
+
+  contradictions = find_contradictions(application, today)
+  if not contradictions.is_empty() { return :referred(contradictions) }
+
+  customer = application.customer
+  usable = usable_documents(policy, application.documents, today)
+  standing = weigh(policy, customer, usable)
+  if not standing.is_enough(policy) { return :incomplete(Shortfall { standing }) }
+
+  documents = select(policy, customer, usable)
+  points = weigh(policy, customer, documents).points
+  :accepted(Selection { documents, points })
+}
