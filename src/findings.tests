@@ -1,0 +1,33 @@
+import ./model { PaperSketch, PolicySketch, build_application, model_standing }
+import ./samples { ann, date, paper, phrase, sample_policy, today }
+
+test "each entry is explained" {
+  documents: List<Document> = [
+    Document { ..paper("D1", "driving licence"), address: phrase("9 Old Rd") },
+    paper("D2", "driving licence"),
+    paper("d2", "driving licence"),
+    Document { ..paper("P1", "passport"), expires: date("2026-12-31") },
+    paper("B1", "birth certificate", "Ann Smith"),
+  ]
+  findings = explain(sample_policy(), Application { customer: ann(), documents }, today())
+  expected: List<Status> = [
+    :counts(Credit { points: 40, facts: [:name, :birth_date], has_other_address: true }),
+    :counts(Credit { points: 0, facts: [:name, :birth_date, :address], is_over_limit: true }),
+    :repeated,
+    :invalid(:expired),
+    :name_not_linked,
+  ]
+  expect findings.map(finding => finding.status) == expected
+}
+
+test "the points of the entries add up to the total" (
+  sketch: PolicySketch,
+  papers: List<PaperSketch>,
+) {
+  policy = sketch.build()
+  application = build_application(papers)
+  findings = explain(policy, application, today())
+  expect findings.map(finding => finding.document) == application.documents
+  expect findings.sum(finding => if finding.status is :counts(credit) { credit.points } else { 0 })
+    == model_standing(policy, application.documents).0
+}
