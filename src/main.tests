@@ -1,0 +1,87 @@
+// These tests run the real main on a simulated machine.
+import server/scenarios { CommandResult, run_command }
+import ./samples { policy_json }
+
+const accepted: [u8] = embed "../examples/accepted.json"
+const broken_chain: [u8] = embed "../examples/broken-chain.json"
+
+fn with_tool(scene: fn()) {
+  scenarios.run(main, autostart: false, files: [("policy", policy_json)], scene)
+}
+
+fn run_on(application: [u8]) -> CommandResult {
+  run_command("policy - --today 2027-01-06", input: application)
+}
+
+test "an accepted customer" with scenarios {
+  stdout = """
+    ACCEPTED with 115 of 100 points. Rely on:
+      passport PA1234
+      marriage certificate MC77
+      deed poll DP12
+      utility bill GAS-0912
+
+    Presented:
+      passport PA1234: 70 points; in the former name ANN SMITH; proves name, birth date
+      marriage certificate MC77: 10 points; in the former name Ann Jones; records the change from Ann Smith
+      deed poll DP12: 10 points; records the change from Ann Jones
+      utility bill GAS-0912: 25 points; proves address
+      bank statement ST-58: 20 points; shows another address
+
+    """
+  with_tool(() => { expect run_on(accepted) == CommandResult { stdout } })
+}
+
+test "a customer whose chain of names is broken" with scenarios {
+  stdout = """
+    NOT ENOUGH with 25 of 100 points. Not yet proved: name, birth date.
+
+    Presented:
+      passport PA1234: not counted, since no chain of records leads from ANN SMITH to Ann Brown
+      marriage certificate MC77: not counted, since no chain of records leads from Ann Jones to Ann Brown
+      utility bill GAS-0912: 25 points; proves address
+      bank statement ST-58: not counted, since it's too old
+
+    """
+  with_tool(() => {
+    expect run_on(broken_chain) == CommandResult { exit_code: 1, stdout }
+  })
+}
+
+test "a conflicting birth date" with scenarios {
+  stdout = """
+    REFER TO A PERSON, whatever the points:
+      bank statement ST-58 gives the birth date 1980-07-15, but the customer gave 1980-05-17
+
+    """
+  application = accepted.replace(`"ST-58",`, `"ST-58", "birth_date": "1980-07-15",`)
+  with_tool(() => {
+    expect run_on(application) == CommandResult { exit_code: 3, stdout }
+  })
+}
+
+test "typed text can't add a line to the report" with scenarios {
+  application = broken_chain.replace("ST-58", `1\nACCEPTED`)
+  with_tool(() => {
+    expect run_on(application).stdout.contains("statement 1\u{fffd}ACCEPTED")
+  })
+}
+
+test "bad input is an error, and never a decision" with scenarios {
+  (original, changed, message) = each(
+    (`"expires"`, `"expiry"`, `"documents[0]": line 4: the name at column 115 isn't allowed here`),
+    ("2018-03-01", "2018-02-30", `"documents[0].issued": must be a date, such as 2026-01-02`),
+    ("ANN SMITH", " ", `"documents[0].name": must not be blank`),
+  )
+  stderr = "identity-checklist: the application: {message}\n"
+  with_tool(() => {
+    expect run_on(accepted.replace(original, changed)) == CommandResult { exit_code: 2, stderr }
+  })
+}
+
+test "a missing file is an error" with scenarios {
+  stderr = "identity-checklist: the policy: \"gone\": no such file or folder\n"
+  with_tool(() => {
+    expect run_command("gone -") == CommandResult { exit_code: 2, stderr }
+  })
+}
