@@ -1,0 +1,32 @@
+import ./samples { ann, date, marriage, paper, phrase, sample_policy }
+
+fn gaps_in(documents: [Document]) -> List<Gap> { find_gaps(sample_policy(), ann(), documents) }
+
+fn gap(name: Str, waiting: List<Size>) -> Gap { Gap { name: phrase(name), waiting } }
+
+test "a whole chain has no gap" {
+  expect gaps_in([paper("P1", "passport", "Smith"), marriage("M1", "Smith", "Ann Brown")]) == []
+}
+
+test "the gap is where the records stop" {
+  passport = paper("P1", "passport", "Smith")
+  first = marriage("M1", "Smith", "Jones")
+  expect gaps_in([passport, first]) == [gap("Jones", [0, 1])]
+  expect gaps_in([first, passport]) == [gap("Jones", [0, 1])]
+  expect gaps_in([passport, marriage("M2", "Jones", "Ann Brown")]) == [gap("Smith", [0])]
+}
+
+test "unrelated names each have a gap" {
+  expect gaps_in([paper("P1", "passport", "Smith"), paper("U1", "utility bill", "Green")])
+    == [gap("Smith", [0]), gap("Green", [1])]
+}
+
+test "a circle has one gap, at its newest name" {
+  back = Document { ..marriage("M2", "Jones", "Smith"), issued: date("2026-12-02") }
+  expect gaps_in([marriage("M1", "Smith", "Jones"), back]) == [gap("Smith", [0, 1])]
+}
+
+test "a document that's already linked isn't waiting" {
+  expect gaps_in([paper("P1", "passport"), marriage("M1", "Ann Brown", "Green")])
+    == [gap("Green", [1])]
+}
