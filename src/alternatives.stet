@@ -1,0 +1,175 @@
+// Finds the shortest sets of documents that would complete an application.
+//
+// The search is best first. Each step picks one offer, and splits a plan in two: ask for one more
+// of it, or for no more of it. Plans are taken in order of a size that they can't come in under, so
+// the finished ones come out shortest first, and each comes out once.
+import ./documents { Customer, Document }
+import ./offers { Offer, Prospects, Tally, survey }
+import ./policy { Count, DocumentType, Fact, Policy }
+import ./spelling { Phrase }
+
+// Further documents of one type, which have to be valid and show the customer's current details.
+pub data Request {
+  kind: DocumentType,
+  copies: Size,
+  former_name: Phrase?,  // For a record, the name that it has to link to the current one.
+}
+
+// Requests that are enough together, and none of which could be left out.
+pub data Alternative { requests: List<Request> }
+
+// Returns up to `limit` alternatives, shortest first. The documents have to be usable ones.
+pub fn find_alternatives(
+  policy: Policy,
+  customer: Customer,
+  documents: [Document],
+  limit: Count,
+) -> List<Alternative> {
+  (prospects, start) = survey(policy, customer, documents)
+  var found = search(prospects, start, prospects.offers, limit)
+
+  // Papers in another name may be somebody else's, and then there's no record to bring.
+  if found.all(orders => orders.any(order => order.offer.gap is not none)) {
+    found += search(prospects, start, prospects.offers.filter(offer => offer.gap is none), 1)
+  }
+
+  found.map(orders => Alternative { requests: orders.map(order => order.request(prospects)) })
+}
+
+data Order { offer: Offer, copies: Size }
+
+fn Order.request(self, prospects: Prospects) -> Request {
+  former_name = @offer.gap.map(gap => prospects.gaps[gap].name)
+  Request { kind: prospects.kinds[@offer.kind], copies: @copies, former_name }
+}
+
+// What's been asked for so far, and what may still be.
+data Plan { orders: List<Order>, tally: Tally, open: List<Offer> }
+
+fn Plan.with_one_more(self, prospects: Prospects, offer: Offer) -> Plan {
+  var plan = copy self
+  plan.tally.add(prospects, offer)
+  if plan.orders.find_where(order => order.offer == offer) is some(at) {
+    plan.orders[at].copies += 1
+  } else {
+    plan.orders.push(Order { offer, copies: 1 })
+  }
+
+  // One record closes a gap.
+  if offer.gap is not none { plan.open.retain(other => other.gap != offer.gap) }
+  plan
+}
+
+data Queued {
+  plan: Plan,
+  next: Offer?,  // The offer to split on, or none if the plan is finished.
+  // The least size of the finished plan. Ties go to the plan that's nearest its end, and then to
+  // the newest, so that the search dives to an answer.
+  rank: (Int, Int, Int),
+}
+
+type Frontier { plans: Heap<Queued> = Heap(), added: Int = 0 }
+
+fn comes_first(a: Queued, b: Queued) -> Bool { a.rank < b.rank }
+
+// Queues a plan, unless it can't be finished.
+fn Frontier.add(edit self, prospects: Prospects, take plan: Plan) {
+  var next: Offer? = none, still_needed = 0
+  if not plan.tally.is_enough() {
+    gains = useful_gains(prospects, plan)
+    still_needed = fewest_more(prospects, plan.tally, gains) else return
+    plan.open = gains.map(gain => gain.offer)
+
+    // Missing facts are settled first, since they leave the fewest choices.
+    fact = plan.tally.missing_facts.first()
+    next = gains.first_where(gain => fact is none or gain.facts.first() == fact)?.offer
+  }
+
+  @added += 1
+  rank = (plan.orders.sum(order => order.copies) + still_needed, still_needed, -@added)
+  @plans.push(Queued { plan, next, rank }, comes_first)
+}
+
+fn search(prospects: Prospects, start: Tally, offers: [Offer], limit: Count) -> List<List<Order>> {
+  var found = List<List<Order>>(), frontier = Frontier {}
+  frontier.add(prospects, Plan { orders: [], tally: start, open: offers })
+  while found.size < limit and frontier.plans.pop(comes_first) is some(queued) {
+    plan = queued.plan
+    if queued.next is some(offer) {
+      frontier.add(prospects, Plan { ..plan, open: plan.open.filter(other => other != offer) })
+      frontier.add(prospects, plan.with_one_more(prospects, offer))
+    } else if not has_spare(prospects, start, plan.orders) {
+      found.push(plan.orders)
+    }
+  }
+
+  found
+}
+
+// A document that was needed when it was chosen may have been made needless by later ones.
+fn has_spare(prospects: Prospects, start: Tally, orders: [Order]) -> Bool {
+  orders.any(spare => {
+    var tally = copy start
+    for order in orders {
+      tally.add(
+        prospects,
+        order.offer,
+        if order == spare { order.copies - 1 } else { order.copies },
+      )
+    }
+
+    tally.is_enough()
+  })
+}
+
+// The points and the missing facts that one more document would add. Neither can grow as a plan
+// does, which is why an offer that's useless now can be dropped, and why `fewest_more` is a bound.
+data Gain { offer: Offer, points: Int, facts: List<Fact> }
+
+// Returns the gains with the most points first.
+fn useful_gains(prospects: Prospects, plan: Plan) -> List<Gain> {
+  var gains = List<Gain>()
+  for offer in plan.open {
+    var after = copy plan.tally
+    after.add(prospects, offer)
+    points = plan.tally.points_short - after.points_short
+    facts = plan.tally.missing_facts.filter(fact => not after.missing_facts.has(fact))
+    if not facts.is_empty() or (points > 0 and plan.tally.points_short > 0) {
+      gains.push(Gain { offer, points, facts })
+    }
+  }
+
+  gains.sort_by(gain => (-gain.points, gain.offer.kind, gain.offer.gap else -1))
+  gains
+}
+
+// Returns a number of documents that the plan needs at the least, or none if no number will do.
+fn fewest_more(prospects: Prospects, tally: Tally, gains: [Gain]) -> Int? {
+  var fewest = try fewest_for_points(prospects, tally, gains, tally.points_short)
+  for fact in tally.missing_facts {
+    best = try gains.first_where(gain => gain.facts.has(fact))
+    rest = try fewest_for_points(prospects, tally, gains, tally.points_short - best.points)
+    fewest = max(fewest, 1 + rest)
+  }
+
+  fewest
+}
+
+fn fewest_for_points(prospects: Prospects, tally: Tally, gains: [Gain], points: Int) -> Int? {
+  var documents = 0, left = points, closed_gaps = Set<Size>()
+  for gain in gains {
+    if left <= 0 or gain.points == 0 { break }
+    wanted = left.ceil_div(gain.points)
+    available = if gain.offer.gap is some(gap) {
+      if closed_gaps.add(gap) { 1 } else { 0 }
+    } else {
+      tally.room_for(prospects, gain.offer.kind) else wanted
+    }
+
+    copies = min(wanted, available)
+    documents += copies
+    left -= copies * gain.points
+  }
+
+  if left <= 0 { documents } else { none }
+}

@@ -1,0 +1,127 @@
+import ./documents { usable_documents }
+import ./model { Name, PaperSketch, PolicySketch, build_application, model_is_enough, model_leads }
+import ./samples { ann, marriage, paper, phrase, sample_policy, today }
+
+fn Alternative.summary(self) -> Text {
+  @requests
+    .map(request => {
+      from = request.former_name.map(name => " from {name}") else ""
+      "{request.copies} {request.kind.name}{from}"
+    })
+    .join(" + ")
+}
+
+fn listed_for(documents: [Document], limit: Count) -> List<Text> {
+  find_alternatives(sample_policy(), ann(), documents, limit).map(each_one => each_one.summary())
+}
+
+test "one document is asked for before two" {
+  expect listed_for([paper("P1", "passport")], 4) == [
+    "1 driving licence",
+    "1 utility bill + 1 birth certificate",
+    "2 utility bill",
+    "1 utility bill + 1 bank statement",
+  ]
+}
+
+test "a missing record is asked for when it would link what's here" {
+  documents = [
+    paper("P1", "passport", "Smith"),
+    marriage("M1", "Smith", "Jones"),
+    paper("U1", "utility bill"),
+  ]
+  expect listed_for(documents, 3) == [
+    "1 marriage certificate from Jones",
+    "1 deed poll from Jones",
+    "1 passport + 1 birth certificate",
+  ]
+}
+
+test "there's always a way that needs no record" {
+  documents = [paper("P1", "passport", "Bob Green"), paper("U1", "utility bill")]
+  expect listed_for(documents, 1)
+    == ["1 marriage certificate from Bob Green", "1 passport + 1 birth certificate"]
+}
+
+// The names that need a record: those that aren't linked, and whose records lead nowhere else.
+fn model_gaps(policy: Policy, usable: [Document]) -> List<Str> {
+  var gaps = List<Str>()
+  for name in Name.all.map(name => name.text) {
+    reached = Name.all.filter(other => model_leads(policy, usable, name, other.text))
+    if usable.any(document => document.name == phrase(name))
+        and not reached.has(:current)
+        and reached.all(
+          other => model_leads(policy, usable, other.text, name) and not gaps.has(other.text)
+        ) {
+      gaps.push(name)
+    }
+  }
+
+  gaps
+}
+
+fn brought(kind: Str, copy_number: Int, former_name: Phrase?) -> Document {
+  from = former_name?.key else ""
+  Document { ..paper("new {kind} {copy_number} {from}", kind), former_name }
+}
+
+// Every set that could be just enough.
+fn every_set(policy: Policy, documents: [Document], gaps: [Str]) -> List<List<Document>> {
+  var sets: List<List<Document>> = [[]]
+  for kind in policy.document_types[..3] {
+    most = if kind.points == 0 { 1 } else { policy.required_points / kind.points + 1 }
+    for set in copy sets {
+      var larger = copy set
+      for number in 0..most {
+        if model_is_enough(policy, documents + larger) { break }
+        larger.push(brought("{kind.name}", number, none))
+        sets.push(larger)
+      }
+    }
+  }
+
+  for gap in gaps {
+    for set in copy sets {
+      for kind in ["type 3", "type 4"] { sets.push(set + [brought(kind, 0, phrase(gap))]) }
+    }
+  }
+
+  sets
+}
+
+fn is_just_enough(policy: Policy, documents: [Document], extra: [Document]) -> Bool {
+  model_is_enough(policy, documents + extra)
+    and extra.all(
+      spare => not model_is_enough(policy, documents + extra.filter(kept => kept != spare))
+    )
+}
+
+type FewPapers = List<PaperSketch> where it.size <= 5
+
+test "the alternatives are all the sets that are just enough, shortest first" (
+  sketch: PolicySketch,
+  papers: FewPapers,
+) {
+  policy = sketch.build()
+  documents = build_application(papers).documents
+  usable = usable_documents(policy, documents, today())
+  found = find_alternatives(policy, ann(), usable, 1_000_000)
+
+  var sets = List<List<Document>>()
+  for alternative in found {
+    var extra = List<Document>()
+    for request in alternative.requests {
+      for number in 0..request.copies {
+        extra.push(brought("{request.kind.name}", number, request.former_name))
+      }
+    }
+
+    extra.sort_by(document => document.id.key[..])
+    expect is_just_enough(policy, documents, extra) and not sets.has(extra)
+    sets.push(extra)
+  }
+
+  expected = every_set(policy, documents, model_gaps(policy, usable))
+    .filter(extra => is_just_enough(policy, documents, extra))
+  expect sets.map(extra => extra.size) == expected.map(extra => extra.size).sorted()
+}
