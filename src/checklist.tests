@@ -1,4 +1,4 @@
-import ./model { PaperSketch, PolicySketch, build_application, model_is_enough, model_standing }
+import ./model { Papers, PolicySketch, build_application, model_is_enough, model_standing }
 import ./samples { ann, date, paper, sample_policy, today }
 
 fn decide_on(documents: List<Document>) -> Decision {
@@ -22,7 +22,7 @@ test "a conflicting birth date is referred, although the other documents are eno
     == :referred([:other_birth_date(odd)])
 }
 
-test "the decision matches the model" (sketch: PolicySketch, papers: List<PaperSketch>) {
+test "the decision matches the model" (sketch: PolicySketch, papers: Papers) {
   policy = sketch.build()
   application = build_application(papers)
   match decide(policy, application, today()) {

@@ -1,4 +1,4 @@
-import ./model { PaperSketch, PolicySketch, build_application, model_standing }
+import ./model { Papers, PolicySketch, build_application, model_standing }
 import ./samples { ann, date, paper, phrase, sample_policy, today }
 
 test "each entry is explained" {
@@ -20,10 +20,7 @@ test "each entry is explained" {
   expect findings.map(finding => finding.status) == expected
 }
 
-test "the points of the entries add up to the total" (
-  sketch: PolicySketch,
-  papers: List<PaperSketch>,
-) {
+test "the points of the entries add up to the total" (sketch: PolicySketch, papers: Papers) {
   policy = sketch.build()
   application = build_application(papers)
   findings = explain(policy, application, today())

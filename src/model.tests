@@ -46,6 +46,9 @@ type Oddity = plain | entered_twice | expired | too_old | other_address | no_bir
 
 pub data PaperSketch { kind: TypeNumber, name: Name, former_name: Name?, oddity: Oddity? }
 
+// The model tries every chain, so its time grows with the fourth power of this size.
+pub type Papers = List<PaperSketch> where it.size <= 20
+
 // The application never has a contradiction.
 pub fn build_application(sketches: [PaperSketch]) -> Application {
   var documents = List<Document>()

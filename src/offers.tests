@@ -1,5 +1,5 @@
 import ./documents { usable_documents }
-import ./model { PaperSketch, PolicySketch, build_application, model_standing }
+import ./model { Papers, PolicySketch, build_application, model_standing }
 import ./samples { ann, marriage, paper, sample_policy, today }
 
 test "records are on offer only where there's a gap" {
@@ -25,7 +25,7 @@ test "a document that waits on two gaps counts once" {
   expect tally.points_short == 50
 }
 
-test "the first tally matches the model" (sketch: PolicySketch, papers: List<PaperSketch>) {
+test "the first tally matches the model" (sketch: PolicySketch, papers: Papers) {
   policy = sketch.build()
   documents = build_application(papers).documents
   (_, tally) = survey(policy, ann(), usable_documents(policy, documents, today()))
