@@ -1,9 +1,12 @@
 // The library's entry point. It uses no files and no clock.
 import time { Date }
+import ./alternatives { Alternative, find_alternatives }
 import ./contradictions { Contradiction, find_contradictions, is_consistent }
 import ./documents { Application, Document, has_distinct_ids, is_valid, usable_documents }
 import ./evidence { Standing, establishes_identity, select, weigh }
-import ./policy { Policy }
+import ./policy { Count, Policy }
+
+pub const default_alternatives = 5
 
 pub type Decision =
   | accepted(Selection)
@@ -13,10 +16,17 @@ pub type Decision =
 // The documents to rely on, none of which could be left out, and their points.
 pub data Selection { documents: List<Document>, points: Int }
 
-// What the documents add up to so far.
-pub data Shortfall { standing: Standing }
+// What the documents add up to so far, and the sets that would complete them, shortest first.
+pub data Shortfall { standing: Standing, alternatives: List<Alternative> }
 
-pub fn decide(policy: Policy, application: Application, today: Date) -> Decision {
+// If the shortest `max_alternatives` sets all need a record of a change of name, one more is listed
+// that doesn't.
+pub fn decide(
+  policy: Policy,
+  application: Application,
+  today: Date,
+  max_alternatives: Count = default_alternatives,
+) -> Decision {
   spec presented = application.documents
 
   // Conflicting birth dates always send the case to a person, and only a contradiction does.
@@ -60,7 +70,10 @@ pub fn decide(policy: Policy, application: Application, today: Date) -> Decision
   customer = application.customer
   usable = usable_documents(policy, application.documents, today)
   standing = weigh(policy, customer, usable)
-  if not standing.is_enough(policy) { return :incomplete(Shortfall { standing }) }
+  if not standing.is_enough(policy) {
+    alternatives = find_alternatives(policy, customer, usable, max_alternatives)
+    return :incomplete(Shortfall { standing, alternatives })
+  }
 
   documents = select(policy, customer, usable)
   points = weigh(policy, customer, documents).points

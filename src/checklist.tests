@@ -36,6 +36,7 @@ test "the decision matches the model" (sketch: PolicySketch, papers: Papers) {
     }
     :incomplete(shortfall) => {
       expect not model_is_enough(policy, application.documents)
+      expect shortfall.alternatives.any(way => way.requests.all(ask => ask.former_name is none))
       expect model_standing(policy, application.documents)
         == (shortfall.standing.points, shortfall.standing.missing_facts)
     }

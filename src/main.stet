@@ -1,26 +1,30 @@
-// identity-checklist POLICY APPLICATION [--today DATE]
+// identity-checklist POLICY APPLICATION [--today DATE] [--alternatives N]
 import cli
 import io
 import json { Json }
 import system
 import time { Date }
 import zone
-import ./checklist { Decision, decide }
+import ./checklist { Decision, decide, default_alternatives }
 import ./documents { Application }
 import ./findings { explain }
-import ./policy { Policy }
+import ./policy { Count, Policy }
 import ./report { report }
 
 // Decides whether a customer's documents establish name, birth date and address. Exits with 0 if
 // they do, 1 if more are needed, 2 for an error, and 3 if a person has to decide.
 data Options {
-  policy: cli.File,             // the accepted document types, as JSON
-  application: cli.FileOrDash,  // the customer's details and documents, as JSON
-  today: Date?,                 // the day of the check, if it isn't today
+  policy: cli.File,                            // the accepted document types, as JSON
+  application: cli.FileOrDash,                 // the customer's details and documents, as JSON
+  today: Date?,                                // the day of the check, if it isn't today
+  alternatives: Count = default_alternatives,  // how many sets to suggest
 }
 
 Options is cli.Cli {
-  policy as "POLICY", application as "APPLICATION", today as "--today DATE"
+  policy as "POLICY",
+  application as "APPLICATION",
+  today as "--today DATE",
+  alternatives as "--alternatives N"
 }
 
 type BadInput { message: Text }
@@ -48,7 +52,7 @@ fn run(options: Options) -> u8 {
   application = load<Application>("application", options.application.path())
   today = options.today else local_date()
 
-  decision = decide(policy, application, today)
+  decision = decide(policy, application, today, options.alternatives)
   findings = explain(policy, application, today)
   io.write_stdout(report(policy, application.customer, decision, findings))
   exit_code(decision)

@@ -36,6 +36,13 @@ test "a customer whose chain of names is broken" with scenarios {
   stdout = """
     NOT ENOUGH with 25 of 100 points. Not yet proved: name, birth date.
 
+    Also bring any one of these sets, in date and with current details:
+      1. another marriage certificate that links Ann Jones to Ann Brown
+      2. deed poll that links Ann Jones to Ann Brown
+      3. another passport (at most 10 years old) + birth certificate
+      4. another passport (at most 10 years old) + driving licence
+      5. another passport (at most 10 years old) + another utility bill (at most 3 months old)
+
     Presented:
       passport PA1234: not counted, since no chain of records leads from ANN SMITH to Ann Brown
       marriage certificate MC77: not counted, since no chain of records leads from Ann Jones to Ann Brown
@@ -45,6 +52,23 @@ test "a customer whose chain of names is broken" with scenarios {
     """
   with_tool(() => {
     expect run_on(broken_chain) == CommandResult { exit_code: 1, stdout }
+  })
+}
+
+test "a customer who has brought nothing" with scenarios {
+  stdout = """
+    NOT ENOUGH with 0 of 100 points. Not yet proved: name, birth date, address.
+
+    Also bring any one of these sets, in date and with current details:
+      1. passport (at most 10 years old) + driving licence
+      2. passport (at most 10 years old) + utility bill (at most 3 months old) + birth certificate
+      3. passport (at most 10 years old) + 2 x utility bill (at most 3 months old)
+
+    """
+  input = `{"customer": {"name": "A", "birth_date": "1980-05-17", "address": "B"}, "documents": []}`
+  with_tool(() => {
+    expect run_command("policy - --today 2027-01-06 --alternatives 3", input: input)
+      == CommandResult { exit_code: 1, stdout }
   })
 }
 

@@ -1,10 +1,11 @@
 // Puts a decision into words for the staff at the counter.
 import printf
+import ./alternatives { Request }
 import ./checklist { Decision, Shortfall }
 import ./contradictions { Contradiction }
 import ./documents { Customer, Document, Flaw }
 import ./findings { Credit, Finding }
-import ./policy { Fact, Policy }
+import ./policy { AgeLimit, Fact, Policy }
 
 pub fn report(policy: Policy, customer: Customer, decision: Decision, findings: [Finding]) -> Text {
   var lines = match decision {
@@ -12,7 +13,7 @@ pub fn report(policy: Policy, customer: Customer, decision: Decision, findings: 
       "ACCEPTED with {selection.points} of {policy.required_points} points. Rely on:",
       selection.documents.map(document => label(document)),
     )
-    :incomplete(shortfall) => shortfall_lines(policy, shortfall)
+    :incomplete(shortfall) => shortfall_lines(policy, customer, shortfall, findings)
     :referred(contradictions) => section(
       "REFER TO A PERSON, whatever the points:",
       contradictions.map(contradiction => contradiction_text(contradiction, customer)),
@@ -35,14 +36,49 @@ fn section(heading: Str, items: [Text]) -> List<Text> {
   lines
 }
 
-fn shortfall_lines(policy: Policy, shortfall: Shortfall) -> List<Text> {
+fn shortfall_lines(
+  policy: Policy,
+  customer: Customer,
+  shortfall: Shortfall,
+  findings: [Finding],
+) -> List<Text> {
   standing = shortfall.standing
   var heading = "NOT ENOUGH with {standing.points} of {policy.required_points} points."
   if not standing.missing_facts.is_empty() {
     heading += " Not yet proved: {facts_text(standing.missing_facts)}."
   }
 
-  [heading]
+  var sets = List<Text>()
+  for at, alternative in shortfall.alternatives {
+    requests = alternative.requests.map(request => request_text(request, customer, findings))
+    sets.push("{at + 1}. {requests.join(" + ")}")
+  }
+
+  opening: List<Text> = [heading, ""]
+  opening + section("Also bring any one of these sets, in date and with current details:", sets)
+}
+
+fn request_text(request: Request, customer: Customer, findings: [Finding]) -> Text {
+  kind = request.kind
+  has_one = findings.any(finding => finding.document.kind.matches(kind.name))
+  var text = match (request.copies, has_one) {
+    (1, false) => "{kind.name}"
+    (1, true) => "another {kind.name}"
+    (copies, false) => "{copies} x {kind.name}"
+    (copies, true) => "another {copies} x {kind.name}"
+  }
+
+  if request.former_name is some(former) { text += " that links {former} to {customer.name}" }
+  if kind.max_age is some(limit) { text += " (at most {age_text(limit)} old)" }
+  text
+}
+
+fn age_text(limit: AgeLimit) -> Text {
+  match limit {
+    :days(days) => days.with_noun("day", "days")
+    :months(months) => months.with_noun("month", "months")
+    :years(years) => years.with_noun("year", "years")
+  }
 }
 
 fn label(document: Document) -> Text { "{document.kind} {document.id}" }
