@@ -1,0 +1,63 @@
+#!/bin/sh
+# Runs the built program, $PROGRAM, with the real clock and on far more than a counter would see.
+set -eu
+
+# Runs the program, and checks its exit code and that its report has the given line.
+check() {
+  expected_code=$1
+  expected_line=$2
+  shift 2
+  code=0
+  "$PROGRAM" "$@" > out || code=$?
+  if [ "$code" != "$expected_code" ] || ! grep -qxF -- "$expected_line" out; then
+    echo "$*: expected exit code $expected_code and '$expected_line', but got $code:"
+    head out
+    exit 1
+  fi
+}
+
+# Each of these takes the items of a JSON list on standard input, one to a line.
+policy() { printf '{"required_points": %s, "document_types": [%s]}' "$1" "$(paste -sd, -)"; }
+application() {
+  printf '{"customer": {"name": "N0", "birth_date": "1980-05-17", "address": "1 High St"},
+    "documents": [%s]}' "$(paste -sd, -)"
+}
+
+# Prints a document with this id, type, name and date of issue, and any further fields.
+document() {
+  printf '{"id": "%s", "type": "%s", "name": "%s", "issued": "%s"%s, %s}\n' "$1" "$2" "$3" "$4" \
+    "${5-}" '"birth_date": "1980-05-17", "address": "1 High St"'
+}
+
+card='{"name": "card", "points": 1, "proves": ["name", "birth_date", "address"]}'
+record='{"name": "record", "points": 0, "proves": ["name_change"]}'
+printf '%s\n' "$card" "$record" | policy 1 > one-point
+
+echo "Without --today, the date is the machine's."
+document C1 card N0 "$(date +%F)" | application > in
+check 0 '  card C1' one-point in
+document C1 card N0 9999-01-01 | application > in
+check 3 '  card C1 has a date of issue in the future' one-point in
+
+echo "A chain of 500 records is followed, and one missing record is found."
+for n in $(seq 500); do
+  document "R$n" record "N$((n - 1))" 2020-01-01 ", \"former_name\": \"N$n\""
+done > chain
+document C1 card N500 2020-01-01 >> chain
+application < chain > in
+check 0 '  record R250' one-point in
+grep -v '"R250"' chain | application > in
+check 1 '  2. another record that links N250 to N0' one-point in
+
+echo "One of 2,000 documents is selected."
+for n in $(seq 2000); do document "C$n" card N0 2020-01-01; done | application > in
+check 0 'ACCEPTED with 1 of 1 points. Rely on:' one-point in
+
+echo "A policy may ask for the most points, or have 300 types."
+application < /dev/null > in
+echo "$card" | policy 1000000 > most-points
+check 1 '  1. 1000000 x card' most-points in
+for n in $(seq 300); do
+  echo "{\"name\": \"T$n\", \"points\": $n, \"proves\": [\"name\", \"birth_date\", \"address\"], \"max_counted\": 1}"
+done | policy 1490 > many-types
+check 1 '  1. T300 + T299 + T298 + T297 + T296' many-types in
