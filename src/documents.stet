@@ -59,6 +59,7 @@ pub fn Document.proves(self, fact: Fact, policy: Policy, customer: Customer) -> 
 // Whether the document at this position has the id of an earlier one.
 pub fn is_repeat(documents: [Document], at: Size) -> Bool {
   require at < documents.size
+  claim result == any before in 0..at { documents[before].id.key == documents[at].id.key }
 
   documents[..at].any(earlier => earlier.id.key == documents[at].id.key)
 }

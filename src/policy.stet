@@ -63,6 +63,9 @@ pub fn DocumentType.points_for(self, count: Size) -> Int {
 }
 
 pub fn Policy.find_type(self, name: Phrase) -> read DocumentType? {
+  claim (result is none) == every kind in @document_types { kind.name.key != name.key }
+  claim if result is some(kind) { kind.name.key == name.key and @document_types.has(kind) }
+
   @document_types.first_where(kind => kind.name.matches(name))
 }
 
