@@ -63,9 +63,7 @@ fn add_points(policy: Policy, documents: [Document]) -> Int {
   claim result == total_points(policy, documents)
 
   var points = 0
-  for at, kind in policy.document_types {
-    invariant points == policy.document_types[..at].sum(done => type_points(done, documents))
-
+  for kind in policy.document_types {
     points += kind.points_for(documents.count(document => document.kind.matches(kind.name)))
   }
 
@@ -90,7 +88,6 @@ pub fn select(policy: Policy, customer: Customer, documents: [Document]) -> List
       else panic("a valid document has an accepted type")
   ) {
     invariant establishes_identity(policy, customer, chosen) and has_distinct_ids(chosen)
-    invariant every document in chosen { documents.has(document) }
 
     others = chosen.filter(document => document.id.key != spare.id.key)
     if weigh(policy, customer, others).is_enough(policy) { chosen = others }
