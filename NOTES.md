@@ -7,6 +7,8 @@
   `max_counted` for that type.
 - **Must the records in a chain be dated in order?** No, since a certificate may be reissued long
   after the change that it records.
+- **Is a record that leads away from the customer's stated name a contradiction?** No, since people
+  go back to an earlier name without papers. The record just doesn't count.
 
 ## Rules that must always hold
 1. Nobody is accepted unless their documents establish name, birth date and address, and reach the
@@ -18,3 +20,26 @@
 5. A document that has expired, is too old or is of a type that isn't accepted never counts.
 6. A customer who comes back with any one of the listed sets has enough.
 7. Nobody is asked for a document that they could do without, and the shortest set comes first.
+
+## Other rules
+- Names, addresses and type names match regardless of case, spacing, commas, full stops, hyphens and
+  the shape of an apostrophe. Accents, initials, abbreviations and word order all matter.
+- Ids match in the same way, and with no regard to spaces at all. Entries with one id are one paper,
+  even if their types differ.
+- A case also goes to a person if two entries for one paper differ, if the customer's birth is in
+  the future, or if a document was issued in the future or before that birth, or expires before its
+  issue.
+- Contradictions are looked for in every document, including those that wouldn't count.
+- A referral shows no points and asks for no documents.
+- A document is valid on its expiry date and on the last day of its age limit. A limit in months or
+  years that ends in a shorter month ends on that month's last day.
+- A document proves a birth date or an address only if it shows the customer's.
+- A record of a change of name has to be valid like any document, and earns its type's points.
+- A document past its type's `max_counted` earns no points, but still proves facts and links names.
+- The accepted set is found by leaving out the weakest documents first. It has none to spare, but
+  may not be the smallest there is.
+- A record is asked for only from a name at which the customer's records stop, and is counted as one
+  document. Records to any name that's already linked will do.
+- If every listed set needs such a record, the shortest set that doesn't is listed as well.
+- A policy is refused if it lists a type twice, or can't be met without records of a change of name.
+- Points run from 0 to 1,000,000, and age limits and counts from 1 to 1,000,000.

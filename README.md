@@ -1,3 +1,100 @@
 # Proof of Identity Checklist
 
-Decides whether a customer's documents together establish name, birth date and address.
+Decides whether a customer's documents together establish name, birth date and address, following
+changes of name. It's a library, with a small command that drives it. The answer is one of these:
+
+| Answer | Exit code | What comes with it |
+|-|-|-|
+| Accepted | 0 | A set of documents to rely on, with none to spare |
+| Not enough | 1 | The shortest sets of further documents that would do |
+| Refer to a person | 3 | The details that contradict each other |
+
+Bad input, or a report that couldn't be written, exits with 2.
+
+## The command
+
+    stet build -o tmp/identity-checklist
+    tmp/identity-checklist examples/policy.json examples/broken-chain.json --today 2027-01-06
+
+prints
+
+    NOT ENOUGH with 25 of 100 points. Not yet proved: name, birth date.
+
+    Also bring any one of these sets, in date and with current details:
+      1. another marriage certificate that links Ann Jones to Ann Brown
+      2. deed poll that links Ann Jones to Ann Brown
+      3. another passport (at most 10 years old) + birth certificate
+      4. another passport (at most 10 years old) + driving licence
+      5. another passport (at most 10 years old) + another utility bill (at most 3 months old)
+
+    Presented:
+      passport PA1234: not counted, since no chain of records leads from ANN SMITH to Ann Brown
+      marriage certificate MC77: not counted, since no chain of records leads from Ann Jones to Ann Brown
+      utility bill GAS-0912: 25 points; proves address
+      bank statement ST-58: not counted, since it's too old
+
+examples/accepted.json is the same customer with the missing record. The application may be `-`,
+for standard input. `--today` defaults to the local date, and `--alternatives N` lists N sets in
+place of 5.
+
+## The input
+Both files are JSON, and a field that isn't listed here is refused. Dates are like `2027-01-06`.
+
+**A policy** has `required_points` and `document_types`. Each type has:
+- `name` and `points`
+- `proves`: any of `name`, `birth_date`, `address` and `name_change`. The last makes the type an
+  accepted record of a change of name.
+- `max_age` (optional): the time since issue, as `{"days": 90}`, `{"months": 3}` or `{"years": 10}`
+- `max_counted` (optional): how many documents of the type earn points. Set it to 1 for what people
+  have only one of, or they may be asked for two.
+
+**An application** has a `customer`, with `name`, `birth_date` and `address`, and `documents`. Each
+document has:
+- `id`: what tells this paper from any other, such as its serial number. Don't use an account number
+  that several bills share.
+- `type`, `name` and `issued`
+- `birth_date`, `address` and `expires`, if it shows them
+- `former_name`, if it records a change of name. Its `name` is then the new one.
+
+## The library
+The modules in src/, apart from main.stet, use no files and no clock. From a module beside them:
+
+```stet
+import json
+import time { Date }
+import ./checklist { decide }
+import ./documents { Application }
+import ./policy { Policy }
+
+pub fn next_step(policy_json: [u8], application_json: [u8], today: Date) -> Text {
+  policy = json.decode_strict<Policy>(policy_json)
+  application = json.decode_strict<Application>(application_json)
+  match decide(policy, application, today) {
+    :accepted(selection) => "copy {selection.documents.size} documents"
+    :incomplete(shortfall) => "offer {shortfall.alternatives.size} ways to finish"
+    :referred(_) => "call a supervisor"
+  }
+}
+```
+
+`findings.explain` says what each document contributed, and `report.report` writes the text above.
+
+## What's proved
+These hold for every policy, application and date for which `decide` returns:
+- Conflicting birth dates, between two documents or with the customer's own, always send the case to
+  a person. So do impossible dates.
+- The documents that a customer is accepted on were all presented, are of accepted types, have
+  neither expired nor passed their age limit, and have different ids.
+- Those documents alone reach the required points, each counted once and within its type's limit,
+  and prove name, birth date and address. One in a former name counts only if an unbroken chain of
+  accepted records among them leads to the current name.
+- A customer whose valid documents are enough, taken all together, is never sent away for more.
+
+## What's only tested
+- Against a slow model, on generated cases: each listed set is enough, has nothing to spare and comes
+  in order of size, and none is missed. The accepted set has none to spare, and the points that are
+  shown are right.
+- By examples: which spellings of a name, an address or an id are the same, whether two entries with
+  one id agree, reading the files, and the report.
+- For size: 2,000 documents, a chain of 500 records and a policy of 300 types each take under a
+  second. The search for the shortest sets is exact, so it has no proved limit on its time.
