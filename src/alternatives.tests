@@ -1,5 +1,8 @@
 import ./documents { usable_documents }
-import ./model { Name, PaperSketch, PolicySketch, build_application, model_is_enough, model_leads }
+import ./model {
+  Name, PaperSketch, PolicySketch, build_application, model_is_enough, model_leads, model_links,
+  reads_as,
+}
 import ./samples { ann, marriage, paper, phrase, sample_policy, today }
 
 fn Alternative.summary(self) -> Text {
@@ -45,19 +48,18 @@ test "there's always a way that needs no record" {
 
 // The names that need a record: those that aren't linked, and whose records lead nowhere else.
 fn model_gaps(policy: Policy, usable: [Document]) -> List<Str> {
-  var gaps = List<Str>()
-  for name in Name.all.map(name => name.text) {
-    reached = Name.all.filter(other => model_leads(policy, usable, name, other.text))
-    if usable.any(document => document.name == phrase(name))
+  links = model_links(policy, usable)
+  var gaps = List<Name>()
+  for name in Name.all {
+    reached = Name.all.filter(other => model_leads(links, name, other))
+    if usable.any(document => reads_as(document.name, name.text))
         and not reached.has(:current)
-        and reached.all(
-          other => model_leads(policy, usable, other.text, name) and not gaps.has(other.text)
-        ) {
+        and reached.all(other => model_leads(links, other, name) and not gaps.has(other)) {
       gaps.push(name)
     }
   }
 
-  gaps
+  gaps.map(name => name.text)
 }
 
 fn brought(kind: Str, copy_number: Int, former_name: Phrase?) -> Document {
