@@ -1,5 +1,5 @@
 import ./model { Papers, PolicySketch, build_application, model_is_enough, model_standing }
-import ./samples { ann, date, paper, sample_policy, today }
+import ./samples { ann, date, paper, phrase, sample_policy, today }
 
 fn decide_on(documents: List<Document>) -> Decision {
   decide(sample_policy(), Application { customer: ann(), documents }, today())
@@ -41,5 +41,73 @@ test "the decision matches the model" (sketch: PolicySketch, papers: Papers) {
         == (shortfall.standing.points, shortfall.standing.missing_facts)
     }
     :referred(_) => panic("the application has no contradiction")
+  }
+}
+
+// Ways to spoil an application, each by one more entry.
+type Slip =
+  | born_a_day_later
+  | born_a_year_earlier
+  | issued_before_birth
+  | issued_tomorrow
+  | expires_before_issue
+  | entered_again_with_other_details
+
+// Returns the entry, which is made from the given one, and what's wrong with it.
+fn Slip.spoil(self, original: Document) -> (Document, Contradiction) {
+  var entry = Document { ..original, id: paper("spoiled", "any").id, expires: none }
+  match self {
+    :born_a_day_later => entry.birth_date = date("1980-05-18")
+    :born_a_year_earlier => entry.birth_date = date("1979-05-17")
+    :issued_before_birth => entry.issued = date("1980-05-16")
+    :issued_tomorrow => entry.issued = date("2027-01-07")
+    :expires_before_issue => entry.expires = entry.issued.plus_days(-1)
+    :entered_again_with_other_details => entry = Document {
+      ..original,
+      address: phrase("5 New St"),
+    }
+  }
+
+  contradiction: Contradiction = match self {
+    :born_a_day_later | :born_a_year_earlier => :other_birth_date(entry)
+    :issued_before_birth => :issued_before_birth(entry)
+    :issued_tomorrow => :issued_in_future(entry)
+    :expires_before_issue => :expires_before_issue(entry)
+    :entered_again_with_other_details => :entries_differ(entry)
+  }
+
+  (entry, contradiction)
+}
+
+test "one contradiction refers any application, and is the only reason given" (
+  sketch: PolicySketch,
+  papers: Papers,
+  slip: Slip,
+  original: u8,
+  place: u8,
+) {
+  var application = build_application(papers)
+  application.documents.push(paper("last", "type 0"))
+  size = application.documents.size
+  (entry, contradiction) = slip.spoil(application.documents[original % size])
+
+  // Of two entries that differ, it's the later one that's reported.
+  at = if slip is :entered_again_with_other_details { size } else { place % (size + 1) }
+  application.documents.insert(at, entry)
+  expect decide(sketch.build(), application, today()) == :referred([contradiction])
+}
+
+test "the order of the papers changes neither the answer nor the points so far" (
+  sketch: PolicySketch,
+  papers: Papers,
+) {
+  policy = sketch.build()
+  application = build_application(papers)
+  reversed = Application { ..application, documents: application.documents.reversed() }
+  other = decide(policy, reversed, today())
+  if decide(policy, application, today()) is :incomplete(shortfall) {
+    expect other is :incomplete(same) and same.standing == shortfall.standing
+  } else {
+    expect other is :accepted(_)
   }
 }
