@@ -1,7 +1,8 @@
-import ./documents { usable_documents }
+import ./checklist { decide, default_alternatives }
+import ./documents { Application, usable_documents }
 import ./model {
-  Name, PaperSketch, PolicySketch, build_application, model_is_enough, model_leads, model_links,
-  reads_as,
+  Name, PaperSketch, Papers, PolicySketch, build_application, model_is_enough, model_leads,
+  model_links, reads_as,
 }
 import ./samples { ann, marriage, paper, phrase, sample_policy, today }
 
@@ -98,6 +99,31 @@ fn is_just_enough(policy: Policy, documents: [Document], extra: [Document]) -> B
     )
 }
 
+// What the customer would come back with.
+fn Alternative.brought(self) -> List<Document> {
+  var extra = List<Document>()
+  for request in @requests {
+    for number in 0..request.copies {
+      extra.push(brought("{request.kind.name}", number, request.former_name))
+    }
+  }
+
+  extra.sorted_by(document => document.id.key[..])
+}
+
+// Every set that's just enough, shortest first.
+fn model_sets(policy: Policy, documents: [Document]) -> List<List<Document>> {
+  every_set(policy, documents, model_gaps(policy, usable_documents(policy, documents, today())))
+    .filter(extra => is_just_enough(policy, documents, extra))
+    .sorted_by(extra => extra.size)
+}
+
+fn expect_just_enough(policy: Policy, documents: [Document], sets: [List<Document>]) {
+  for at, extra in sets {
+    expect is_just_enough(policy, documents, extra) and not sets[..at].has(extra)
+  }
+}
+
 type FewPapers = List<PaperSketch> where it.size <= 5
 
 test "the alternatives are all the sets that are just enough, shortest first" (
@@ -107,23 +133,65 @@ test "the alternatives are all the sets that are just enough, shortest first" (
   policy = sketch.build()
   documents = build_application(papers).documents
   usable = usable_documents(policy, documents, today())
-  found = find_alternatives(policy, ann(), usable, 1_000_000)
+  sets = find_alternatives(policy, ann(), usable, 1_000_000).map(way => way.brought())
+  expect_just_enough(policy, documents, sets)
+  expect sets.map(extra => extra.size) == model_sets(policy, documents).map(extra => extra.size)
+}
 
-  var sets = List<List<Document>>()
-  for alternative in found {
-    var extra = List<Document>()
-    for request in alternative.requests {
-      for number in 0..request.copies {
-        extra.push(brought("{request.kind.name}", number, request.former_name))
-      }
+fn has_record(extra: [Document]) -> Bool { extra.any(document => document.former_name is not none) }
+
+test "a decision lists the shortest sets up to its limit, and one that needs no record" (
+  sketch: PolicySketch,
+  papers: FewPapers,
+) {
+  policy = sketch.build()
+  application = build_application(papers)
+  documents = application.documents
+  possible = model_sets(policy, documents)
+  for limit in 1..=default_alternatives {
+    :incomplete(shortfall) = decide(policy, application, today(), limit) else {
+      expect model_is_enough(policy, documents)
+      return
     }
 
-    extra.sort_by(document => document.id.key[..])
-    expect is_just_enough(policy, documents, extra) and not sets.has(extra)
-    sets.push(extra)
-  }
+    sets = shortfall.alternatives.map(way => way.brought())
+    expect_just_enough(policy, documents, sets)
 
-  expected = every_set(policy, documents, model_gaps(policy, usable))
-    .filter(extra => is_just_enough(policy, documents, extra))
-  expect sets.map(extra => extra.size) == expected.map(extra => extra.size).sorted()
+    var sizes = possible.first_items(limit).map(extra => extra.size)
+    if sets.first_items(limit).all(extra => has_record(extra)) {
+      plain = possible.first_where(extra => not has_record(extra)) else panic("it can be met")
+      sizes.push(plain.size)
+      expect sets.last() is some(last) and not has_record(last)
+    }
+
+    expect sets.map(extra => extra.size) == sizes
+  }
+}
+
+test "a customer who comes back with a listed set is accepted, and all of it is relied on" (
+  sketch: PolicySketch,
+  papers: Papers,
+) {
+  policy = sketch.build()
+  application = build_application(papers)
+  :incomplete(shortfall) = decide(policy, application, today()) else return
+  for way in shortfall.alternatives {
+    extra = way.brought()
+    second_visit = Application { ..application, documents: application.documents + extra }
+    expect decide(policy, second_visit, today()) is :accepted(selection)
+      and extra.all(document => selection.documents.has(document))
+  }
+}
+
+test "a record to a name that's already linked does as well as the one that was asked for" {
+  documents: List<Document> = [
+    paper("P1", "passport", "Smith"),
+    marriage("M2", "Jones", "Ann Brown"),
+    paper("U1", "utility bill"),
+  ]
+  expect listed_for(documents, 1)[0] == "1 marriage certificate from Smith"
+
+  record = marriage("M1", "Smith", each("Jones", "Ann Brown"))
+  application = Application { customer: ann(), documents: documents + [record] }
+  expect decide(sample_policy(), application, today()) is :accepted(_)
 }
