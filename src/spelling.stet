@@ -50,7 +50,11 @@ fn plain_words(text: Str) -> List<Text> {
 fn plain_char(char: Char) -> Char {
   match char {
     ',' | '.' | '-' | '\u{2010}'..='\u{2015}' => ' '
-    '\u{2018}' | '\u{2019}' | '\u{2bc}' => '\''
+    // The minus sign, and the small and full-width forms that East Asian keyboards type.
+    '\u{2212}' | '\u{fe63}' | '\u{ff0c}'..='\u{ff0e}' => ' '
+    '\u{2018}' | '\u{2019}' | '\u{201b}' | '\u{2bc}' | '\u{ff07}' => '\''
+    // Accents and the prime, which are often typed for an apostrophe.
+    '`' | '\u{b4}' | '\u{2032}' => '\''
     else => char
   }
 }

@@ -23,6 +23,17 @@ test "an id is the same however it's spaced" {
   expect DocumentId.read(id)?.key == "pa1234"
 }
 
+test "every shape of hyphen, comma and full stop is ignored, so that one paper isn't two" {
+  mark = each("\u{2212}", "\u{fe63}", "\u{ff0d}", "\u{ff0c}", "\u{ff0e}", "\u{2010}", "\u{2015}")
+  expect DocumentId.read("PA{mark}1234")?.key == "pa1234"
+  expect do_match("Smith{mark}Jones", "Smith Jones")
+}
+
+test "every shape of apostrophe is the same" {
+  mark = each("`", "\u{b4}", "\u{2bc}", "\u{2018}", "\u{2019}", "\u{201b}", "\u{2032}", "\u{ff07}")
+  expect do_match("O{mark}Neill", "O'Neill")
+}
+
 test "blank text is refused" {
   text = each("", " \t", "-", "\u{a0}\u{200b}")
   expect Phrase.read(text) is none and DocumentId.read(text) is none
