@@ -1,7 +1,7 @@
 // Finds details that can't all be true. Every document is looked at, including those that wouldn't
 // count: an expired passport with another birth date is still a reason to ask a person.
 import time { Date }
-import ./documents { Application, Document }
+import ./documents { Application, Document, is_same_paper }
 
 pub type Contradiction =
   | born_in_future
@@ -18,7 +18,7 @@ pub spec fn is_consistent(application: Application, today: Date) -> Bool {
       and born <= document.issued <= today
       and (if document.expires is some(last_day) { document.issued <= last_day })
       and every earlier in application.documents[..at] {
-        if earlier.id.key == document.id.key { has_same_details(earlier, document) }
+        if earlier.id.key == document.id.key { is_same_paper(earlier, document) }
       }
   }
 }
@@ -51,6 +51,8 @@ pub fn find_contradictions(application: Application, today: Date) -> List<Contra
 }
 
 fn has_same_details(a: Document, b: Document) -> Bool {
+  claim if a.id.key == b.id.key { result == is_same_paper(a, b) }
+
   a.kind.matches(b.kind)
     and a.name.matches(b.name)
     and a.former_name?.key == b.former_name?.key

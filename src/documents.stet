@@ -56,6 +56,24 @@ pub fn Document.proves(self, fact: Fact, policy: Policy, customer: Customer) -> 
   }
 }
 
+// Whether two entries differ in nothing but their spelling. A field that's added to Document later
+// is compared too.
+pub spec fn is_same_paper(a: Document, b: Document) -> Bool {
+  a.id.key == b.id.key
+    and a.kind.key == b.kind.key
+    and a.name.key == b.name.key
+    and a.former_name?.key == b.former_name?.key
+    and a.address?.key == b.address?.key
+    and a == Document {
+      ..b,
+      id: a.id,
+      kind: a.kind,
+      name: a.name,
+      former_name: a.former_name,
+      address: a.address,
+    }
+}
+
 // Whether the document at this position has the id of an earlier one.
 pub fn is_repeat(documents: [Document], at: Size) -> Bool {
   require at < documents.size

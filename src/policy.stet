@@ -66,10 +66,19 @@ pub fn Policy.find_type(self, name: Phrase) -> read DocumentType? {
   claim (result is none) == every kind in @document_types { kind.name.key != name.key }
   claim if result is some(kind) { kind.name.key == name.key and @document_types.has(kind) }
 
+  // A document has only one type, so it can't earn points under two.
+  claim every kind in @document_types {
+    if kind.name.key == name.key { result == kind }
+  }
+
   @document_types.first_where(kind => kind.name.matches(name))
 }
 
 fn has_distinct_names(kinds: [DocumentType]) -> Bool {
+  claim result == every i in 0..kinds.size {
+    every j in 0..i { kinds[i].name.key != kinds[j].name.key }
+  }
+
   Set.of(kinds.map(kind => kind.name.key)).size == kinds.size
 }
 
