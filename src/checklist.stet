@@ -3,7 +3,10 @@ import time { Date }
 import ./alternatives { Alternative, find_alternatives }
 import ./contradictions { Contradiction, find_contradictions, is_consistent }
 import ./documents { Application, Document, has_distinct_ids, is_valid, usable_documents }
-import ./evidence { Standing, establishes_identity, select, weigh }
+import ./evidence {
+  Standing, establishes_identity, face_value, is_standing, no_points_count_twice, points_earned,
+  select, weigh,
+}
 import ./policy { Count, Policy }
 
 pub const default_alternatives = 5
@@ -55,6 +58,27 @@ pub fn decide(
       and establishes_identity(policy, application.customer, selection.documents)
   }
 
+  // The points and the missing facts that are reported are those of the documents.
+  claim if result is :accepted(selection) {
+    selection.points == points_earned(policy, application.customer, selection.documents)
+  }
+
+  claim if result is :incomplete(shortfall) {
+    is_standing(
+      shortfall.standing,
+      policy,
+      application.customer,
+      usable_documents(policy, presented, today),
+    )
+  }
+
+  // However the points are added up, no paper gives more than the policy says that it's worth.
+  claim if result is :accepted(selection) {
+    policy.required_points
+      <= selection.points
+      <= selection.documents.sum(document => face_value(policy, document))
+  }
+
   // Nobody who has enough is sent away for more.
   claim if result is :incomplete(_) {
     not establishes_identity(
@@ -77,5 +101,6 @@ pub fn decide(
 
   documents = select(policy, customer, usable)
   points = weigh(policy, customer, documents).points
+  proof no_points_count_twice(policy, customer, documents)
   :accepted(Selection { documents, points })
 }

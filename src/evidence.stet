@@ -3,6 +3,8 @@ import ./chains { leads_to, names_leading_to }
 import ./documents { Customer, Document, has_distinct_ids }
 import ./policy { DocumentType, Fact, Policy, required_facts }
 
+part proofs/evidence
+
 // What a set of documents adds up to.
 pub data Standing { points: Int, missing_facts: List<Fact> }
 
@@ -23,8 +25,33 @@ pub spec fn total_points(policy: Policy, documents: [Document]) -> Int {
   policy.document_types.sum(kind => type_points(kind, documents))
 }
 
-spec fn type_proves(policy: Policy, document: Document, fact: Fact) -> Bool {
-  policy.find_type(document.kind) is some(kind) and kind.proves.has(fact)
+// The points that the policy gives for this document's type.
+pub spec fn face_value(policy: Policy, document: Document) -> Int {
+  policy.find_type(document.kind)?.points else 0
+}
+
+// Whether the document's type proves the fact, and the paper shows what the customer gave.
+pub spec fn shows(policy: Policy, customer: Customer, document: Document, fact: Fact) -> Bool {
+  policy.find_type(document.kind) is some(kind) and kind.proves.has(fact) and match fact {
+    :name => true
+    :birth_date => document.birth_date == customer.birth_date
+    :address => document.address?.key == customer.address.key
+    :name_change => document.former_name is not none
+  }
+}
+
+pub spec fn is_proved(
+  policy: Policy,
+  customer: Customer,
+  documents: [Document],
+  fact: Fact,
+) -> Bool {
+  linked_documents(policy, customer, documents)
+    .any(document => shows(policy, customer, document, fact))
+}
+
+pub spec fn points_earned(policy: Policy, customer: Customer, documents: [Document]) -> Int {
+  total_points(policy, linked_documents(policy, customer, documents))
 }
 
 // The rule for acceptance. Only the records among these same documents can link a former name.
@@ -33,21 +60,26 @@ pub spec fn establishes_identity(
   customer: Customer,
   documents: [Document],
 ) -> Bool {
-  linked = linked_documents(policy, customer, documents)
-  total_points(policy, linked) >= policy.required_points
-    and linked.any(document => type_proves(policy, document, :name))
-    and linked.any(
-      document => type_proves(policy, document, :birth_date)
-        and document.birth_date == customer.birth_date
-    )
-    and linked.any(
-      document => type_proves(policy, document, :address)
-        and document.address?.key == customer.address.key
-    )
+  points_earned(policy, customer, documents) >= policy.required_points
+    and is_proved(policy, customer, documents, :name)
+    and is_proved(policy, customer, documents, :birth_date)
+    and is_proved(policy, customer, documents, :address)
+}
+
+pub spec fn is_standing(
+  standing: Standing,
+  policy: Policy,
+  customer: Customer,
+  documents: [Document],
+) -> Bool {
+  standing.points == points_earned(policy, customer, documents) and every fact: Fact {
+    standing.missing_facts.has(fact)
+      == (fact != :name_change and not is_proved(policy, customer, documents, fact))
+  }
 }
 
 pub fn weigh(policy: Policy, customer: Customer, documents: [Document]) -> Standing {
-  claim result.points == total_points(policy, linked_documents(policy, customer, documents))
+  claim is_standing(result, policy, customer, documents)
   claim result.is_enough(policy) == establishes_identity(policy, customer, documents)
 
   names = names_leading_to(policy, documents, customer.name.key)
