@@ -1,6 +1,6 @@
 // Follows changes of name. Names are given by their keys. The documents that are passed in have to
 // be valid ones, since dates aren't looked at here.
-import ./documents { Document }
+import ./documents { Document, is_among }
 import ./policy { Policy }
 
 // Whether this is an accepted record of a change from the given name to its own.
@@ -130,5 +130,45 @@ proof fn no_chain_is_missed(
     } by {
       no_chain_is_missed(policy, documents, names, record.name.key, target, length - 1)
     }
+  }
+}
+
+// A chain that some documents make is still there among others that include them.
+pub proof fn chains_are_kept(policy: Policy, few: [Document], many: [Document], target: Str) {
+  require is_among(few, many)
+  claim every name: Text {
+    if leads_to(policy, few, name, target) { leads_to(policy, many, name, target) }
+  }
+
+  prove every name: Text {
+    every length: Length {
+      if has_chain(policy, few, name, target, length.records) {
+        leads_to(policy, many, name, target)
+      }
+    }
+  } by {
+    chain_is_kept(policy, few, many, name, target, length.records)
+    chain_leads(policy, many, name, target, length)
+  }
+}
+
+proof fn chain_is_kept(
+  policy: Policy,
+  few: [Document],
+  many: [Document],
+  name: Str,
+  target: Str,
+  length: Int,
+) {
+  require is_among(few, many), has_chain(policy, few, name, target, length)
+  claim has_chain(policy, many, name, target, length)
+  decreases max(length, 0)
+
+  if name != target
+      and few.first_where(
+        record => changes_from(policy, record, name)
+          and has_chain(policy, few, record.name.key, target, length - 1)
+      ) is some(record) {
+    chain_is_kept(policy, few, many, record.name.key, target, length - 1)
   }
 }

@@ -2,12 +2,17 @@
 import time { Date }
 import ./alternatives { Alternative, find_alternatives }
 import ./contradictions { Contradiction, find_contradictions, is_consistent }
-import ./documents { Application, Document, has_distinct_ids, is_valid, usable_documents }
+import ./documents {
+  Application, Document, has_distinct_ids, is_among, is_repeat, is_same_paper, is_valid,
+  usable_documents,
+}
 import ./evidence {
-  Standing, establishes_identity, face_value, is_standing, no_points_count_twice, points_earned,
-  select, weigh,
+  Standing, establishes_identity, face_value, is_needed, is_standing, more_is_still_enough,
+  no_points_count_twice, points_earned, select, weigh,
 }
 import ./policy { Count, Policy }
+
+part proofs/checklist
 
 pub const default_alternatives = 5
 
@@ -58,6 +63,13 @@ pub fn decide(
       and establishes_identity(policy, application.customer, selection.documents)
   }
 
+  // None of them could be left out.
+  claim if result is :accepted(selection) {
+    every spare in selection.documents {
+      is_needed(policy, application.customer, selection.documents, spare)
+    }
+  }
+
   // The points and the missing facts that are reported are those of the documents.
   claim if result is :accepted(selection) {
     selection.points == points_earned(policy, application.customer, selection.documents)
@@ -88,6 +100,16 @@ pub fn decide(
     )
   }
 
+  // Nor is anybody who could have got through by showing just some of their papers.
+  claim if result is :incomplete(_) {
+    every few: List<Document> {
+      if has_distinct_ids(few)
+          and few.all(document => presented.has(document) and is_valid(policy, document, today)) {
+        not establishes_identity(policy, application.customer, few)
+      }
+    }
+  }
+
   contradictions = find_contradictions(application, today)
   if not contradictions.is_empty() { return :referred(contradictions) }
 
@@ -95,6 +117,7 @@ pub fn decide(
   usable = usable_documents(policy, application.documents, today)
   standing = weigh(policy, customer, usable)
   if not standing.is_enough(policy) {
+    proof no_selection_is_enough(policy, application, today, usable)
     alternatives = find_alternatives(policy, customer, usable, max_alternatives)
     return :incomplete(Shortfall { standing, alternatives })
   }

@@ -74,6 +74,12 @@ pub spec fn is_same_paper(a: Document, b: Document) -> Bool {
     }
 }
 
+pub spec fn is_among(few: [Document], many: [Document]) -> Bool {
+  every document in few {
+    any other in many { is_same_paper(document, other) }
+  }
+}
+
 // Whether the document at this position has the id of an earlier one.
 pub fn is_repeat(documents: [Document], at: Size) -> Bool {
   require at < documents.size

@@ -1,6 +1,6 @@
 // Weighs documents together. Those that are passed in have to be valid, and each there only once.
-import ./chains { leads_to, names_leading_to }
-import ./documents { Customer, Document, has_distinct_ids }
+import ./chains { chains_are_kept, leads_to, names_leading_to }
+import ./documents { Customer, Document, has_distinct_ids, is_among, is_same_paper }
 import ./policy { DocumentType, Fact, Policy, required_facts }
 
 part proofs/evidence
@@ -106,23 +106,45 @@ pub fn Standing.is_enough(self, policy: Policy) -> Bool {
   @points >= policy.required_points and @missing_facts.is_empty()
 }
 
+// Whether the others wouldn't be enough without this document.
+pub spec fn is_needed(
+  policy: Policy,
+  customer: Customer,
+  documents: [Document],
+  spare: Document,
+) -> Bool {
+  not establishes_identity(
+    policy,
+    customer,
+    documents.filter(document => document.id.key != spare.id.key),
+  )
+}
+
 // Narrows documents that are enough to a set that has none to spare, in the order they were given.
 pub fn select(policy: Policy, customer: Customer, documents: [Document]) -> List<Document> {
   proved require establishes_identity(policy, customer, documents) and has_distinct_ids(documents)
   claim establishes_identity(policy, customer, result) and has_distinct_ids(result)
   claim every document in result { documents.has(document) }
+  claim every spare in result { is_needed(policy, customer, result, spare) }
 
   // The weakest are tried first, so that a few strong documents remain. One pass is enough, since
   // a document that's needed now is still needed when there are fewer others.
   var chosen = copy documents
-  for spare in documents.sorted_by(
+  weakest_first = documents.sorted_by(
     document => policy.find_type(document.kind)?.points
       else panic("a valid document has an accepted type")
-  ) {
+  )
+  for at, spare in weakest_first {
     invariant establishes_identity(policy, customer, chosen) and has_distinct_ids(chosen)
+    invariant every tried in weakest_first[..at] {
+      not chosen.has(tried) or is_needed(policy, customer, chosen, tried)
+    }
 
     others = chosen.filter(document => document.id.key != spare.id.key)
-    if weigh(policy, customer, others).is_enough(policy) { chosen = others }
+    if weigh(policy, customer, others).is_enough(policy) {
+      proof still_needed(policy, customer, others, chosen)
+      chosen = others
+    }
   }
 
   chosen

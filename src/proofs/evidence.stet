@@ -35,3 +35,63 @@ proof fn at_most_face_value(policy: Policy, documents: [Document]) {
     }
   }
 }
+
+// Showing more papers never does any harm.
+pub proof fn more_is_still_enough(
+  policy: Policy,
+  customer: Customer,
+  few: [Document],
+  many: [Document],
+) {
+  require is_among(few, many), has_distinct_ids(few), establishes_identity(policy, customer, few)
+  claim establishes_identity(policy, customer, many)
+
+  chains_are_kept(policy, few, many, customer.name.key)
+  few_linked = linked_documents(policy, customer, few)
+  many_linked = linked_documents(policy, customer, many)
+  prove is_among(few_linked, many_linked)
+  prove has_distinct_ids(few_linked)
+  prove every kind in policy.document_types {
+    type_points(kind, few_linked) <= type_points(kind, many_linked)
+  } by {
+    no_fewer_of_type(kind, few_linked, many_linked)
+  }
+
+  sum_le(
+    policy.document_types,
+    kind => type_points(kind, few_linked),
+    kind => type_points(kind, many_linked),
+  )
+  prove every fact: Fact {
+    if is_proved(policy, customer, few, fact) { is_proved(policy, customer, many, fact) }
+  }
+}
+
+proof fn no_fewer_of_type(kind: DocumentType, few: [Document], many: [Document]) {
+  require is_among(few, many), has_distinct_ids(few)
+  claim few.count(document => document.kind.key == kind.name.key)
+    <= many.count(document => document.kind.key == kind.name.key)
+  decreases few.size
+
+  if few.last() is some(last) and many.find_where(other => is_same_paper(last, other)) is some(at) {
+    no_fewer_of_type(kind, few[..few.size - 1], many.without(at))
+  }
+}
+
+proof fn still_needed(policy: Policy, customer: Customer, few: [Document], many: [Document]) {
+  require has_distinct_ids(few), every document in few { many.has(document) }
+  claim every spare in few {
+    if is_needed(policy, customer, many, spare) { is_needed(policy, customer, few, spare) }
+  }
+
+  prove every spare in few {
+    if not is_needed(policy, customer, few, spare) { not is_needed(policy, customer, many, spare) }
+  } by {
+    more_is_still_enough(
+      policy,
+      customer,
+      few.filter(document => document.id.key != spare.id.key),
+      many.filter(document => document.id.key != spare.id.key),
+    )
+  }
+}

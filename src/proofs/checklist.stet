@@ -1,0 +1,39 @@
+part of checklist
+
+proof fn no_selection_is_enough(
+  policy: Policy,
+  application: Application,
+  today: Date,
+  usable: [Document],
+) {
+  spec presented = application.documents
+
+  require is_consistent(application, today)
+  require not establishes_identity(policy, application.customer, usable)
+  require every at, document in presented {
+    if is_valid(policy, document, today) and not is_repeat(presented, at) { usable.has(document) }
+  }
+
+  claim every few: List<Document> {
+    if has_distinct_ids(few)
+        and few.all(document => presented.has(document) and is_valid(policy, document, today)) {
+      not establishes_identity(policy, application.customer, few)
+    }
+  } by {
+    if establishes_identity(policy, application.customer, few) {
+      more_is_still_enough(policy, application.customer, few, usable)
+    }
+  }
+
+  // The first entry for a paper stands in for its repeats.
+  prove every document in presented {
+    if is_valid(policy, document, today) {
+      any other in usable { is_same_paper(document, other) }
+    }
+  } by {
+    if presented.find_where(other => other.id.key == document.id.key) is some(first) {
+      prove is_same_paper(document, presented[first]) and not is_repeat(presented, first)
+      prove is_valid(policy, presented[first], today)
+    }
+  }
+}
