@@ -47,6 +47,9 @@ fn Order.request(self, prospects: Prospects) -> Request {
 data Plan { orders: List<Order>, tally: Tally, open: List<Offer> }
 
 fn Plan.with_one_more(self, prospects: Prospects, offer: Offer) -> Plan {
+  proved require @tally.describes(prospects)
+  claim result.tally.describes(prospects)
+
   var plan = copy self
   plan.tally.add(prospects, offer)
   if plan.orders.find_where(order => order.offer == offer) is some(at) {
@@ -70,10 +73,17 @@ data Queued {
 
 type Frontier { plans: Heap<Queued> = Heap(), added: Int = 0 }
 
+spec fn Frontier.is_sound(self, prospects: Prospects) -> Bool {
+  every queued in @plans.items() { queued.plan.tally.describes(prospects) }
+}
+
 fn comes_first(a: Queued, b: Queued) -> Bool { a.rank < b.rank }
 
 // Queues a plan, unless it can't be finished.
 fn Frontier.add(edit self, prospects: Prospects, take plan: Plan) {
+  proved require @is_sound(prospects) and plan.tally.describes(prospects)
+  claim @is_sound(prospects)
+
   var next: Offer? = none, still_needed = 0
   if not plan.tally.is_enough() {
     gains = useful_gains(prospects, plan)
@@ -91,9 +101,13 @@ fn Frontier.add(edit self, prospects: Prospects, take plan: Plan) {
 }
 
 fn search(prospects: Prospects, start: Tally, offers: [Offer], limit: Count) -> List<List<Order>> {
+  proved require start.describes(prospects)
+
   var found = List<List<Order>>(), frontier = Frontier {}
   frontier.add(prospects, Plan { orders: [], tally: start, open: offers })
   while found.size < limit and frontier.plans.pop(comes_first) is some(queued) {
+    invariant frontier.is_sound(prospects)
+
     plan = queued.plan
     if queued.next is some(offer) {
       frontier.add(prospects, Plan { ..plan, open: plan.open.filter(other => other != offer) })
@@ -108,9 +122,13 @@ fn search(prospects: Prospects, start: Tally, offers: [Offer], limit: Count) -> 
 
 // A document that was needed when it was chosen may have been made needless by later ones.
 fn has_spare(prospects: Prospects, start: Tally, orders: [Order]) -> Bool {
+  proved require start.describes(prospects)
+
   orders.any(spare => {
     var tally = copy start
     for order in orders {
+      invariant tally.describes(prospects)
+
       tally.add(
         prospects,
         order.offer,
@@ -128,6 +146,8 @@ data Gain { offer: Offer, points: Int, facts: List<Fact> }
 
 // Returns the gains with the most points first.
 fn useful_gains(prospects: Prospects, plan: Plan) -> List<Gain> {
+  proved require plan.tally.describes(prospects)
+
   var gains = List<Gain>()
   for offer in plan.open {
     var after = copy plan.tally

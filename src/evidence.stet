@@ -17,8 +17,7 @@ pub spec fn linked_documents(
 }
 
 spec fn type_points(kind: DocumentType, documents: [Document]) -> Int {
-  count = documents.count(document => document.kind.key == kind.name.key)
-  kind.points * if kind.max_counted is some(most) and count > most { most } else { count }
+  kind.worth(documents.count(document => document.kind.key == kind.name.key))
 }
 
 pub spec fn total_points(policy: Policy, documents: [Document]) -> Int {

@@ -5,6 +5,8 @@ import ./documents { Customer, Document }
 import ./gaps { Gap, find_gaps }
 import ./policy { DocumentType, Fact, Policy, required_facts }
 
+part proofs/picks, proofs/tally
+
 // One more document in the current name, which shows all that its type proves.
 pub data Offer {
   kind: Size,  // A position in the policy's types.
@@ -12,24 +14,28 @@ pub data Offer {
 }
 
 // What one document gives once it counts.
-data Worth { kind: Size, facts: List<Fact> }
+data Worth { kind: Size, facts: List<Fact>, is_linked: Bool }
 
 pub type Prospects {
   pub readonly kinds: [DocumentType],
   pub readonly gaps: List<Gap>,
   pub readonly offers: List<Offer>,
+  required_points: Int,
   presented: List<Worth>,
 }
 
 pub type Tally {
   pub readonly points_short: Int,  // This is negative if there are points to spare.
   pub readonly missing_facts: List<Fact>,
-  counts: List<Size>,      // The documents that count, by type.
+  pub readonly picks: ProofOnly<List<Offer>>,  // The offers that were added, one for each copy.
+  counts: List<Size>,  // The documents that count, by type.
   is_counted: List<Bool>,  // By presented document, since one may be waiting on two gaps.
 }
 
 // Returns what could be asked for, and the tally of what's here. The documents have to be usable.
 pub fn survey(policy: Policy, customer: Customer, documents: [Document]) -> (Prospects, Tally) {
+  claim result.1.describes(result.0) and result.1.picks.size == 0
+
   gaps = find_gaps(policy, customer, documents)
 
   // A record is asked for only to close a gap, since most people have none to bring.
@@ -42,38 +48,75 @@ pub fn survey(policy: Policy, customer: Customer, documents: [Document]) -> (Pro
     }
   }
 
+  linked = names_leading_to(policy, documents, customer.name.key)
   presented = documents.map(document => Worth {
     kind: policy.document_types.find_where(kind => kind.name.matches(document.kind))
       else panic("a valid document has an accepted type"),
     facts: required_facts.filter(fact => document.proves(fact, policy, customer)),
+    is_linked: linked.has(document.name.key),
   })
 
-  prospects = Prospects { kinds: policy.document_types, gaps, offers, presented }
+  prospects = Prospects {
+    kinds: policy.document_types,
+    gaps,
+    offers,
+    required_points: policy.required_points,
+    presented,
+  }
+
+  tally = Tally.new(prospects)
+  (prospects, tally)
+}
+
+fn Tally.new(prospects: Prospects) -> Tally {
+  claim result.describes(prospects) and result.picks.size == 0
 
   var tally = Tally {
-    points_short: policy.required_points,
+    points_short: prospects.required_points,
     missing_facts: required_facts,
-    counts: List.filled(policy.document_types.size, 0),
-    is_counted: List.filled(documents.size, false),
+    picks: proof_only([]),
+    counts: List.filled(prospects.kinds.size, 0),
+    is_counted: List.filled(prospects.presented.size, false),
   }
 
-  linked = names_leading_to(policy, documents, customer.name.key)
-  for at, document in documents {
-    if linked.has(document.name.key) { tally.count_presented(prospects, at) }
+  for at, worth in prospects.presented {
+    invariant tally.agrees(prospects) and tally.picks.size == 0
+    invariant every i, is_counted in tally.is_counted {
+      is_counted == (i < at and prospects.presented[i].is_linked)
+    }
+
+    if worth.is_linked { tally.count_presented(prospects, at) }
   }
 
-  (prospects, tally)
+  proof tally_is_right(tally, prospects)
+  tally
 }
 
 pub fn Tally.is_enough(self) -> Bool { @points_short <= 0 and @missing_facts.is_empty() }
 
 // Counts some copies of an offer, and the documents that it links.
 pub fn Tally.add(edit self, prospects: Prospects, offer: Offer, copies: Size = 1) {
+  proved require @describes(prospects)
+  claim @describes(prospects) and @picks == old @picks + repeated(offer, copies)
+
   if copies == 0 { return }
+  spec before = self
   @count(prospects, offer.kind, prospects.kinds[offer.kind].proves, copies)
+  @picks = proof_only(@picks + repeated(offer, copies))
+  prove @agrees(prospects)
   if offer.gap is some(gap) {
-    for at in prospects.gaps[gap].waiting { @count_presented(prospects, at) }
+    waiting = prospects.gaps[gap].waiting
+    for done, at in waiting {
+      invariant @agrees(prospects) and @picks == before.picks + repeated(offer, copies)
+      invariant every i, is_counted in @is_counted {
+        is_counted == (before.is_counted[i] or waiting[..done].has(i))
+      }
+
+      @count_presented(prospects, at)
+    }
   }
+
+  proof tally_is_right(self, prospects)
 }
 
 // How many more documents of this type would add points, or none if there's no limit.
@@ -82,11 +125,21 @@ pub fn Tally.room_for(self, prospects: Prospects, kind: Size) -> Int? {
 }
 
 fn Tally.count_presented(edit self, prospects: Prospects, at: Size) {
+  proved require @agrees(prospects)
+  claim @agrees(prospects) and @picks == old @picks
+  claim at < @is_counted.size and @is_counted == (old @is_counted).with_item_at(at, true)
+
   if replace(edit @is_counted[at], true) { return }
   @count(prospects, prospects.presented[at].kind, prospects.presented[at].facts, 1)
 }
 
 fn Tally.count(edit self, prospects: Prospects, kind: Size, facts: [Fact], copies: Size) {
+  proved require @adds_up(prospects)
+  claim @adds_up(prospects) and @picks == old @picks and @is_counted == old @is_counted
+  claim kind < @counts.size
+    and @counts == (old @counts).with_item_at(kind, (old @counts)[kind] + copies)
+  claim @missing_facts == (old @missing_facts).filter(fact => not facts.has(fact))
+
   before = prospects.kinds[kind].points_for(@counts[kind])
   @counts[kind] += copies
   @points_short -= prospects.kinds[kind].points_for(@counts[kind]) - before

@@ -55,9 +55,13 @@ pub fn AgeLimit.allows(self, issued: Date, today: Date) -> Bool {
 // Whether documents of this type are accepted as records of a change of name.
 pub fn DocumentType.is_record(self) -> Bool { @proves.has(:name_change) }
 
+pub spec fn DocumentType.worth(self, count: Int) -> Int {
+  @points * if @max_counted is some(most) and count > most { most } else { count }
+}
+
 // The points for this many different documents of this type.
 pub fn DocumentType.points_for(self, count: Size) -> Int {
-  claim result == @points * if @max_counted is some(most) and count > most { most } else { count }
+  claim result == @worth(count)
 
   @points * min(count, @max_counted else count)
 }

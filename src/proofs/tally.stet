@@ -1,0 +1,53 @@
+// A running tally always says what working it out afresh would.
+part of offers
+
+pub spec fn Tally.describes(self, prospects: Prospects) -> Bool {
+  @agrees(prospects)
+    and (every at, is_counted in @is_counted { is_counted == prospects.is_counted(@picks, at) })
+    and (every kind, count in @counts { count == prospects.count_with(@picks, kind) })
+    and @points_short == prospects.required_points - prospects.points_with(@picks)
+    and (every fact: Fact { @missing_facts.has(fact) == prospects.lacks(@picks, fact) })
+}
+
+spec fn Tally.has_counted(self, at: Int) -> Bool { 0 <= at < @is_counted.size and @is_counted[at] }
+
+spec fn Tally.count_at(self, kind: Int) -> Int { @counts.get(kind) else 0 }
+
+// The points follow from the counts.
+spec fn Tally.adds_up(self, prospects: Prospects) -> Bool {
+  @counts.size == prospects.kinds.size
+    and @points_short
+      == prospects.required_points
+        - range_list(0, @counts.size).sum(kind => prospects.worth(kind, @count_at(kind)))
+}
+
+// The counts and the facts follow from what's been counted, even partway through an `add`.
+spec fn Tally.agrees(self, prospects: Prospects) -> Bool {
+  @adds_up(prospects)
+    and @is_counted.size == prospects.presented.size
+    and (every kind, count in @counts {
+      count
+        == range_list(0, @is_counted.size)
+            .count(at => @has_counted(at) and prospects.is_of_type(at, kind))
+          + @picks.count(offer => offer.kind == kind)
+    })
+    and every fact: Fact {
+      @missing_facts.has(fact)
+        == (fact != :name_change
+          and not @picks.any(offer => prospects.offer_proves(offer, fact))
+          and every at, worth in prospects.presented {
+            not (@has_counted(at) and worth.facts.has(fact))
+          })
+    }
+}
+
+proof fn tally_is_right(tally: Tally, prospects: Prospects) {
+  require tally.agrees(prospects)
+  require every at, is_counted in tally.is_counted {
+    is_counted == prospects.is_counted(tally.picks, at)
+  }
+
+  claim tally.describes(prospects)
+
+  prove every kind, count in tally.counts { count == prospects.count_with(tally.picks, kind) }
+}
