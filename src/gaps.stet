@@ -1,5 +1,5 @@
 // Finds where a record of a change of name is missing.
-import ./chains { names_leading_to }
+import ./chains { chains_join, leads_to, leads_to_itself, names_leading_to }
 import ./documents { Customer, Document }
 import ./policy { Policy }
 import ./spelling { Phrase }
@@ -10,25 +10,119 @@ pub data Gap {
   waiting: List<Size>,  // The positions of the documents that one record from this name would link.
 }
 
+// Whether the document doesn't count yet, and would with a record from this name.
+pub spec fn waits_for(
+  policy: Policy,
+  customer: Customer,
+  documents: [Document],
+  document: Document,
+  name: Phrase,
+) -> Bool {
+  leads_to(policy, documents, document.name.key, name.key)
+    and not leads_to(policy, documents, document.name.key, customer.name.key)
+}
+
+pub spec fn lists_its_documents(
+  policy: Policy,
+  customer: Customer,
+  documents: [Document],
+  gap: Gap,
+) -> Bool {
+  every at, document in documents {
+    gap.waiting.has(at) == waits_for(policy, customer, documents, document, gap.name)
+  }
+}
+
 // Only the ends of chains are gaps. With a passport in the name Smith and a record from Smith to
 // Jones, what's missing is a record from Jones. The documents have to be valid ones.
 pub fn find_gaps(policy: Policy, customer: Customer, documents: [Document]) -> List<Gap> {
+  claim every gap in result { lists_its_documents(policy, customer, documents, gap) }
+
+  // A gap is a name on one of the papers, which isn't linked and doesn't lead to another gap.
+  claim every gap in result {
+    documents.any(document => document.name == gap.name)
+      and not leads_to(policy, documents, gap.name.key, customer.name.key)
+  }
+
+  claim every i, gap in result {
+    every j, other in result {
+      i == j or not leads_to(policy, documents, gap.name.key, other.name.key)
+    }
+  }
+
+  // No paper is overlooked.
+  claim every document in documents {
+    leads_to(policy, documents, document.name.key, customer.name.key)
+      or result.any(gap => leads_to(policy, documents, document.name.key, gap.name.key))
+  }
+
   linked = names_leading_to(policy, documents, customer.name.key)
 
   // Where records go in a circle, any name in it would do. The newest is the likeliest.
   var ends = List<(Phrase, Set<Text>)>()
-  for document in documents.sorted_by(document => -document.issued.day_number()) {
+  newest_first = documents.sorted_by(document => -document.issued.day_number())
+  proof leads_to_itself(policy, documents)
+  for at, document in newest_first {
+    invariant every end in ends {
+      documents.any(paper => paper.name == end.0) and not linked.has(end.0.key)
+    }
+
+    invariant every end in ends {
+      every source: Text {
+        end.1.has(source) == leads_to(policy, documents, source, end.0.key)
+      }
+    }
+
+    invariant ends.all_distinct(end => end.0.key)
+    invariant every end in ends {
+      every other in ends {
+        if leads_to(policy, documents, end.0.key, other.0.key) { end.0.key == other.0.key }
+      }
+    }
+
+    invariant every done in newest_first[..at] {
+      linked.has(done.name.key)
+        or ends.any(end => leads_to(policy, documents, done.name.key, end.0.key))
+    }
+
     name = document.name
     if linked.has(name.key) or ends.any(((_, sources)) => sources.has(name.key)) { continue }
     sources = names_leading_to(policy, documents, name.key)
+    prove every done in newest_first {
+      every end in ends {
+        if leads_to(policy, documents, done.name.key, end.0.key) and sources.has(end.0.key) {
+          leads_to(policy, documents, done.name.key, name.key)
+        }
+      }
+    } by {
+      chains_join(policy, documents, done.name.key, end.0.key, name.key)
+    }
+
     ends.retain(((end, _)) => not sources.has(end.key))
+    prove every end in ends { not leads_to(policy, documents, name.key, end.0.key) }
+    prove every end in ends { not leads_to(policy, documents, end.0.key, name.key) }
+    prove every end in ends {
+      every other in ends {
+        if leads_to(policy, documents, end.0.key, other.0.key) { end.0.key == other.0.key }
+      }
+    }
+
     ends.push((name, sources))
   }
 
   var gaps = List<Gap>()
-  for (name, sources) in ends {
+  for done, (name, sources) in ends {
+    invariant gaps.size == done and every i, gap in gaps {
+      gap.name == ends[i].0 and lists_its_documents(policy, customer, documents, gap)
+    }
+
     var waiting = List<Size>()
     for at, document in documents {
+      invariant every i in waiting { i < at }
+      invariant every i in 0..at {
+        waiting.has(i) == waits_for(policy, customer, documents, documents[i], name)
+      }
+
       if sources.has(document.name.key) and not linked.has(document.name.key) { waiting.push(at) }
     }
 
