@@ -16,7 +16,7 @@ pub spec fn linked_documents(
   documents.filter(document => leads_to(policy, documents, document.name.key, customer.name.key))
 }
 
-spec fn type_points(kind: DocumentType, documents: [Document]) -> Int {
+pub spec fn type_points(kind: DocumentType, documents: [Document]) -> Int {
   kind.worth(documents.count(document => document.kind.key == kind.name.key))
 }
 

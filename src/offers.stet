@@ -1,11 +1,17 @@
 // The documents that a customer could be asked for, and what each would add. The search for
 // alternatives tries many combinations, so this keeps a running tally and compares no text.
-import ./chains { names_leading_to }
+import ./chains {
+  is_linked_by, links, leads_to, leads_to_with_more, leads_to_itself, names_leading_to,
+}
 import ./documents { Customer, Document }
-import ./gaps { Gap, find_gaps }
+import ./evidence {
+  establishes_identity, is_proved, linked_documents, points_earned, shows, type_points,
+}
+import ./gaps { Gap, find_gaps, lists_its_documents }
 import ./policy { DocumentType, Fact, Policy, required_facts }
+import ./spelling { Phrase }
 
-part proofs/picks, proofs/tally
+part proofs/picks, proofs/survey, proofs/tally
 
 // One more document in the current name, which shows all that its type proves.
 pub data Offer {
@@ -34,20 +40,12 @@ pub type Tally {
 
 // Returns what could be asked for, and the tally of what's here. The documents have to be usable.
 pub fn survey(policy: Policy, customer: Customer, documents: [Document]) -> (Prospects, Tally) {
+  claim result.0.is_survey_of(policy, customer, documents)
+  claim result.0.gaps == find_gaps(policy, customer, documents)
   claim result.1.describes(result.0) and result.1.picks.size == 0
 
   gaps = find_gaps(policy, customer, documents)
-
-  // A record is asked for only to close a gap, since most people have none to bring.
-  var offers = List<Offer>()
-  for at, kind in policy.document_types {
-    if kind.is_record() {
-      for gap in 0..gaps.size { offers.push(Offer { kind: at, gap }) }
-    } else {
-      offers.push(Offer { kind: at, gap: none })
-    }
-  }
-
+  offers = list_offers(policy.document_types, gaps.size)
   linked = names_leading_to(policy, documents, customer.name.key)
   presented = documents.map(document => Worth {
     kind: policy.document_types.find_where(kind => kind.name.matches(document.kind))
@@ -66,6 +64,34 @@ pub fn survey(policy: Policy, customer: Customer, documents: [Document]) -> (Pro
 
   tally = Tally.new(prospects)
   (prospects, tally)
+}
+
+// A record is asked for only to close a gap, since most people have none to bring.
+fn list_offers(kinds: [DocumentType], gaps: Size) -> List<Offer> {
+  claim every offer: Offer { result.has(offer) == is_offered(kinds, gaps, offer) }
+
+  var offers = List<Offer>()
+  for at, kind in kinds {
+    invariant every offer: Offer {
+      offers.has(offer) == (offer.kind < at and is_offered(kinds, gaps, offer))
+    }
+
+    if kind.is_record() {
+      for gap in 0..gaps {
+        invariant every offer: Offer {
+          offers.has(offer)
+            == (is_offered(kinds, gaps, offer)
+              and (offer.kind < at or offer.kind == at and offer.gap is some(done) and done < gap))
+        }
+
+        offers.push(Offer { kind: at, gap })
+      }
+    } else {
+      offers.push(Offer { kind: at, gap: none })
+    }
+  }
+
+  offers
 }
 
 fn Tally.new(prospects: Prospects) -> Tally {

@@ -146,3 +146,87 @@ proof fn chain_joins(
     one_link_more(policy, documents, at, name, target)
   }
 }
+
+// What further documents in the target's own name add: each record links its former name.
+pub proof fn leads_to_with_more(
+  policy: Policy,
+  documents: [Document],
+  extra: [Document],
+  name: Str,
+  target: Str,
+) {
+  require every document in extra { document.name.key == target }
+  claim leads_to(policy, documents + extra, name, target)
+    == is_linked_by(policy, documents, extra, name, target)
+
+  all = documents + extra
+  prove is_among(documents, all)
+  chains_are_kept(policy, documents, all, target)
+  prove every length: Length {
+    if has_chain(policy, all, name, target, length.records) {
+      is_linked_by(policy, documents, extra, name, target)
+    }
+  } by {
+    chain_with_more(policy, documents, extra, name, target, length.records)
+  }
+
+  if extra.find_where(record => links(policy, documents, record, name)) is some(at)
+      and extra[at].former_name is some(former) {
+    chains_are_kept(policy, documents, all, former.key)
+    leads_to_itself(policy, all)
+    one_link_more(policy, all, documents.size + at, former.key, target)
+    chains_join(policy, all, name, former.key, target)
+  }
+}
+
+pub spec fn links(policy: Policy, documents: [Document], record: Document, name: Str) -> Bool {
+  record.former_name is some(former)
+    and changes_from(policy, record, former.key)
+    and leads_to(policy, documents, name, former.key)
+}
+
+pub spec fn is_linked_by(
+  policy: Policy,
+  documents: [Document],
+  extra: [Document],
+  name: Str,
+  target: Str,
+) -> Bool {
+  leads_to(policy, documents, name, target)
+    or extra.any(record => links(policy, documents, record, name))
+}
+
+proof fn chain_with_more(
+  policy: Policy,
+  documents: [Document],
+  extra: [Document],
+  name: Str,
+  target: Str,
+  length: Int,
+) {
+  require has_chain(policy, documents + extra, name, target, length)
+  claim is_linked_by(policy, documents, extra, name, target)
+  decreases max(length, 0)
+
+  all = documents + extra
+  chain_leads(policy, documents, name, name, Length { records: 0 })
+  if name != target
+      and all.find_where(
+        record => changes_from(policy, record, name)
+          and has_chain(policy, all, record.name.key, target, length - 1)
+      ) is some(at) {
+    if at < documents.size {
+      next = documents[at].name.key
+      chain_with_more(policy, documents, extra, next, target, length - 1)
+      if extra.first_where(record => links(policy, documents, record, next)) is some(record)
+          and record.former_name is some(former) {
+        one_link_more(policy, documents, at, name, former.key)
+        prove links(policy, documents, record, name)
+      } else {
+        one_link_more(policy, documents, at, name, target)
+      }
+    } else {
+      prove links(policy, documents, extra[at - documents.size], name)
+    }
+  }
+}

@@ -1,0 +1,216 @@
+// Picks add up to just what the real documents that they stand for would.
+part of offers
+
+// Whether this is a document of the given type, which shows the customer's current details.
+pub spec fn is_as_asked(
+  customer: Customer,
+  kind: DocumentType,
+  former_name: Phrase?,
+  document: Document,
+) -> Bool {
+  document.kind.key == kind.name.key
+    and document.name.key == customer.name.key
+    and document.former_name?.key == former_name?.key
+    and document.birth_date == customer.birth_date
+    and document.address?.key == customer.address.key
+}
+
+// A record is on offer for each gap, and any other type just once.
+spec fn is_offered(kinds: [DocumentType], gaps: Int, offer: Offer) -> Bool {
+  offer.kind < kinds.size
+    and kinds[offer.kind].proves.has(:name_change) == (offer.gap is not none)
+    and (if offer.gap is some(gap) { gap < gaps })
+}
+
+pub spec fn Prospects.is_on_offer(self, offer: Offer) -> Bool {
+  is_offered(@kinds, @gaps.size, offer)
+}
+
+pub spec fn Prospects.former_name(self, offer: Offer) -> Phrase? {
+  if offer.gap is some(gap) and gap < @gaps.size { @gaps[gap].name } else { none }
+}
+
+pub spec fn Prospects.stands_for(
+  self,
+  customer: Customer,
+  offer: Offer,
+  document: Document,
+) -> Bool {
+  @is_on_offer(offer) and is_as_asked(customer, @kinds[offer.kind], @former_name(offer), document)
+}
+
+pub spec fn Prospects.all_stand_for(
+  self,
+  customer: Customer,
+  picks: [Offer],
+  extra: [Document],
+) -> Bool {
+  picks.size == extra.size and every at, offer in picks { @stands_for(customer, offer, extra[at]) }
+}
+
+pub spec fn Prospects.is_survey_of(
+  self,
+  policy: Policy,
+  customer: Customer,
+  documents: [Document],
+) -> Bool {
+  @kinds == policy.document_types
+    and @required_points == policy.required_points
+    and (every offer: Offer { @offers.has(offer) == @is_on_offer(offer) })
+    and (every gap in @gaps { lists_its_documents(policy, customer, documents, gap) })
+    and @presented.size == documents.size
+    and every at, worth in @presented {
+      worth.kind < @kinds.size
+        and @kinds[worth.kind].name.key == documents[at].kind.key
+        and worth.is_linked
+          == leads_to(policy, documents, documents[at].name.key, customer.name.key)
+        and every fact: Fact {
+          fact == :name_change
+            or worth.facts.has(fact) == shows(policy, customer, documents[at], fact)
+        }
+    }
+}
+
+pub proof fn picks_match_documents(
+  prospects: Prospects,
+  policy: Policy,
+  customer: Customer,
+  documents: [Document],
+  picks: [Offer],
+  extra: [Document],
+) {
+  require prospects.is_survey_of(policy, customer, documents)
+  require prospects.all_stand_for(customer, picks, extra)
+  claim prospects.is_enough_with(picks) == establishes_identity(policy, customer, documents + extra)
+
+  same_documents_count(prospects, policy, customer, documents, picks, extra)
+  same_points(prospects, policy, customer, documents, picks, extra)
+  prove every fact: Fact {
+    fact == :name_change
+      or prospects.lacks(picks, fact) != is_proved(policy, customer, documents + extra, fact)
+  } by {
+    if fact != :name_change {
+      same_fact(prospects, policy, customer, documents, picks, extra, fact)
+    }
+  }
+}
+
+spec fn is_linked(
+  policy: Policy,
+  customer: Customer,
+  documents: [Document],
+  document: Document,
+) -> Bool {
+  leads_to(policy, documents, document.name.key, customer.name.key)
+}
+
+spec fn Prospects.counts_the_same(
+  self,
+  policy: Policy,
+  customer: Customer,
+  documents: [Document],
+  picks: [Offer],
+  extra: [Document],
+) -> Bool {
+  (every at, document in documents {
+    @is_counted(picks, at) == is_linked(policy, customer, documents + extra, document)
+  }) and every document in extra { is_linked(policy, customer, documents + extra, document) }
+}
+
+proof fn same_documents_count(
+  prospects: Prospects,
+  policy: Policy,
+  customer: Customer,
+  documents: [Document],
+  picks: [Offer],
+  extra: [Document],
+) {
+  require prospects.is_survey_of(policy, customer, documents)
+  require prospects.all_stand_for(customer, picks, extra)
+  claim prospects.counts_the_same(policy, customer, documents, picks, extra)
+
+  leads_to_itself(policy, documents + extra)
+  prove every document in extra { document.name.key == customer.name.key }
+  prove every at, document in documents {
+    prospects.is_counted(picks, at) == is_linked(policy, customer, documents + extra, document)
+  } by {
+    leads_to_with_more(policy, documents, extra, document.name.key, customer.name.key)
+    if not prospects.presented[at].is_linked {
+      prove every i, offer in picks {
+        prospects.links(offer, at) == links(policy, documents, extra[i], document.name.key)
+      }
+    }
+  }
+}
+
+proof fn same_points(
+  prospects: Prospects,
+  policy: Policy,
+  customer: Customer,
+  documents: [Document],
+  picks: [Offer],
+  extra: [Document],
+) {
+  require prospects.is_survey_of(policy, customer, documents)
+  require prospects.all_stand_for(customer, picks, extra)
+  require prospects.counts_the_same(policy, customer, documents, picks, extra)
+  claim prospects.points_with(picks) == points_earned(policy, customer, documents + extra)
+
+  all = documents + extra
+  linked = linked_documents(policy, customer, all)
+  prove every at, kind in policy.document_types {
+    prospects.count_with(picks, at) == linked.count(document => document.kind.key == kind.name.key)
+  } by {
+    prove every i, document in documents {
+      prospects.is_of_type(i, at) == (document.kind.key == kind.name.key)
+    }
+
+    prove every i, document in extra {
+      (picks[i].kind == at) == (document.kind.key == kind.name.key)
+    }
+
+    prove range_list(0, documents.size)
+        .count(i => prospects.is_counted(picks, i) and prospects.is_of_type(i, at))
+      == documents.count(
+        document => is_linked(policy, customer, all, document)
+          and document.kind.key == kind.name.key
+      )
+    prove picks.count(offer => offer.kind == at) == extra.count(
+      document => is_linked(policy, customer, all, document) and document.kind.key == kind.name.key
+    )
+    prove linked.count(document => document.kind.key == kind.name.key) == all.count(
+      document => is_linked(policy, customer, all, document) and document.kind.key == kind.name.key
+    )
+  }
+
+  prove every at, kind in policy.document_types {
+    prospects.worth(at, prospects.count_with(picks, at)) == type_points(kind, linked)
+  }
+}
+
+proof fn same_fact(
+  prospects: Prospects,
+  policy: Policy,
+  customer: Customer,
+  documents: [Document],
+  picks: [Offer],
+  extra: [Document],
+  fact: Fact,
+) {
+  require prospects.is_survey_of(policy, customer, documents)
+  require prospects.all_stand_for(customer, picks, extra)
+  require prospects.counts_the_same(policy, customer, documents, picks, extra), fact != :name_change
+  claim prospects.lacks(picks, fact) != is_proved(policy, customer, documents + extra, fact)
+
+  all = documents + extra
+  prove every i, offer in picks {
+    prospects.offer_proves(offer, fact) == shows(policy, customer, extra[i], fact)
+  }
+
+  prove picks.any(offer => prospects.offer_proves(offer, fact))
+    == extra.any(document => shows(policy, customer, document, fact))
+  prove is_proved(policy, customer, all, fact) == all.any(
+    document => is_linked(policy, customer, all, document)
+      and shows(policy, customer, document, fact)
+  )
+}
