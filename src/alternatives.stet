@@ -4,9 +4,14 @@
 // of it, or for no more of it. Plans are taken in order of a size that they can't come in under, so
 // the finished ones come out shortest first, and each comes out once.
 import ./documents { Customer, Document }
-import ./offers { Offer, Prospects, Tally, survey }
+import ./offers {
+  Offer, Prospects, Tally, is_same_picks, is_within, one_fewer, order_is_ignored, picks_only_add,
+  repeated, repeated_counts, survey, tally_decides, within_counts,
+}
 import ./policy { Count, DocumentType, Fact, Policy }
 import ./spelling { Phrase }
+
+part proofs/plans
 
 // Further documents of one type, which have to be valid and show the customer's current details.
 pub data Request {
@@ -47,8 +52,9 @@ fn Order.request(self, prospects: Prospects) -> Request {
 data Plan { orders: List<Order>, tally: Tally, open: List<Offer> }
 
 fn Plan.with_one_more(self, prospects: Prospects, offer: Offer) -> Plan {
-  proved require @tally.describes(prospects)
-  claim result.tally.describes(prospects)
+  proved require @is_sound(prospects) and @open.has(offer)
+  claim result.is_sound(prospects) and result.tally.picks == @tally.picks + [offer]
+  claim result.open == @open.filter(other => offer.gap is none or other.gap != offer.gap)
 
   var plan = copy self
   plan.tally.add(prospects, offer)
@@ -71,19 +77,16 @@ data Queued {
   rank: (Int, Int, Int),
 }
 
-type Frontier { plans: Heap<Queued> = Heap(), added: Int = 0 }
-
-spec fn Frontier.is_sound(self, prospects: Prospects) -> Bool {
-  every queued in @plans.items() { queued.plan.tally.describes(prospects) }
-}
+type Frontier { plans: Heap<Queued> = Heap(), added: Int = 0, offers: ProofOnly<List<Offer>> }
 
 fn comes_first(a: Queued, b: Queued) -> Bool { a.rank < b.rank }
 
 // Queues a plan, unless it can't be finished.
 fn Frontier.add(edit self, prospects: Prospects, take plan: Plan) {
-  proved require @is_sound(prospects) and plan.tally.describes(prospects)
-  claim @is_sound(prospects)
+  proved require @is_sound(prospects) and plan.is_sound(prospects) and plan.keeps_to(@offers)
+  claim @is_sound(prospects) and @offers == old @offers
 
+  proof tally_decides(plan.tally, prospects)
   var next: Offer? = none, still_needed = 0
   if not plan.tally.is_enough() {
     gains = useful_gains(prospects, plan)
@@ -92,7 +95,11 @@ fn Frontier.add(edit self, prospects: Prospects, take plan: Plan) {
 
     // Missing facts are settled first, since they leave the fewest choices.
     fact = plan.tally.missing_facts.first()
-    next = gains.first_where(gain => fact is none or gain.facts.first() == fact)?.offer
+    next = gains.first_where(gain => if fact is some(first) {
+      gain.facts.has(first)
+    } else {
+      true
+    })?.offer
   }
 
   @added += 1
@@ -101,18 +108,22 @@ fn Frontier.add(edit self, prospects: Prospects, take plan: Plan) {
 }
 
 fn search(prospects: Prospects, start: Tally, offers: [Offer], limit: Count) -> List<List<Order>> {
-  proved require start.describes(prospects)
+  proved require start.describes(prospects) and start.picks.size == 0
+  claim every orders in result { is_answer(prospects, offers, orders) }
 
-  var found = List<List<Order>>(), frontier = Frontier {}
+  var found = List<List<Order>>(), frontier = Frontier { offers: proof_only(offers) }
   frontier.add(prospects, Plan { orders: [], tally: start, open: offers })
   while found.size < limit and frontier.plans.pop(comes_first) is some(queued) {
-    invariant frontier.is_sound(prospects)
+    invariant frontier.is_sound(prospects) and frontier.offers == offers
+    invariant every orders in found { is_answer(prospects, offers, orders) }
 
     plan = queued.plan
     if queued.next is some(offer) {
       frontier.add(prospects, Plan { ..plan, open: plan.open.filter(other => other != offer) })
       frontier.add(prospects, plan.with_one_more(prospects, offer))
     } else if not has_spare(prospects, start, plan.orders) {
+      proof order_is_ignored(prospects, plan.tally.picks, picks_of(plan.orders))
+      proof askable_within(picks_of(plan.orders), plan.tally.picks, offers)
       found.push(plan.orders)
     }
   }
@@ -122,22 +133,41 @@ fn search(prospects: Prospects, start: Tally, offers: [Offer], limit: Count) -> 
 
 // A document that was needed when it was chosen may have been made needless by later ones.
 fn has_spare(prospects: Prospects, start: Tally, orders: [Order]) -> Bool {
-  proved require start.describes(prospects)
+  proved require start.describes(prospects) and start.picks.size == 0 and is_tidy(orders)
+  claim result == any offer in picks_of(orders) {
+    prospects.is_enough_with(one_fewer(picks_of(orders), offer))
+  }
 
-  orders.any(spare => {
-    var tally = copy start
-    for order in orders {
-      invariant tally.describes(prospects)
+  proof tidy_picks(orders)
+  for spare in orders {
+    if is_enough_without(prospects, start, orders, spare) { return true }
+  }
 
-      tally.add(
-        prospects,
-        order.offer,
-        if order == spare { order.copies - 1 } else { order.copies },
-      )
+  false
+}
+
+fn is_enough_without(prospects: Prospects, start: Tally, orders: [Order], spare: Order) -> Bool {
+  proved require start.describes(prospects) and start.picks.size == 0
+  proved require is_tidy(orders) and orders.has(spare)
+  claim result == prospects.is_enough_with(one_fewer(picks_of(orders), spare.offer))
+
+  var tally = copy start
+  for at, order in orders {
+    invariant tally.describes(prospects)
+    invariant every offer: Offer {
+      tally.picks.count_of(offer)
+        == copies_of(orders[..at], offer) - Int(offer == spare.offer and orders[..at].has(spare))
     }
 
-    tally.is_enough()
-  })
+    copies = if order == spare { order.copies - 1 } else { order.copies }
+    proof repeated_counts(order.offer, copies)
+    tally.add(prospects, order.offer, copies)
+  }
+
+  proof tidy_picks(orders)
+  proof order_is_ignored(prospects, tally.picks, one_fewer(picks_of(orders), spare.offer))
+  proof tally_decides(tally, prospects)
+  tally.is_enough()
 }
 
 // The points and the missing facts that one more document would add. Neither can grow as a plan
@@ -147,6 +177,7 @@ data Gain { offer: Offer, points: Int, facts: List<Fact> }
 // Returns the gains with the most points first.
 fn useful_gains(prospects: Prospects, plan: Plan) -> List<Gain> {
   proved require plan.tally.describes(prospects)
+  claim every gain in result { plan.open.has(gain.offer) }
 
   var gains = List<Gain>()
   for offer in plan.open {
@@ -165,6 +196,11 @@ fn useful_gains(prospects: Prospects, plan: Plan) -> List<Gain> {
 
 // Returns a number of documents that the plan needs at the least, or none if no number will do.
 fn fewest_more(prospects: Prospects, tally: Tally, gains: [Gain]) -> Int? {
+  claim if result is not none {
+    (tally.points_short <= 0 or gains.size > 0)
+      and every fact in tally.missing_facts { gains.any(gain => gain.facts.has(fact)) }
+  }
+
   var fewest = try fewest_for_points(prospects, tally, gains, tally.points_short)
   for fact in tally.missing_facts {
     best = try gains.first_where(gain => gain.facts.has(fact))
@@ -176,8 +212,12 @@ fn fewest_more(prospects: Prospects, tally: Tally, gains: [Gain]) -> Int? {
 }
 
 fn fewest_for_points(prospects: Prospects, tally: Tally, gains: [Gain], points: Int) -> Int? {
+  claim if result is not none { points <= 0 or gains.size > 0 }
+
   var documents = 0, left = points, closed_gaps = Set<Size>()
-  for gain in gains {
+  for at, gain in gains {
+    invariant at > 0 or left == points
+
     if left <= 0 or gain.points == 0 { break }
     wanted = left.ceil_div(gain.points)
     available = if gain.offer.gap is some(gap) {

@@ -51,3 +51,102 @@ pub spec fn Prospects.lacks(self, picks: [Offer], fact: Fact) -> Bool {
 pub spec fn Prospects.is_enough_with(self, picks: [Offer]) -> Bool {
   @points_with(picks) >= @required_points and every fact: Fact { not @lacks(picks, fact) }
 }
+
+// Whether the second list has at least as many copies of each offer.
+pub spec fn is_within(few: [Offer], many: [Offer]) -> Bool {
+  every offer: Offer { few.count_of(offer) <= many.count_of(offer) }
+}
+
+pub spec fn one_fewer(picks: [Offer], offer: Offer) -> [Offer] {
+  claim result.size == picks.size - Int(picks.has(offer))
+  claim every other: Offer {
+    result.count_of(other) == picks.count_of(other) - Int(other == offer and picks.has(offer))
+  }
+
+  if picks.find_where(other => other == offer) is some(at) { picks.without(at) } else { picks }
+}
+
+pub spec fn Prospects.is_just_enough(self, picks: [Offer]) -> Bool {
+  @is_enough_with(picks) and every offer in picks { not @is_enough_with(one_fewer(picks, offer)) }
+}
+
+pub proof fn within_counts(few: [Offer], many: [Offer], kind: Int) {
+  require is_within(few, many)
+  claim few.size <= many.size and every offer in few { many.has(offer) }
+  claim few.count(offer => offer.kind == kind) <= many.count(offer => offer.kind == kind)
+  decreases few.size
+
+  if few.last() is some(last) {
+    prove few.count_of(last) <= many.count_of(last)
+    within_counts(few[..few.size - 1], one_fewer(many, last), kind)
+  }
+}
+
+// More picks never give less.
+pub proof fn picks_only_add(prospects: Prospects, few: [Offer], many: [Offer]) {
+  require is_within(few, many)
+  claim every kind: Size {
+    prospects.count_with(few, kind) <= prospects.count_with(many, kind)
+  }
+
+  claim prospects.points_with(few) <= prospects.points_with(many)
+  claim every fact: Fact {
+    if prospects.lacks(many, fact) { prospects.lacks(few, fact) }
+  }
+
+  claim if prospects.is_enough_with(few) { prospects.is_enough_with(many) }
+
+  within_counts(few, many, 0)
+  prove every at in 0..prospects.presented.size {
+    if prospects.is_counted(few, at) { prospects.is_counted(many, at) }
+  }
+
+  prove every kind: Size {
+    prospects.count_with(few, kind) <= prospects.count_with(many, kind)
+  } by {
+    within_counts(few, many, kind)
+  }
+
+  prove every kind in 0..prospects.kinds.size {
+    prospects.worth(kind, prospects.count_with(few, kind))
+      <= prospects.worth(kind, prospects.count_with(many, kind))
+  }
+
+  sum_le(
+    range_list(0, prospects.kinds.size),
+    kind => prospects.worth(kind, prospects.count_with(few, kind)),
+    kind => prospects.worth(kind, prospects.count_with(many, kind)),
+  )
+}
+
+pub spec fn is_same_picks(a: [Offer], b: [Offer]) -> Bool {
+  every offer: Offer { a.count_of(offer) == b.count_of(offer) }
+}
+
+pub proof fn order_is_ignored(prospects: Prospects, a: [Offer], b: [Offer]) {
+  require is_same_picks(a, b)
+  claim a.size == b.size and every offer: Offer { a.has(offer) == b.has(offer) }
+  claim prospects.is_enough_with(a) == prospects.is_enough_with(b)
+  claim prospects.is_just_enough(a) == prospects.is_just_enough(b)
+
+  within_counts(a, b, 0)
+  within_counts(b, a, 0)
+  picks_only_add(prospects, a, b)
+  picks_only_add(prospects, b, a)
+  prove every offer in a {
+    prospects.is_enough_with(one_fewer(a, offer)) == prospects.is_enough_with(one_fewer(b, offer))
+  } by {
+    picks_only_add(prospects, one_fewer(a, offer), one_fewer(b, offer))
+    picks_only_add(prospects, one_fewer(b, offer), one_fewer(a, offer))
+  }
+}
+
+pub proof fn repeated_counts(offer: Offer, copies: Int) {
+  claim every other: Offer {
+    repeated(offer, copies).count_of(other) == if other == offer { max(copies, 0) } else { 0 }
+  }
+
+  decreases max(copies, 0)
+
+  if copies > 0 { repeated_counts(offer, copies - 1) }
+}

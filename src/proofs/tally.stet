@@ -51,3 +51,10 @@ proof fn tally_is_right(tally: Tally, prospects: Prospects) {
 
   prove every kind, count in tally.counts { count == prospects.count_with(tally.picks, kind) }
 }
+
+pub proof fn tally_decides(tally: Tally, prospects: Prospects) {
+  require tally.describes(prospects)
+  claim tally.is_enough() == prospects.is_enough_with(tally.picks)
+
+  if tally.missing_facts.first() is some(fact) { prove prospects.lacks(tally.picks, fact) }
+}
