@@ -4,14 +4,15 @@
 // of it, or for no more of it. Plans are taken in order of a size that they can't come in under, so
 // the finished ones come out shortest first, and each comes out once.
 import ./documents { Customer, Document }
+import ./evidence { establishes_identity }
 import ./offers {
-  Offer, Prospects, Tally, is_same_picks, is_within, one_fewer, order_is_ignored, picks_only_add,
-  repeated, repeated_counts, survey, tally_decides, within_counts,
+  Offer, Prospects, Tally, is_as_asked, is_same_picks, picks_match_documents, is_within, one_fewer,
+  order_is_ignored, picks_only_add, repeated, repeated_counts, survey, tally_decides, within_counts,
 }
 import ./policy { Count, DocumentType, Fact, Policy }
 import ./spelling { Phrase }
 
-part proofs/plans
+part proofs/plans, proofs/requests
 
 // Further documents of one type, which have to be valid and show the customer's current details.
 pub data Request {
@@ -23,6 +24,34 @@ pub data Request {
 // Requests that are enough together, and none of which could be left out.
 pub data Alternative { requests: List<Request> }
 
+// A request for each document that's wanted.
+pub spec fn Alternative.one_by_one(self) -> [Request] {
+  @requests.flat_map(request => repeated(request, request.copies))
+}
+
+// Whether these are the documents that were asked for, in the order of the requests.
+pub spec fn Alternative.is_met_by(self, customer: Customer, extra: [Document]) -> Bool {
+  extra.size == @one_by_one().size and every at, request in @one_by_one() {
+    is_as_asked(customer, request.kind, request.former_name, extra[at])
+  }
+}
+
+// Whether any documents that meet the requests complete these ones, and each of them is needed.
+pub spec fn Alternative.is_just_enough(
+  self,
+  policy: Policy,
+  customer: Customer,
+  documents: [Document],
+) -> Bool {
+  every extra: List<Document> {
+    if @is_met_by(customer, extra) {
+      establishes_identity(policy, customer, documents + extra) and every at in 0..extra.size {
+        not establishes_identity(policy, customer, documents + extra.without(at))
+      }
+    }
+  }
+}
+
 // Returns up to `limit` alternatives, shortest first. The documents have to be usable ones.
 pub fn find_alternatives(
   policy: Policy,
@@ -30,6 +59,8 @@ pub fn find_alternatives(
   documents: [Document],
   limit: Count,
 ) -> List<Alternative> {
+  claim every alternative in result { alternative.is_just_enough(policy, customer, documents) }
+
   (prospects, start) = survey(policy, customer, documents)
   var found = search(prospects, start, prospects.offers, limit)
 
@@ -38,12 +69,24 @@ pub fn find_alternatives(
     found += search(prospects, start, prospects.offers.filter(offer => offer.gap is none), 1)
   }
 
-  found.map(orders => Alternative { requests: orders.map(order => order.request(prospects)) })
+  prove every orders in found { is_answer(prospects, prospects.offers, orders) }
+  alternatives =
+    found.map(orders => Alternative { requests: orders.map(order => order.request(prospects)) })
+  prove every at, alternative in alternatives { alternative.words(prospects, found[at]) }
+  prove every at, alternative in alternatives {
+    alternative.is_just_enough(policy, customer, documents)
+  } by {
+    answer_is_just_enough(prospects, policy, customer, documents, found[at], alternative)
+  }
+
+  alternatives
 }
 
 data Order { offer: Offer, copies: Size }
 
 fn Order.request(self, prospects: Prospects) -> Request {
+  claim result.words(prospects, @offer) and result.copies == @copies
+
   former_name = @offer.gap.map(gap => prospects.gaps[gap].name)
   Request { kind: prospects.kinds[@offer.kind], copies: @copies, former_name }
 }

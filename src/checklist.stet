@@ -110,6 +110,17 @@ pub fn decide(
     }
   }
 
+  // Each listed set is enough, and has no document that the customer could do without.
+  claim if result is :incomplete(shortfall) {
+    every alternative in shortfall.alternatives {
+      alternative.is_just_enough(
+        policy,
+        application.customer,
+        usable_documents(policy, presented, today),
+      )
+    }
+  }
+
   contradictions = find_contradictions(application, today)
   if not contradictions.is_empty() { return :referred(contradictions) }
 

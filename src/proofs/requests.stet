@@ -1,0 +1,77 @@
+// Carries what's proved of picks over to the requests that a customer is given.
+part of alternatives
+
+// Whether the request puts this offer into words.
+spec fn Request.words(self, prospects: Prospects, offer: Offer) -> Bool {
+  offer.kind < prospects.kinds.size
+    and @kind == prospects.kinds[offer.kind]
+    and @former_name == prospects.former_name(offer)
+}
+
+spec fn all_word(requests: [Request], prospects: Prospects, orders: [Order]) -> Bool {
+  requests.size == orders.size and every at, request in requests {
+    request.words(prospects, orders[at].offer) and request.copies == orders[at].copies
+  }
+}
+
+spec fn Alternative.words(self, prospects: Prospects, orders: [Order]) -> Bool {
+  all_word(@requests, prospects, orders)
+}
+
+proof fn requests_follow_picks(requests: [Request], prospects: Prospects, orders: [Order]) {
+  spec wanted = requests.flat_map(request => repeated(request, request.copies))
+
+  require all_word(requests, prospects, orders)
+
+  claim wanted.size == picks_of(orders).size
+    and every at, request in wanted { request.words(prospects, picks_of(orders)[at]) }
+
+  decreases orders.size
+
+  if orders.size > 0 {
+    requests_follow_picks(requests[..orders.size - 1], prospects, orders[..orders.size - 1])
+    last = requests[orders.size - 1]
+    prove wanted
+      == requests[..orders.size - 1].flat_map(request => repeated(request, request.copies))
+        + repeated(last, last.copies)
+  }
+}
+
+proof fn answer_is_just_enough(
+  prospects: Prospects,
+  policy: Policy,
+  customer: Customer,
+  documents: [Document],
+  orders: [Order],
+  alternative: Alternative,
+) {
+  require prospects.is_survey_of(policy, customer, documents)
+  require is_answer(prospects, prospects.offers, orders), alternative.words(prospects, orders)
+  claim alternative.is_just_enough(policy, customer, documents)
+
+  picks = picks_of(orders)
+  requests_follow_picks(alternative.requests, prospects, orders)
+  prove every extra: List<Document> {
+    if alternative.is_met_by(customer, extra) {
+      establishes_identity(policy, customer, documents + extra) and every at in 0..extra.size {
+        not establishes_identity(policy, customer, documents + extra.without(at))
+      }
+    }
+  } by {
+    prove prospects.all_stand_for(customer, picks, extra)
+    picks_match_documents(prospects, policy, customer, documents, picks, extra)
+    prove every at in 0..extra.size {
+      not establishes_identity(policy, customer, documents + extra.without(at))
+    } by {
+      order_is_ignored(prospects, picks.without(at), one_fewer(picks, picks[at]))
+      picks_match_documents(
+        prospects,
+        policy,
+        customer,
+        documents,
+        picks.without(at),
+        extra.without(at),
+      )
+    }
+  }
+}
