@@ -6,13 +6,14 @@
 import ./documents { Customer, Document }
 import ./evidence { establishes_identity }
 import ./offers {
-  Offer, Prospects, Tally, is_as_asked, is_same_picks, picks_match_documents, is_within, one_fewer,
-  order_is_ignored, picks_only_add, repeated, repeated_counts, survey, tally_decides, within_counts,
+  Offer, Prospects, Tally, gains_need_room, gains_shrink, is_as_asked, needed_is_useful,
+  one_supplies, is_same_picks, picks_match_documents, is_within, one_fewer, order_is_ignored,
+  picks_only_add, repeated, repeated_counts, survey, tally_decides, within_counts,
 }
 import ./policy { Count, DocumentType, Fact, Policy }
 import ./spelling { Phrase }
 
-part proofs/plans, proofs/requests
+part proofs/bound, proofs/plans, proofs/requests
 
 // Further documents of one type, which have to be valid and show the customer's current details.
 pub data Request {
@@ -221,11 +222,24 @@ data Gain { offer: Offer, points: Int, facts: List<Fact> }
 fn useful_gains(prospects: Prospects, plan: Plan) -> List<Gain> {
   proved require plan.tally.describes(prospects)
   claim every gain in result { plan.open.has(gain.offer) }
+  claim are_gains(prospects, plan.tally.picks, result)
+  claim every offer in plan.open {
+    if prospects.is_useful(plan.tally.picks, offer) { has_offer(result, offer) }
+  }
 
   var gains = List<Gain>()
-  for offer in plan.open {
+  for at, offer in plan.open {
+    invariant every gain in gains {
+      plan.open.has(gain.offer) and gain.is_right(prospects, plan.tally.picks)
+    }
+
+    invariant every done in plan.open[..at] {
+      if prospects.is_useful(plan.tally.picks, done) { has_offer(gains, done) }
+    }
+
     var after = copy plan.tally
     after.add(prospects, offer)
+    prove after.picks == plan.tally.picks + [offer]
     points = plan.tally.points_short - after.points_short
     facts = plan.tally.missing_facts.filter(fact => not after.missing_facts.has(fact))
     if not facts.is_empty() or (points > 0 and plan.tally.points_short > 0) {

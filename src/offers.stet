@@ -11,7 +11,7 @@ import ./gaps { Gap, find_gaps, lists_its_documents }
 import ./policy { DocumentType, Fact, Policy, required_facts }
 import ./spelling { Phrase }
 
-part proofs/picks, proofs/survey, proofs/tally
+part proofs/gains, proofs/picks, proofs/survey, proofs/tally
 
 // One more document in the current name, which shows all that its type proves.
 pub data Offer {
