@@ -253,27 +253,60 @@ fn useful_gains(prospects: Prospects, plan: Plan) -> List<Gain> {
 
 // Returns a number of documents that the plan needs at the least, or none if no number will do.
 fn fewest_more(prospects: Prospects, tally: Tally, gains: [Gain]) -> Int? {
+  proved require tally.describes(prospects) and are_gains(prospects, tally.picks, gains)
   claim if result is not none {
     (tally.points_short <= 0 or gains.size > 0)
       and every fact in tally.missing_facts { gains.any(gain => gain.facts.has(fact)) }
   }
 
+  claim every more: Picks {
+    if completes(prospects, tally.picks, gains, more) {
+      result is some(fewest) and fewest <= more.offers.size
+    }
+  }
+
   var fewest = try fewest_for_points(prospects, tally, gains, tally.points_short)
   for fact in tally.missing_facts {
+    invariant every more: Picks {
+      if completes(prospects, tally.picks, gains, more) { fewest <= more.offers.size }
+    }
+
+    proof some_gain_supplies(prospects, tally.picks, gains, fact)
     best = try gains.first_where(gain => gain.facts.has(fact))
-    rest = try fewest_for_points(prospects, tally, gains, tally.points_short - best.points)
-    fewest = max(fewest, 1 + rest)
+    rest = fewest_for_points(prospects, tally, gains, tally.points_short - best.points)
+    proof one_goes_to_the_fact(
+      prospects,
+      tally.picks,
+      gains,
+      fact,
+      best.points,
+      tally.points_short - best.points,
+      rest,
+    )
+    fewest = max(fewest, 1 + try rest)
   }
 
   fewest
 }
 
 fn fewest_for_points(prospects: Prospects, tally: Tally, gains: [Gain], points: Int) -> Int? {
+  proved require tally.describes(prospects) and are_gains(prospects, tally.picks, gains)
   claim if result is not none { points <= 0 or gains.size > 0 }
+  claim is_least_for(prospects, tally.picks, gains, points, result)
 
   var documents = 0, left = points, closed_gaps = Set<Size>()
+  proof greedy_is_least(prospects, tally.picks, gains, points)
   for at, gain in gains {
     invariant at > 0 or left == points
+    invariant every gap: Size {
+      closed_gaps.has(gap) == gains[..at].any(done => done.offer.gap == gap)
+    }
+
+    invariant every more: Picks {
+      if earns(prospects, tally.picks, gains, points, more) {
+        greedy_reaches(prospects, tally.picks, gains, at, left, more.offers.size - documents)
+      }
+    }
 
     if left <= 0 or gain.points == 0 { break }
     wanted = left.ceil_div(gain.points)
@@ -284,6 +317,7 @@ fn fewest_for_points(prospects: Prospects, tally: Tally, gains: [Gain], points: 
     }
 
     copies = min(wanted, available)
+    prove copies == taken(prospects, tally.picks, gains, at, left)
     documents += copies
     left -= copies * gain.points
   }

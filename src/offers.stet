@@ -26,7 +26,7 @@ pub type Prospects {
   pub readonly kinds: [DocumentType],
   pub readonly gaps: List<Gap>,
   pub readonly offers: List<Offer>,
-  required_points: Int,
+  pub readonly required_points: Int,
   presented: List<Worth>,
 }
 
