@@ -13,7 +13,7 @@ import ./offers {
 import ./policy { Count, DocumentType, Fact, Policy }
 import ./spelling { Phrase }
 
-part proofs/bound, proofs/plans, proofs/requests
+part proofs/bound, proofs/goals, proofs/plans, proofs/requests
 
 // Further documents of one type, which have to be valid and show the customer's current details.
 pub data Request {
@@ -129,11 +129,17 @@ fn comes_first(a: Queued, b: Queued) -> Bool { a.rank < b.rank }
 fn Frontier.add(edit self, prospects: Prospects, take plan: Plan) {
   proved require @is_sound(prospects) and plan.is_sound(prospects) and plan.keeps_to(@offers)
   claim @is_sound(prospects) and @offers == old @offers
+  claim every goal: Picks {
+    if is_goal(prospects, @offers, goal) {
+      @leads_to(goal) == ((old self).leads_to(goal) or plan.leads_to(goal))
+    }
+  }
 
   proof tally_decides(plan.tally, prospects)
   var next: Offer? = none, still_needed = 0
   if not plan.tally.is_enough() {
     gains = useful_gains(prospects, plan)
+    proof useful_offers_suffice(prospects, plan, gains, @offers)
     still_needed = fewest_more(prospects, plan.tally, gains) else return
     plan.open = gains.map(gain => gain.offer)
 
@@ -148,27 +154,57 @@ fn Frontier.add(edit self, prospects: Prospects, take plan: Plan) {
 
   @added += 1
   rank = (plan.orders.sum(order => order.copies) + still_needed, still_needed, -@added)
-  @plans.push(Queued { plan, next, rank }, comes_first)
+  queued = Queued { plan, next, rank }
+  prove every goal: Picks {
+    if is_goal(prospects, @offers, goal) { queued.plan.leads_to(goal) == (old plan).leads_to(goal) }
+  }
+
+  prove queued.is_ranked(prospects, @offers) by { rank_of_finished(queued.plan) }
+  prove queued.is_sound(prospects, @offers)
+  @plans.push(queued, comes_first)
 }
 
 fn search(prospects: Prospects, start: Tally, offers: [Offer], limit: Count) -> List<List<Order>> {
   proved require start.describes(prospects) and start.picks.size == 0
   claim every orders in result { is_answer(prospects, offers, orders) }
+  claim result.size <= limit and is_shortest_first(result)
+
+  // A set is left out only if the list is full of sets that are no longer.
+  claim every goal: Picks {
+    if is_goal(prospects, offers, goal) {
+      is_listed(result, goal) or (result.size == limit and is_no_shorter(goal, result))
+    }
+  }
 
   var found = List<List<Order>>(), frontier = Frontier { offers: proof_only(offers) }
   frontier.add(prospects, Plan { orders: [], tally: start, open: offers })
-  while found.size < limit and frontier.plans.pop(comes_first) is some(queued) {
+  while found.size < limit {
     invariant frontier.is_sound(prospects) and frontier.offers == offers
     invariant every orders in found { is_answer(prospects, offers, orders) }
+    invariant found.size <= limit and is_shortest_first(found)
+    invariant every goal: Picks {
+      if is_goal(prospects, offers, goal) {
+        if frontier.leads_to(goal) { is_no_shorter(goal, found) } else { is_listed(found, goal) }
+      }
+    }
 
+    spec before = frontier
+    queued = frontier.plans.pop(comes_first) else break
+    proof first_is_shortest(prospects, before, queued, frontier)
     plan = queued.plan
     if queued.next is some(offer) {
-      frontier.add(prospects, Plan { ..plan, open: plan.open.filter(other => other != offer) })
-      frontier.add(prospects, plan.with_one_more(prospects, offer))
-    } else if not has_spare(prospects, start, plan.orders) {
-      proof order_is_ignored(prospects, plan.tally.picks, picks_of(plan.orders))
-      proof askable_within(picks_of(plan.orders), plan.tally.picks, offers)
-      found.push(plan.orders)
+      no_more = Plan { ..plan, open: plan.open.filter(other => other != offer) }
+      one_more = plan.with_one_more(prospects, offer)
+      proof split_loses_nothing(plan, offer, no_more, one_more)
+      frontier.add(prospects, no_more)
+      frontier.add(prospects, one_more)
+    } else {
+      proof finished_plan(prospects, offers, plan)
+      if not has_spare(prospects, start, plan.orders) {
+        prove is_goal(prospects, offers, Picks { offers: plan.tally.picks })
+        prove before.leads_to(Picks { offers: plan.tally.picks })
+        found.push(plan.orders)
+      }
     }
   }
 

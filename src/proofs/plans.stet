@@ -48,6 +48,7 @@ spec fn Queued.is_sound(self, prospects: Prospects, offers: [Offer]) -> Bool {
 
   @plan.is_sound(prospects)
     and @plan.keeps_to(offers)
+    and @is_ranked(prospects, offers)
     and if @next is some(offer) {
       @plan.open.has(offer)
     } else {
@@ -56,7 +57,8 @@ spec fn Queued.is_sound(self, prospects: Prospects, offers: [Offer]) -> Bool {
 }
 
 spec fn Frontier.is_sound(self, prospects: Prospects) -> Bool {
-  every queued in @plans.items() { queued.is_sound(prospects, @offers) }
+  is_heap(@plans.items(), comes_first)
+    and every queued in @plans.items() { queued.is_sound(prospects, @offers) }
 }
 
 spec fn is_answer(prospects: Prospects, offers: [Offer], orders: [Order]) -> Bool {
