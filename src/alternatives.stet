@@ -5,15 +5,16 @@
 // the finished ones come out shortest first, and each comes out once.
 import ./documents { Customer, Document }
 import ./evidence { establishes_identity }
+import ./gaps { Gap, find_gaps }
 import ./offers {
   Offer, Prospects, Tally, gains_need_room, gains_shrink, is_as_asked, needed_is_useful,
   one_supplies, is_same_picks, picks_match_documents, is_within, one_fewer, order_is_ignored,
   picks_only_add, repeated, repeated_counts, survey, tally_decides, within_counts,
 }
-import ./policy { Count, DocumentType, Fact, Policy }
+import ./policy { Count, DocumentType, Fact, Policy, ordinary_types_suffice }
 import ./spelling { Phrase }
 
-part proofs/bound, proofs/goals, proofs/plans, proofs/requests
+part proofs/bound, proofs/goals, proofs/listing, proofs/plans, proofs/requests
 
 // Further documents of one type, which have to be valid and show the customer's current details.
 pub data Request {
@@ -53,6 +54,18 @@ pub spec fn Alternative.is_just_enough(
   }
 }
 
+pub spec fn Alternative.length(self) -> Int { @requests.sum(request => request.copies) }
+
+pub spec fn Alternative.needs_record(self) -> Bool {
+  @requests.any(request => request.former_name is not none)
+}
+
+pub spec fn are_shortest_first(alternatives: [Alternative]) -> Bool {
+  every i in 0..alternatives.size {
+    every j in i..alternatives.size { alternatives[i].length() <= alternatives[j].length() }
+  }
+}
+
 // Returns up to `limit` alternatives, shortest first. The documents have to be usable ones.
 pub fn find_alternatives(
   policy: Policy,
@@ -62,25 +75,44 @@ pub fn find_alternatives(
 ) -> List<Alternative> {
   claim every alternative in result { alternative.is_just_enough(policy, customer, documents) }
 
+  claim result.any(alternative => not alternative.needs_record())
+  claim are_shortest_first(result) and result.size <= limit + 1
+
   (prospects, start) = survey(policy, customer, documents)
-  var found = search(prospects, start, prospects.offers, limit)
-
-  // Papers in another name may be somebody else's, and then there's no record to bring.
-  if found.all(orders => orders.any(order => order.offer.gap is not none)) {
-    found += search(prospects, start, prospects.offers.filter(offer => offer.gap is none), 1)
-  }
-
-  prove every orders in found { is_answer(prospects, prospects.offers, orders) }
+  proof policy_can_be_met(prospects, policy, customer, documents)
+  found = shortest_sets(prospects, start, limit)
   alternatives =
     found.map(orders => Alternative { requests: orders.map(order => order.request(prospects)) })
   prove every at, alternative in alternatives { alternative.words(prospects, found[at]) }
   prove every at, alternative in alternatives {
     alternative.is_just_enough(policy, customer, documents)
+      and alternative.length() == picks_of(found[at]).size
+      and alternative.needs_record() == has_record(found[at])
   } by {
     answer_is_just_enough(prospects, policy, customer, documents, found[at], alternative)
+    same_length_and_records(prospects, found[at], alternative)
   }
 
   alternatives
+}
+
+fn shortest_sets(prospects: Prospects, start: Tally, limit: Count) -> List<List<Order>> {
+  proved require start.describes(prospects) and start.picks.size == 0
+  proved require any goal: Picks { is_goal(prospects, ordinary_offers(prospects), goal) }
+  claim every orders in result { is_answer(prospects, prospects.offers, orders) }
+  claim result.any(orders => not has_record(orders))
+  claim is_shortest_first(result) and result.size <= limit + 1
+
+  found = search(prospects, start, prospects.offers, limit)
+  if not found.all(orders => orders.any(order => order.offer.gap is not none)) { return found }
+
+  // Papers in another name may be somebody else's, and then there's no record to bring.
+  ordinary = prospects.offers.filter(offer => offer.gap is none)
+  prove ordinary == ordinary_offers(prospects)
+  without_record = search(prospects, start, ordinary, 1)
+  prove without_record.size == 1
+  proof extra_set_comes_last(prospects, found, without_record[0])
+  found + without_record
 }
 
 data Order { offer: Offer, copies: Size }

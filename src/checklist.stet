@@ -1,6 +1,6 @@
 // The library's entry point. It uses no files and no clock.
 import time { Date }
-import ./alternatives { Alternative, find_alternatives }
+import ./alternatives { Alternative, are_shortest_first, find_alternatives }
 import ./contradictions { Contradiction, find_contradictions, is_consistent }
 import ./documents {
   Application, Document, has_distinct_ids, is_among, is_repeat, is_same_paper, is_valid,
@@ -119,6 +119,13 @@ pub fn decide(
         usable_documents(policy, presented, today),
       )
     }
+  }
+
+  // There's always a set, and one that needs no record, in case those papers are somebody else's.
+  claim if result is :incomplete(shortfall) {
+    shortfall.alternatives.any(alternative => not alternative.needs_record())
+      and are_shortest_first(shortfall.alternatives)
+      and shortfall.alternatives.size <= max_alternatives + 1
   }
 
   contradictions = find_contradictions(application, today)

@@ -86,8 +86,23 @@ fn has_distinct_names(kinds: [DocumentType]) -> Bool {
   Set.of(kinds.map(kind => kind.name.key)).size == kinds.size
 }
 
+// Whether enough documents that aren't records would reach the points and prove every fact.
+pub spec fn ordinary_types_suffice(required_points: Int, kinds: [DocumentType]) -> Bool {
+  (every fact: Fact {
+    fact == :name_change
+      or kinds.any(kind => kind.proves.has(fact) and not kind.proves.has(:name_change))
+  })
+    and kinds.sum(kind => if kind.proves.has(:name_change) {
+      0
+    } else {
+      kind.worth(kind.max_counted else required_points)
+    }) >= required_points
+}
+
 // A policy that fails this would leave staff with nothing to ask some customers for.
 fn can_be_met(required_points: Points, kinds: [DocumentType]) -> Bool {
+  claim result == ordinary_types_suffice(required_points, kinds)
+
   ordinary = kinds.filter(kind => not kind.is_record())
   required_facts.all(fact => ordinary.any(kind => kind.proves.has(fact)))
     and ordinary.sum(kind => kind.points_for(kind.max_counted else required_points))

@@ -30,7 +30,7 @@ pub spec fn Prospects.count_with(self, picks: [Offer], kind: Int) -> Int {
     + picks.count(offer => offer.kind == kind)
 }
 
-spec fn Prospects.worth(self, kind: Int, count: Int) -> Int {
+pub spec fn Prospects.worth(self, kind: Int, count: Int) -> Int {
   if 0 <= kind < @kinds.size { @kinds[kind].worth(count) } else { 0 }
 }
 

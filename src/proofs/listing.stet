@@ -1,0 +1,133 @@
+// There's always a set that needs no record, and it has its place in the list.
+part of alternatives
+
+spec fn has_record(orders: [Order]) -> Bool { orders.any(order => order.offer.gap is not none) }
+
+spec fn ordinary_offers(prospects: Prospects) -> [Offer] {
+  prospects.offers.filter(offer => offer.gap is none)
+}
+
+// Leaves out spare picks until there are none.
+spec fn trimmed(prospects: Prospects, picks: [Offer]) -> [Offer] {
+  claim is_within(result, picks)
+  claim if prospects.is_enough_with(picks) { prospects.is_just_enough(result) }
+  decreases picks.size
+
+  spare =
+    picks.first_where(offer => prospects.is_enough_with(one_fewer(picks, offer))) else return picks
+  trimmed(prospects, one_fewer(picks, spare))
+}
+
+spec fn plenty(prospects: Prospects, kind: Int) -> Int {
+  require 0 <= kind < prospects.kinds.size
+
+  if prospects.kinds[kind].proves.has(:name_change) { return 0 }
+  prospects.kinds[kind].max_counted else max(prospects.required_points, 1)
+}
+
+// As many documents as could help, of each ordinary type before this position.
+spec fn plenty_of_each(prospects: Prospects, kinds: Size) -> [Offer] {
+  require kinds <= prospects.kinds.size
+  decreases kinds
+
+  if kinds == 0 { return [] }
+  plenty_of_each(prospects, kinds - 1)
+    + repeated(Offer { kind: kinds - 1, gap: none }, plenty(prospects, kinds - 1))
+}
+
+proof fn plenty_is_counted(prospects: Prospects, kinds: Size) {
+  spec picks = plenty_of_each(prospects, kinds)
+
+  require kinds <= prospects.kinds.size
+
+  claim every offer in picks { offer.gap is none and prospects.is_on_offer(offer) }
+  claim every kind in 0..kinds {
+    picks.count(offer => offer.kind == kind) >= plenty(prospects, kind)
+  }
+
+  decreases kinds
+
+  if kinds > 0 { plenty_is_counted(prospects, kinds - 1) }
+}
+
+proof fn policy_can_be_met(
+  prospects: Prospects,
+  policy: Policy,
+  customer: Customer,
+  documents: [Document],
+) {
+  require prospects.is_survey_of(policy, customer, documents)
+  claim any goal: Picks { is_goal(prospects, ordinary_offers(prospects), goal) }
+
+  kinds = prospects.kinds
+  ordinary = ordinary_offers(prospects)
+  picks = plenty_of_each(prospects, kinds.size)
+  plenty_is_counted(prospects, kinds.size)
+  prove ordinary_types_suffice(policy.required_points, kinds)
+  prove every at, kind in kinds {
+    prospects.worth(at, prospects.count_with(picks, at))
+      >= if kind.proves.has(:name_change) {
+        0
+      } else {
+        kind.worth(kind.max_counted else policy.required_points)
+      }
+  }
+
+  prove prospects.points_with(picks) >= policy.required_points
+  prove every fact: Fact { not prospects.lacks(picks, fact) } by {
+    if kinds.find_where(kind => kind.proves.has(fact) and not kind.proves.has(:name_change))
+        is some(at) {
+      prove picks.count(offer => offer.kind == at) >= 1
+    }
+  }
+
+  prove is_askable(picks, ordinary)
+  askable_within(trimmed(prospects, picks), picks, ordinary)
+  prove is_goal(prospects, ordinary, Picks { offers: trimmed(prospects, picks) })
+}
+
+proof fn extra_set_comes_last(prospects: Prospects, found: [List<Order>], extra: [Order]) {
+  spec goal = Picks { offers: picks_of(extra) }
+
+  require every orders in found { is_tidy(orders) and has_record(orders) }
+  require every other: Picks {
+    if is_goal(prospects, prospects.offers, other) {
+      is_listed(found, other) or is_no_shorter(other, found)
+    }
+  }
+
+  require is_answer(prospects, ordinary_offers(prospects), extra)
+
+  claim is_answer(prospects, prospects.offers, extra)
+    and not has_record(extra)
+    and is_no_shorter(goal, found)
+
+  tidy_picks(extra)
+  prove every offer in goal.offers { offer.gap is none }
+  prove is_goal(prospects, prospects.offers, goal)
+  prove every orders in found { not is_same_picks(picks_of(orders), goal.offers) } by {
+    record_is_picked(orders, goal.offers)
+  }
+}
+
+proof fn record_is_picked(orders: [Order], picks: [Offer]) {
+  require is_tidy(orders)
+  claim if is_same_picks(picks_of(orders), picks) and has_record(orders) {
+    picks.any(offer => offer.gap is not none)
+  }
+
+  tidy_picks(orders)
+  if orders.first_where(order => order.offer.gap is not none) is some(order) {
+    prove picks_of(orders).count_of(order.offer) >= 1
+  }
+}
+
+proof fn same_length_and_records(prospects: Prospects, orders: [Order], alternative: Alternative) {
+  require is_answer(prospects, prospects.offers, orders), alternative.words(prospects, orders)
+  require every offer in prospects.offers { prospects.is_on_offer(offer) }
+  claim alternative.length() == picks_of(orders).size
+    and alternative.needs_record() == has_record(orders)
+
+  tidy_picks(orders)
+  prove every order in orders { prospects.is_on_offer(order.offer) }
+}
