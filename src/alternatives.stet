@@ -66,6 +66,54 @@ pub spec fn are_shortest_first(alternatives: [Alternative]) -> Bool {
   }
 }
 
+// Whether a customer could be asked for these: any documents in the current name, except that a
+// record has to close a gap, and a gap takes only one.
+pub spec fn could_be_asked_for(
+  policy: Policy,
+  customer: Customer,
+  gaps: [Gap],
+  extra: [Document],
+) -> Bool {
+  (every document in extra {
+    any kind in policy.document_types {
+      if kind.proves.has(:name_change) {
+        any gap in gaps { is_as_asked(customer, kind, gap.name, document) }
+      } else {
+        is_as_asked(customer, kind, none, document)
+      }
+    }
+  })
+    and every gap in gaps {
+      extra.count(document => document.former_name?.key == gap.name.key) <= 1
+    }
+}
+
+// Whether one of the alternatives is no longer than these, and needs a record only if they do.
+pub spec fn has_one_as_good(alternatives: [Alternative], extra: [Document]) -> Bool {
+  any alternative in alternatives {
+    alternative.length() <= extra.size
+      and (if alternative.needs_record() {
+        extra.any(document => document.former_name is not none)
+      })
+  }
+}
+
+// Whether no documents that would complete these ones beat all of the alternatives.
+pub spec fn are_unbeaten(
+  alternatives: [Alternative],
+  policy: Policy,
+  customer: Customer,
+  documents: [Document],
+  gaps: [Gap],
+) -> Bool {
+  every extra: List<Document> {
+    if could_be_asked_for(policy, customer, gaps, extra)
+        and establishes_identity(policy, customer, documents + extra) {
+      has_one_as_good(alternatives, extra)
+    }
+  }
+}
+
 // Returns up to `limit` alternatives, shortest first. The documents have to be usable ones.
 pub fn find_alternatives(
   policy: Policy,
@@ -77,6 +125,7 @@ pub fn find_alternatives(
 
   claim result.any(alternative => not alternative.needs_record())
   claim are_shortest_first(result) and result.size <= limit + 1
+  claim are_unbeaten(result, policy, customer, documents, find_gaps(policy, customer, documents))
 
   (prospects, start) = survey(policy, customer, documents)
   proof policy_can_be_met(prospects, policy, customer, documents)
@@ -93,6 +142,7 @@ pub fn find_alternatives(
     same_length_and_records(prospects, found[at], alternative)
   }
 
+  proof nothing_is_shorter(prospects, policy, customer, documents, found, alternatives)
   alternatives
 }
 
@@ -102,8 +152,12 @@ fn shortest_sets(prospects: Prospects, start: Tally, limit: Count) -> List<List<
   claim every orders in result { is_answer(prospects, prospects.offers, orders) }
   claim result.any(orders => not has_record(orders))
   claim is_shortest_first(result) and result.size <= limit + 1
+  claim every goal: Picks {
+    if is_goal(prospects, prospects.offers, goal) { matches_or_beats(result, goal) }
+  }
 
   found = search(prospects, start, prospects.offers, limit)
+  proof listed_goals_are_matched(prospects, found)
   if not found.all(orders => orders.any(order => order.offer.gap is not none)) { return found }
 
   // Papers in another name may be somebody else's, and then there's no record to bring.
@@ -112,6 +166,8 @@ fn shortest_sets(prospects: Prospects, start: Tally, limit: Count) -> List<List<
   without_record = search(prospects, start, ordinary, 1)
   prove without_record.size == 1
   proof extra_set_comes_last(prospects, found, without_record[0])
+  proof listed_goals_are_matched(prospects, without_record)
+  proof extra_set_matches_the_rest(prospects, found, without_record)
   found + without_record
 }
 

@@ -1,6 +1,6 @@
 // The library's entry point. It uses no files and no clock.
 import time { Date }
-import ./alternatives { Alternative, are_shortest_first, find_alternatives }
+import ./alternatives { Alternative, are_shortest_first, are_unbeaten, find_alternatives }
 import ./contradictions { Contradiction, find_contradictions, is_consistent }
 import ./documents {
   Application, Document, has_distinct_ids, is_among, is_repeat, is_same_paper, is_valid,
@@ -10,6 +10,7 @@ import ./evidence {
   Standing, establishes_identity, face_value, is_needed, is_standing, more_is_still_enough,
   no_points_count_twice, points_earned, select, weigh,
 }
+import ./gaps { find_gaps }
 import ./policy { Count, Policy }
 
 part proofs/checklist
@@ -36,6 +37,7 @@ pub fn decide(
   max_alternatives: Count = default_alternatives,
 ) -> Decision {
   spec presented = application.documents
+  spec in_hand = usable_documents(policy, presented, today)
 
   // Conflicting birth dates always send the case to a person, and only a contradiction does.
   claim if presented.any(
@@ -76,12 +78,7 @@ pub fn decide(
   }
 
   claim if result is :incomplete(shortfall) {
-    is_standing(
-      shortfall.standing,
-      policy,
-      application.customer,
-      usable_documents(policy, presented, today),
-    )
+    is_standing(shortfall.standing, policy, application.customer, in_hand)
   }
 
   // However the points are added up, no paper gives more than the policy says that it's worth.
@@ -93,11 +90,7 @@ pub fn decide(
 
   // Nobody who has enough is sent away for more.
   claim if result is :incomplete(_) {
-    not establishes_identity(
-      policy,
-      application.customer,
-      usable_documents(policy, presented, today),
-    )
+    not establishes_identity(policy, application.customer, in_hand)
   }
 
   // Nor is anybody who could have got through by showing just some of their papers.
@@ -113,11 +106,7 @@ pub fn decide(
   // Each listed set is enough, and has no document that the customer could do without.
   claim if result is :incomplete(shortfall) {
     every alternative in shortfall.alternatives {
-      alternative.is_just_enough(
-        policy,
-        application.customer,
-        usable_documents(policy, presented, today),
-      )
+      alternative.is_just_enough(policy, application.customer, in_hand)
     }
   }
 
@@ -126,6 +115,18 @@ pub fn decide(
     shortfall.alternatives.any(alternative => not alternative.needs_record())
       and are_shortest_first(shortfall.alternatives)
       and shortfall.alternatives.size <= max_alternatives + 1
+  }
+
+  // No set that could be asked for is shorter than the first, and none without a record is shorter
+  // than the first of those.
+  claim if result is :incomplete(shortfall) {
+    are_unbeaten(
+      shortfall.alternatives,
+      policy,
+      application.customer,
+      in_hand,
+      find_gaps(policy, application.customer, in_hand),
+    )
   }
 
   contradictions = find_contradictions(application, today)

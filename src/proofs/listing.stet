@@ -131,3 +131,57 @@ proof fn same_length_and_records(prospects: Prospects, orders: [Order], alternat
   tidy_picks(orders)
   prove every order in orders { prospects.is_on_offer(order.offer) }
 }
+
+spec fn matches_or_beats(found: [List<Order>], goal: Picks) -> Bool {
+  any orders in found {
+    picks_of(orders).size <= goal.offers.size
+      and (if has_record(orders) { goal.offers.any(offer => offer.gap is not none) })
+  }
+}
+
+proof fn listed_goals_are_matched(prospects: Prospects, found: [List<Order>]) {
+  require every orders in found { is_tidy(orders) }
+  claim every goal: Picks {
+    if is_listed(found, goal) { matches_or_beats(found, goal) }
+  } by {
+    if found.first_where(orders => is_same_picks(picks_of(orders), goal.offers)) is some(orders) {
+      order_is_ignored(prospects, picks_of(orders), goal.offers)
+      record_is_picked(orders, goal.offers)
+    }
+  }
+}
+
+// The sets that were found first match any goal with a record, and the extra one matches the rest.
+proof fn extra_set_matches_the_rest(
+  prospects: Prospects,
+  found: [List<Order>],
+  extra: [List<Order>],
+) {
+  require found.size >= 1, extra.size == 1, not has_record(extra[0])
+  require every goal: Picks {
+    if is_goal(prospects, prospects.offers, goal) {
+      matches_or_beats(found, goal) or is_no_shorter(goal, found)
+    }
+  }
+
+  require every goal: Picks {
+    if is_goal(prospects, ordinary_offers(prospects), goal) {
+      matches_or_beats(extra, goal) or is_no_shorter(goal, extra)
+    }
+  }
+
+  claim every goal: Picks {
+    if is_goal(prospects, prospects.offers, goal) { matches_or_beats(found + extra, goal) }
+  } by {
+    if goal.offers.all(offer => offer.gap is none) {
+      prove is_goal(prospects, ordinary_offers(prospects), goal)
+      prove matches_or_beats(extra, goal) by {
+        prove if is_no_shorter(goal, extra) { picks_of(extra[0]).size <= goal.offers.size }
+      }
+    } else {
+      prove matches_or_beats(found, goal) by {
+        prove if is_no_shorter(goal, found) { picks_of(found[0]).size <= goal.offers.size }
+      }
+    }
+  }
+}

@@ -75,3 +75,77 @@ proof fn answer_is_just_enough(
     }
   }
 }
+
+// The offer that a document meets, if it's one that could be asked for.
+spec fn offer_for(prospects: Prospects, document: Document) -> Offer {
+  Offer {
+    kind: prospects.kinds.find_where(kind => kind.name.key == document.kind.key) else 0,
+    gap: prospects.gaps.find_where(gap => document.former_name?.key == gap.name.key),
+  }
+}
+
+proof fn documents_make_picks(
+  prospects: Prospects,
+  policy: Policy,
+  customer: Customer,
+  documents: [Document],
+  extra: [Document],
+) {
+  spec picks = extra.map(document => offer_for(prospects, document))
+
+  require prospects.is_survey_of(policy, customer, documents)
+  require could_be_asked_for(policy, customer, prospects.gaps, extra)
+
+  claim prospects.all_stand_for(customer, picks, extra) and is_askable(picks, prospects.offers)
+
+  prove every document in extra {
+    prospects.stands_for(customer, offer_for(prospects, document), document)
+  }
+
+  prove every gap: Size { picks.count(offer => offer.gap == gap) <= 1 } by {
+    if gap < prospects.gaps.size {
+      prove picks.count(offer => offer.gap == gap)
+        <= extra.count(document => document.former_name?.key == prospects.gaps[gap].name.key)
+    }
+  }
+}
+
+proof fn nothing_is_shorter(
+  prospects: Prospects,
+  policy: Policy,
+  customer: Customer,
+  documents: [Document],
+  found: [List<Order>],
+  alternatives: [Alternative],
+) {
+  require prospects.is_survey_of(policy, customer, documents), alternatives.size == found.size
+  require every at, alternative in alternatives {
+    alternative.length() == picks_of(found[at]).size
+      and alternative.needs_record() == has_record(found[at])
+  }
+
+  require every goal: Picks {
+    if is_goal(prospects, prospects.offers, goal) { matches_or_beats(found, goal) }
+  }
+
+  claim are_unbeaten(alternatives, policy, customer, documents, prospects.gaps)
+
+  prove every extra: List<Document> {
+    if could_be_asked_for(policy, customer, prospects.gaps, extra)
+        and establishes_identity(policy, customer, documents + extra) {
+      has_one_as_good(alternatives, extra)
+    }
+  } by {
+    picks = extra.map(document => offer_for(prospects, document))
+    documents_make_picks(prospects, policy, customer, documents, extra)
+    picks_match_documents(prospects, policy, customer, documents, picks, extra)
+    goal = Picks { offers: trimmed(prospects, picks) }
+    askable_within(goal.offers, picks, prospects.offers)
+    within_counts(goal.offers, picks, 0)
+    prove is_goal(prospects, prospects.offers, goal)
+    prove matches_or_beats(found, goal)
+    prove if goal.offers.any(offer => offer.gap is not none) {
+      extra.any(document => document.former_name is not none)
+    }
+  }
+}
