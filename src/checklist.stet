@@ -146,3 +146,36 @@ pub fn decide(
   proof no_points_count_twice(policy, customer, documents)
   :accepted(Selection { documents, points })
 }
+
+// Rule 6 from the customer's side. Whoever comes back that day with the same papers and any listed
+// set is accepted, provided that the new papers are valid, have ids of their own, and weren't
+// issued before the customer's birth.
+pub proof fn second_visit_is_accepted(
+  policy: Policy,
+  first: Application,
+  second: Application,
+  today: Date,
+  max_alternatives: Count,
+  extra: [Document],
+) {
+  require decide(policy, first, today, max_alternatives) is :incomplete(shortfall)
+    and shortfall.alternatives.any(alternative => alternative.is_met_by(first.customer, extra))
+  require second.customer == first.customer, second.documents == first.documents + extra
+  require has_distinct_ids(extra)
+  require every document in extra {
+    is_valid(policy, document, today)
+      and document.issued >= first.customer.birth_date
+      and first.documents.all(earlier => earlier.id.key != document.id.key)
+  }
+
+  claim if decide(policy, second, today, max_alternatives) returns decision {
+    decision is :accepted(_)
+  }
+
+  few = usable_documents(policy, first.documents, today) + extra
+  prove every document in extra { document.birth_date == first.customer.birth_date }
+  still_consistent(policy, first, second, today, extra)
+  prove establishes_identity(policy, first.customer, few)
+  prove has_distinct_ids(few) and few.size <= second.documents.size
+  prove few.all(document => second.documents.has(document) and is_valid(policy, document, today))
+}

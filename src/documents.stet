@@ -96,7 +96,7 @@ pub spec fn has_distinct_ids(documents: [Document]) -> Bool {
 
 // Returns the valid documents, each of them once.
 pub fn usable_documents(policy: Policy, documents: [Document], today: Date) -> List<Document> {
-  claim has_distinct_ids(result)
+  claim has_distinct_ids(result) and result.size <= documents.size
   claim every document in result {
     documents.has(document) and is_valid(policy, document, today)
   }
