@@ -1,7 +1,8 @@
 // Explains what each entry contributed, so that staff can see why a paper didn't help.
 import time { Date }
-import ./chains { names_leading_to }
-import ./documents { Application, Document, Flaw, is_repeat, usable_documents }
+import ./chains { leads_to, names_leading_to }
+import ./documents { Application, Document, Flaw, is_repeat, is_valid, usable_documents }
+import ./evidence { face_value, shows }
 import ./policy { Fact, Policy }
 
 pub data Finding { document: Document, status: Status }
@@ -19,14 +20,57 @@ pub data Credit {
   has_other_address: Bool = false,
 }
 
+// Whether staff are told that the entry at this position counts only if it does, and for no more
+// than it's worth.
+spec fn is_truthful(
+  finding: Finding,
+  policy: Policy,
+  application: Application,
+  today: Date,
+  usable: [Document],
+  at: Int,
+) -> Bool {
+  document = finding.document
+  is_counted = (every before in 0..at {
+    application.documents.get(before)?.id.key != document.id.key
+  })
+    and is_valid(policy, document, today)
+    and leads_to(policy, usable, document.name.key, application.customer.name.key)
+
+  :counts(credit) = finding.status else return not is_counted
+  is_counted
+    and credit.points == (if credit.is_over_limit { 0 } else { face_value(policy, document) })
+    and every fact: Fact {
+      credit.facts.has(fact) == shows(policy, application.customer, document, fact)
+    }
+}
+
 // Returns one finding for each entry, in the same order.
 pub fn explain(policy: Policy, application: Application, today: Date) -> List<Finding> {
+  claim result.map(finding => finding.document) == application.documents
+  claim every at, finding in result {
+    is_truthful(
+      finding,
+      policy,
+      application,
+      today,
+      usable_documents(policy, application.documents, today),
+      at,
+    )
+  }
+
   customer = application.customer
   usable = usable_documents(policy, application.documents, today)
   names = names_leading_to(policy, usable, customer.name.key)
 
   var findings = List<Finding>(), counted = Map<Text, Int>()
   for at, document in application.documents {
+    invariant findings.size == at
+    invariant every i, finding in findings {
+      finding.document == application.documents[i]
+        and is_truthful(finding, policy, application, today, usable, i)
+    }
+
     status: Status = if is_repeat(application.documents, at) {
       :repeated
     } else if document.flaw(policy, today) is some(flaw) {
