@@ -109,3 +109,15 @@ test "a missing file is an error" with scenarios {
     expect run_command("gone -") == CommandResult { exit_code: 2, stderr }
   })
 }
+
+test "a bad option is an error, and never a decision" with scenarios {
+  (option, message) = each(
+    ("--alternatives 0", "--alternatives must be 1 to 1000000"),
+    ("--today 2027-02-30", "--today must be a date, such as 2026-01-02"),
+  )
+  stderr = "identity-checklist: {message} (see --help)\n"
+  with_tool(() => {
+    expect run_command("policy - {option}", input: accepted)
+      == CommandResult { exit_code: 2, stderr }
+  })
+}

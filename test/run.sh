@@ -61,3 +61,12 @@ for n in $(seq 300); do
   echo "{\"name\": \"T$n\", \"points\": $n, \"proves\": [\"name\", \"birth_date\", \"address\"], \"max_counted\": 1}"
 done | policy 1490 > many-types
 check 1 '  1. T300 + T299 + T298 + T297 + T296' many-types in
+
+if [ -w /dev/full ]; then
+  echo "A report that can't be written is an error, even for a customer who is accepted."
+  document C1 card N0 2020-01-01 | application > in
+  code=0
+  "$PROGRAM" one-point in > /dev/full 2> errors || code=$?
+  [ "$code" = 2 ]
+  grep -q 'the report was lost' errors
+fi
