@@ -7,9 +7,9 @@ import ./documents { Customer, Document }
 import ./evidence { establishes_identity }
 import ./gaps { Gap, find_gaps }
 import ./offers {
-  Offer, Prospects, Tally, gains_need_room, gains_shrink, is_as_asked, needed_is_useful,
-  one_supplies, is_same_picks, picks_match_documents, is_within, one_fewer, order_is_ignored,
-  picks_only_add, repeated, repeated_counts, survey, tally_decides, within_counts,
+  Offer, Prospects, Tally, gains_need_room, gains_shrink, is_as_asked, is_same_picks, is_within,
+  needed_is_useful, one_fewer, one_supplies, order_is_ignored, picks_match_documents, repeated,
+  repeated_counts, survey, tally_decides, within_counts,
 }
 import ./policy { Count, DocumentType, Fact, Policy, ordinary_types_suffice }
 import ./spelling { Phrase }
@@ -132,7 +132,6 @@ pub fn find_alternatives(
   found = shortest_sets(prospects, start, limit)
   alternatives =
     found.map(orders => Alternative { requests: orders.map(order => order.request(prospects)) })
-  prove every at, alternative in alternatives { alternative.words(prospects, found[at]) }
   prove every at, alternative in alternatives {
     alternative.is_just_enough(policy, customer, documents)
       and alternative.length() == picks_of(found[at]).size
@@ -162,9 +161,7 @@ fn shortest_sets(prospects: Prospects, start: Tally, limit: Count) -> List<List<
 
   // Papers in another name may be somebody else's, and then there's no record to bring.
   ordinary = prospects.offers.filter(offer => offer.gap is none)
-  prove ordinary == ordinary_offers(prospects)
   without_record = search(prospects, start, ordinary, 1)
-  prove without_record.size == 1
   proof extra_set_comes_last(prospects, found, without_record[0])
   proof listed_goals_are_matched(prospects, without_record)
   proof extra_set_matches_the_rest(prospects, found, without_record)
@@ -391,10 +388,6 @@ fn fewest_more(prospects: Prospects, tally: Tally, gains: [Gain]) -> Int? {
 
   var fewest = try fewest_for_points(prospects, tally, gains, tally.points_short)
   for fact in tally.missing_facts {
-    invariant every more: Picks {
-      if completes(prospects, tally.picks, gains, more) { fewest <= more.offers.size }
-    }
-
     proof some_gain_supplies(prospects, tally.picks, gains, fact)
     best = try gains.first_where(gain => gain.facts.has(fact))
     rest = fewest_for_points(prospects, tally, gains, tally.points_short - best.points)

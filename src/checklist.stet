@@ -3,8 +3,7 @@ import time { Date }
 import ./alternatives { Alternative, are_shortest_first, are_unbeaten, find_alternatives }
 import ./contradictions { Contradiction, find_contradictions, is_consistent }
 import ./documents {
-  Application, Document, has_distinct_ids, is_among, is_repeat, is_same_paper, is_valid,
-  usable_documents,
+  Application, Document, has_distinct_ids, is_repeat, is_same_paper, is_valid, usable_documents,
 }
 import ./evidence {
   Standing, establishes_identity, face_value, is_needed, is_standing, more_is_still_enough,
@@ -173,7 +172,6 @@ pub proof fn second_visit_is_accepted(
   }
 
   few = usable_documents(policy, first.documents, today) + extra
-  prove every document in extra { document.birth_date == first.customer.birth_date }
   still_consistent(policy, first, second, today, extra)
   prove establishes_identity(policy, first.customer, few)
   prove has_distinct_ids(few) and few.size <= second.documents.size

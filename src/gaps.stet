@@ -101,11 +101,6 @@ pub fn find_gaps(policy: Policy, customer: Customer, documents: [Document]) -> L
     ends.retain(((end, _)) => not sources.has(end.key))
     prove every end in ends { not leads_to(policy, documents, name.key, end.0.key) }
     prove every end in ends { not leads_to(policy, documents, end.0.key, name.key) }
-    prove every end in ends {
-      every other in ends {
-        if leads_to(policy, documents, end.0.key, other.0.key) { end.0.key == other.0.key }
-      }
-    }
 
     ends.push((name, sources))
   }

@@ -1,12 +1,8 @@
 // The documents that a customer could be asked for, and what each would add. The search for
 // alternatives tries many combinations, so this keeps a running tally and compares no text.
-import ./chains {
-  is_linked_by, links, leads_to, leads_to_with_more, leads_to_itself, names_leading_to,
-}
+import ./chains { leads_to, leads_to_with_more, links, names_leading_to }
 import ./documents { Customer, Document }
-import ./evidence {
-  establishes_identity, is_proved, linked_documents, points_earned, shows, type_points,
-}
+import ./evidence { establishes_identity, is_proved, linked_documents, points_earned, shows }
 import ./gaps { Gap, find_gaps, lists_its_documents }
 import ./policy { DocumentType, Fact, Policy, required_facts }
 import ./spelling { Phrase }
@@ -72,10 +68,6 @@ fn list_offers(kinds: [DocumentType], gaps: Size) -> List<Offer> {
 
   var offers = List<Offer>()
   for at, kind in kinds {
-    invariant every offer: Offer {
-      offers.has(offer) == (offer.kind < at and is_offered(kinds, gaps, offer))
-    }
-
     if kind.is_record() {
       for gap in 0..gaps {
         invariant every offer: Offer {
@@ -107,9 +99,6 @@ fn Tally.new(prospects: Prospects) -> Tally {
 
   for at, worth in prospects.presented {
     invariant tally.agrees(prospects) and tally.picks.size == 0
-    invariant every i, is_counted in tally.is_counted {
-      is_counted == (i < at and prospects.presented[i].is_linked)
-    }
 
     if worth.is_linked { tally.count_presented(prospects, at) }
   }

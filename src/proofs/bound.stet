@@ -86,8 +86,6 @@ proof fn one_goes_to_the_fact(
       others = one_fewer(more.offers, offer)
       order_is_ignored(prospects, (picks + others) + [offer], picks + more.offers)
       gains_shrink(prospects, picks, picks + others, offer)
-      askable_within(others, more.offers, more.offers)
-      prove prospects.gain(picks, offer) <= best
       prove earns(prospects, picks, gains, left, Picks { offers: others })
     }
   }
@@ -162,7 +160,6 @@ proof fn earning_is_as_good(prospects: Prospects, picks: [Offer], more: [Offer])
 
   if more.last() is some(last) {
     others = more[..more.size - 1]
-    prove picks + more == (picks + others) + [last]
     earning_is_as_good(prospects, picks, others)
     gains_shrink(prospects, picks, picks + others, last)
     if last.gap is none and 0 <= prospects.room(picks, last) <= others.count_of(last) {
@@ -212,13 +209,10 @@ proof fn greedy_keeps_up(
   claim greedy_reaches(prospects, picks, gains, at, left, budget)
   decreases gains.size - at
 
-  prove more.size > 0
   prove at < gains.size by { prove has_offer(gains, more[0]) }
 
   gain = gains[at]
-  prove every offer in more { prospects.gain(picks, offer) <= gain.points }
   sum_at_most(prospects, picks, more, gain.points)
-  prove gain.points > 0
   copies = taken(prospects, picks, gains, at, left)
   wanted = left.ceil_div(gain.points)
   prove wanted <= more.size - lead
@@ -237,10 +231,9 @@ proof fn greedy_keeps_up(
     prove gain_sum(prospects, picks, more)
       == gain_sum(prospects, picks, rivals) + gain_sum(prospects, picks, others)
     sum_at_most(prospects, picks, rivals, gain.points)
-    prove is_within(others, more)
-    askable_within(others, more, more)
     ahead = lead + copies - rivals.size
-    prove left - copies * gain.points > 0
+
+    // The rival still has to earn what's left, and to make up for each document that it's behind.
     prove gain_sum(prospects, picks, others) >= left - copies * gain.points + ahead * gain.points
     prove if at + 1 < gains.size { ahead * max(gains[at + 1].points, 0) <= ahead * gain.points }
     greedy_keeps_up(
@@ -253,8 +246,6 @@ proof fn greedy_keeps_up(
       ahead,
       budget - copies,
     )
-  } else {
-    prove copies == wanted and left - copies * gain.points <= 0
   }
 }
 

@@ -71,7 +71,6 @@ pub proof fn chains_are_kept(policy: Policy, few: [Document], many: [Document], 
     }
   } by {
     chain_is_kept(policy, few, many, name, target, length.records)
-    chain_leads(policy, many, name, target, length)
   }
 }
 
@@ -97,9 +96,7 @@ proof fn chain_is_kept(
 }
 
 pub proof fn leads_to_itself(policy: Policy, documents: [Document]) {
-  claim every name: Text { leads_to(policy, documents, name, name) } by {
-    chain_leads(policy, documents, name, name, Length { records: 0 })
-  }
+  claim every name: Text { leads_to(policy, documents, name, name) }
 }
 
 pub proof fn chains_join(
@@ -160,7 +157,6 @@ pub proof fn leads_to_with_more(
     == is_linked_by(policy, documents, extra, name, target)
 
   all = documents + extra
-  prove is_among(documents, all)
   chains_are_kept(policy, documents, all, target)
   prove every length: Length {
     if has_chain(policy, all, name, target, length.records) {
@@ -173,7 +169,6 @@ pub proof fn leads_to_with_more(
   if extra.find_where(record => links(policy, documents, record, name)) is some(at)
       and extra[at].former_name is some(former) {
     chains_are_kept(policy, documents, all, former.key)
-    leads_to_itself(policy, all)
     one_link_more(policy, all, documents.size + at, former.key, target)
     chains_join(policy, all, name, former.key, target)
   }
@@ -221,12 +216,7 @@ proof fn chain_with_more(
       if extra.first_where(record => links(policy, documents, record, next)) is some(record)
           and record.former_name is some(former) {
         one_link_more(policy, documents, at, name, former.key)
-        prove links(policy, documents, record, name)
-      } else {
-        one_link_more(policy, documents, at, name, target)
       }
-    } else {
-      prove links(policy, documents, extra[at - documents.size], name)
     }
   }
 }

@@ -26,12 +26,6 @@ proof fn at_most_face_value(policy: Policy, documents: [Document]) {
         kind => type_points(kind, documents),
         kind => type_points(kind, others),
       )
-    } else {
-      sum_same(
-        policy.document_types,
-        kind => type_points(kind, documents),
-        kind => type_points(kind, others),
-      )
     }
   }
 }

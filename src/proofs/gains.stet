@@ -41,7 +41,6 @@ pub proof fn gains_shrink(prospects: Prospects, few: [Offer], many: [Offer], off
 
   picks_only_add(prospects, few, many)
   picks_only_add(prospects, many, many + [offer])
-  within_counts(few, many, 0)
   prove every at in 0..prospects.presented.size {
     if prospects.is_counted(few, at) { prospects.is_counted(many, at) }
   }
@@ -53,8 +52,6 @@ pub proof fn gains_shrink(prospects: Prospects, few: [Offer], many: [Offer], off
         + prospects.worth(kind, prospects.count_with(many, kind))
   } by {
     counts_grow(prospects, few, offer, kind)
-    counts_grow(prospects, many, offer, kind)
-    prove prospects.added(many, offer, kind) <= prospects.added(few, offer, kind)
     worth_levels_off(
       prospects.kinds[kind],
       prospects.count_with(few, kind),
@@ -63,14 +60,6 @@ pub proof fn gains_shrink(prospects: Prospects, few: [Offer], many: [Offer], off
       prospects.added(many, offer, kind),
     )
   }
-
-  sum_le(
-    range_list(0, prospects.kinds.size),
-    kind => prospects.worth(kind, prospects.count_with(many + [offer], kind))
-      + prospects.worth(kind, prospects.count_with(few, kind)),
-    kind => prospects.worth(kind, prospects.count_with(few + [offer], kind))
-      + prospects.worth(kind, prospects.count_with(many, kind)),
-  )
 }
 
 proof fn worth_levels_off(
@@ -100,11 +89,7 @@ pub proof fn gains_need_room(prospects: Prospects, picks: [Offer], more: [Offer]
   claim prospects.gain(picks + more, offer) == 0
 
   all = picks + more
-  prove every at in 0..prospects.presented.size {
-    if prospects.is_counted(picks, at) { prospects.is_counted(all, at) }
-  }
 
-  prove more.count_of(offer) <= more.count(other => other.kind == offer.kind)
   prove prospects.count_with(all, offer.kind)
     >= prospects.count_with(picks, offer.kind) + more.count_of(offer)
   prove every kind in 0..prospects.kinds.size {
@@ -123,13 +108,7 @@ pub proof fn one_supplies(prospects: Prospects, picks: [Offer], more: [Offer], f
 
   if more.last() is some(last) {
     others = more[..more.size - 1]
-    prove picks + more == (picks + others) + [last]
-    if prospects.lacks(picks + others, fact) {
-      gains_shrink(prospects, picks, picks + others, last)
-      prove prospects.supplies(picks + others, last, fact)
-    } else {
-      one_supplies(prospects, picks, others, fact)
-    }
+    if not prospects.lacks(picks + others, fact) { one_supplies(prospects, picks, others, fact) }
   }
 }
 

@@ -110,8 +110,6 @@ proof fn first_is_shortest(prospects: Prospects, before: Frontier, first: Queued
       first.rank.0 <= goal.offers.size
     }
   }
-
-  permutation_has_same_items(after.plans.items() + [first], before.plans.items())
 }
 
 proof fn split_loses_nothing(plan: Plan, offer: Offer, no_more: Plan, one_more: Plan) {

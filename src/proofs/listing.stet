@@ -73,7 +73,6 @@ proof fn policy_can_be_met(
       }
   }
 
-  prove prospects.points_with(picks) >= policy.required_points
   prove every fact: Fact { not prospects.lacks(picks, fact) } by {
     if kinds.find_where(kind => kind.proves.has(fact) and not kind.proves.has(:name_change))
         is some(at) {
@@ -83,7 +82,6 @@ proof fn policy_can_be_met(
 
   prove is_askable(picks, ordinary)
   askable_within(trimmed(prospects, picks), picks, ordinary)
-  prove is_goal(prospects, ordinary, Picks { offers: trimmed(prospects, picks) })
 }
 
 proof fn extra_set_comes_last(prospects: Prospects, found: [List<Order>], extra: [Order]) {
@@ -102,7 +100,6 @@ proof fn extra_set_comes_last(prospects: Prospects, found: [List<Order>], extra:
     and not has_record(extra)
     and is_no_shorter(goal, found)
 
-  tidy_picks(extra)
   prove every offer in goal.offers { offer.gap is none }
   prove is_goal(prospects, prospects.offers, goal)
   prove every orders in found { not is_same_picks(picks_of(orders), goal.offers) } by {
@@ -114,11 +111,6 @@ proof fn record_is_picked(orders: [Order], picks: [Offer]) {
   require is_tidy(orders)
   claim if is_same_picks(picks_of(orders), picks) and has_record(orders) {
     picks.any(offer => offer.gap is not none)
-  }
-
-  tidy_picks(orders)
-  if orders.first_where(order => order.offer.gap is not none) is some(order) {
-    prove picks_of(orders).count_of(order.offer) >= 1
   }
 }
 
@@ -173,12 +165,7 @@ proof fn extra_set_matches_the_rest(
   claim every goal: Picks {
     if is_goal(prospects, prospects.offers, goal) { matches_or_beats(found + extra, goal) }
   } by {
-    if goal.offers.all(offer => offer.gap is none) {
-      prove is_goal(prospects, ordinary_offers(prospects), goal)
-      prove matches_or_beats(extra, goal) by {
-        prove if is_no_shorter(goal, extra) { picks_of(extra[0]).size <= goal.offers.size }
-      }
-    } else {
+    if goal.offers.any(offer => offer.gap is not none) {
       prove matches_or_beats(found, goal) by {
         prove if is_no_shorter(goal, found) { picks_of(found[0]).size <= goal.offers.size }
       }

@@ -77,7 +77,6 @@ pub proof fn within_counts(few: [Offer], many: [Offer], kind: Int) {
   decreases few.size
 
   if few.last() is some(last) {
-    prove few.count_of(last) <= many.count_of(last)
     within_counts(few[..few.size - 1], one_fewer(many, last), kind)
   }
 }
@@ -96,7 +95,6 @@ pub proof fn picks_only_add(prospects: Prospects, few: [Offer], many: [Offer]) {
 
   claim if prospects.is_enough_with(few) { prospects.is_enough_with(many) }
 
-  within_counts(few, many, 0)
   prove every at in 0..prospects.presented.size {
     if prospects.is_counted(few, at) { prospects.is_counted(many, at) }
   }
@@ -106,17 +104,6 @@ pub proof fn picks_only_add(prospects: Prospects, few: [Offer], many: [Offer]) {
   } by {
     within_counts(few, many, kind)
   }
-
-  prove every kind in 0..prospects.kinds.size {
-    prospects.worth(kind, prospects.count_with(few, kind))
-      <= prospects.worth(kind, prospects.count_with(many, kind))
-  }
-
-  sum_le(
-    range_list(0, prospects.kinds.size),
-    kind => prospects.worth(kind, prospects.count_with(few, kind)),
-    kind => prospects.worth(kind, prospects.count_with(many, kind)),
-  )
 }
 
 pub spec fn is_same_picks(a: [Offer], b: [Offer]) -> Bool {

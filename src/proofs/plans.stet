@@ -71,7 +71,6 @@ proof fn askable_within(few: [Offer], many: [Offer], offers: [Offer]) {
   require is_within(few, many), is_askable(many, offers)
   claim is_askable(few, offers)
 
-  within_counts(few, many, 0)
   prove every gap: Size { few.count(offer => offer.gap == gap) <= 1 } by {
     gap_counts(few, many, gap)
   }
@@ -82,10 +81,7 @@ proof fn gap_counts(few: [Offer], many: [Offer], gap: Size) {
   claim few.count(offer => offer.gap == gap) <= many.count(offer => offer.gap == gap)
   decreases few.size
 
-  if few.last() is some(last) {
-    prove few.count_of(last) <= many.count_of(last)
-    gap_counts(few[..few.size - 1], one_fewer(many, last), gap)
-  }
+  if few.last() is some(last) { gap_counts(few[..few.size - 1], one_fewer(many, last), gap) }
 }
 
 proof fn tidy_picks(orders: [Order]) {

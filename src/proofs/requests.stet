@@ -30,10 +30,6 @@ proof fn requests_follow_picks(requests: [Request], prospects: Prospects, orders
 
   if orders.size > 0 {
     requests_follow_picks(requests[..orders.size - 1], prospects, orders[..orders.size - 1])
-    last = requests[orders.size - 1]
-    prove wanted
-      == requests[..orders.size - 1].flat_map(request => repeated(request, request.copies))
-        + repeated(last, last.copies)
   }
 }
 
@@ -58,7 +54,6 @@ proof fn answer_is_just_enough(
       }
     }
   } by {
-    prove prospects.all_stand_for(customer, picks, extra)
     picks_match_documents(prospects, policy, customer, documents, picks, extra)
     prove every at in 0..extra.size {
       not establishes_identity(policy, customer, documents + extra.without(at))
@@ -142,7 +137,6 @@ proof fn nothing_is_shorter(
     goal = Picks { offers: trimmed(prospects, picks) }
     askable_within(goal.offers, picks, prospects.offers)
     within_counts(goal.offers, picks, 0)
-    prove is_goal(prospects, prospects.offers, goal)
     prove matches_or_beats(found, goal)
     prove if goal.offers.any(offer => offer.gap is not none) {
       extra.any(document => document.former_name is not none)

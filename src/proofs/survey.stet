@@ -129,8 +129,6 @@ proof fn same_documents_count(
   require prospects.all_stand_for(customer, picks, extra)
   claim prospects.counts_the_same(policy, customer, documents, picks, extra)
 
-  leads_to_itself(policy, documents + extra)
-  prove every document in extra { document.name.key == customer.name.key }
   prove every at, document in documents {
     prospects.is_counted(picks, at) == is_linked(policy, customer, documents + extra, document)
   } by {
@@ -161,10 +159,6 @@ proof fn same_points(
   prove every at, kind in policy.document_types {
     prospects.count_with(picks, at) == linked.count(document => document.kind.key == kind.name.key)
   } by {
-    prove every i, document in documents {
-      prospects.is_of_type(i, at) == (document.kind.key == kind.name.key)
-    }
-
     prove every i, document in extra {
       (picks[i].kind == at) == (document.kind.key == kind.name.key)
     }
@@ -175,16 +169,9 @@ proof fn same_points(
         document => is_linked(policy, customer, all, document)
           and document.kind.key == kind.name.key
       )
-    prove picks.count(offer => offer.kind == at) == extra.count(
-      document => is_linked(policy, customer, all, document) and document.kind.key == kind.name.key
-    )
     prove linked.count(document => document.kind.key == kind.name.key) == all.count(
       document => is_linked(policy, customer, all, document) and document.kind.key == kind.name.key
     )
-  }
-
-  prove every at, kind in policy.document_types {
-    prospects.worth(at, prospects.count_with(picks, at)) == type_points(kind, linked)
   }
 }
 
@@ -202,15 +189,6 @@ proof fn same_fact(
   require prospects.counts_the_same(policy, customer, documents, picks, extra), fact != :name_change
   claim prospects.lacks(picks, fact) != is_proved(policy, customer, documents + extra, fact)
 
-  all = documents + extra
-  prove every i, offer in picks {
-    prospects.offer_proves(offer, fact) == shows(policy, customer, extra[i], fact)
-  }
-
   prove picks.any(offer => prospects.offer_proves(offer, fact))
     == extra.any(document => shows(policy, customer, document, fact))
-  prove is_proved(policy, customer, all, fact) == all.any(
-    document => is_linked(policy, customer, all, document)
-      and shows(policy, customer, document, fact)
-  )
 }
