@@ -3,6 +3,9 @@
 // The search is best first. Each step picks one offer, and splits a plan in two: ask for one more
 // of it, or for no more of it. Plans are taken in order of a size that they can't come in under, so
 // the finished ones come out shortest first, and each comes out once.
+//
+// The claims speak of picks, which are offers with one entry for each copy. The terms that they use
+// are defined in src/proofs.
 import ./documents { Customer, Document }
 import ./evidence { establishes_identity }
 import ./gaps { Gap, find_gaps }
@@ -145,6 +148,7 @@ pub fn find_alternatives(
   alternatives
 }
 
+// Returns the shortest sets up to the limit, and one that needs no record if they all do.
 fn shortest_sets(prospects: Prospects, start: Tally, limit: Count) -> List<List<Order>> {
   proved require start.describes(prospects) and start.picks.size == 0
   proved require any goal: Picks { is_goal(prospects, ordinary_offers(prospects), goal) }
@@ -206,6 +210,7 @@ data Queued {
   rank: (Int, Int, Int),
 }
 
+// `offers` is all that this search may ask for.
 type Frontier { plans: Heap<Queued> = Heap(), added: Int = 0, offers: ProofOnly<List<Offer>> }
 
 fn comes_first(a: Queued, b: Queued) -> Bool { a.rank < b.rank }
@@ -229,12 +234,11 @@ fn Frontier.add(edit self, prospects: Prospects, take plan: Plan) {
     plan.open = gains.map(gain => gain.offer)
 
     // Missing facts are settled first, since they leave the fewest choices.
-    fact = plan.tally.missing_facts.first()
-    next = gains.first_where(gain => if fact is some(first) {
-      gain.facts.has(first)
+    next = if plan.tally.missing_facts.first() is some(fact) {
+      gains.first_where(gain => gain.facts.has(fact))?.offer
     } else {
-      true
-    })?.offer
+      gains.first()?.offer
+    }
   }
 
   @added += 1
@@ -311,6 +315,7 @@ fn has_spare(prospects: Prospects, start: Tally, orders: [Order]) -> Bool {
   false
 }
 
+// Whether the orders would be enough with one copy fewer of this one.
 fn is_enough_without(prospects: Prospects, start: Tally, orders: [Order], spare: Order) -> Bool {
   proved require start.describes(prospects) and start.picks.size == 0
   proved require is_tidy(orders) and orders.has(spare)
