@@ -9,6 +9,8 @@
   after the change that it records.
 - **Is a record that leads away from the customer's stated name a contradiction?** No, since people
   go back to an earlier name without papers. The record just doesn't count.
+- **Should a paper that's about to run out be replaced as well?** The sets to bring back are worked
+  out for today, so a customer who returns after one of their papers has run out may be short again.
 
 ## Rules that must always hold
 1. Nobody is accepted unless their documents establish name, birth date and address, and reach the
@@ -24,6 +26,8 @@
 ## Other rules
 - Names, addresses and type names match regardless of case, spacing, commas, full stops, hyphens and
   the shape of an apostrophe. Accents, initials, abbreviations and word order all matter.
+- A minus sign or a full-width hyphen, comma or full stop counts as the ordinary one. A backtick, a
+  lone acute accent or a prime counts as an apostrophe.
 - Ids match in the same way, and with no regard to spaces at all. Entries with one id are one paper,
   even if their types differ.
 - A case also goes to a person if two entries for one paper differ, if the customer's birth is in

@@ -80,21 +80,56 @@ pub fn next_step(policy_json: [u8], application_json: [u8], today: Date) -> Text
 `findings.explain` says what each document contributed, and `report.report` writes the text above.
 
 ## What's proved
-These hold for every policy, application and date for which `decide` returns:
+These hold for every policy, application, date and limit for which `decide` returns. The claims are
+at the top of `decide`, and the reasoning is in src/proofs.
+
+**Referring**
 - Conflicting birth dates, between two documents or with the customer's own, always send the case to
-  a person. So do impossible dates.
+  a person. So do impossible dates, and two entries with one id that differ in any detail. Nothing
+  else does.
+
+**Accepting**
 - The documents that a customer is accepted on were all presented, are of accepted types, have
   neither expired nor passed their age limit, and have different ids.
-- Those documents alone reach the required points, each counted once and within its type's limit,
-  and prove name, birth date and address. One in a former name counts only if an unbroken chain of
-  accepted records among them leads to the current name.
-- A customer whose valid documents are enough, taken all together, is never sent away for more.
+- Those documents alone reach the required points and prove name, birth date and address, and none
+  of them could be left out. One in a former name counts only if an unbroken chain of accepted
+  records among them leads to the current name.
+- Each document has one type and counts once, within that type's limit. An accepted set never earns
+  more than its papers are worth one by one.
+- A customer whose valid documents are enough, all together or in any selection, is never sent away
+  for more.
+- The points that `decide` gives, and the facts that it calls missing, are exactly right.
+
+**Asking for more**
+- At least one set is listed, and at least one needs no record of a change of name.
+- A customer who comes back that day with the same papers and any one listed set is accepted. The new
+  papers have to be as asked: valid, with ids of their own, not issued before the customer's birth,
+  and showing the current name, birth date and address.
+- No listed set has a document that the customer could do without.
+- The sets come shortest first, and nothing shorter than the first would do. Nor would any set
+  without a record that's shorter than the first such set. This compares sets in the current name,
+  with at most one record for each name at which the customer's records stop, and no other records.
+- Each paper in an unlinked name leads to one of those names, so none is overlooked.
+
+**Explaining**
+- `explain` says that an entry counts exactly when it's valid, linked and not a repeat. It gives the
+  facts that the entry proves, and its type's points unless it marks the entry as over the limit.
+
+The proofs start from values that have been read, and take as given which names, addresses and ids
+are the same. They end at the decision, before it's put into words. They don't show that `decide`
+finishes or never panics, and they say nothing of a later day, when a paper may have run out.
+
+## What's checked at run time
+Each policy is checked as it's read or built: its numbers are in range, no type is listed twice, and
+it can be met without records. The last two checks are proved to test just that.
 
 ## What's only tested
-- Against a slow model, on generated cases: each listed set is enough, has nothing to spare and comes
-  in order of size, and none is missed. The accepted set has none to spare, and the points that are
-  shown are right.
-- By examples: which spellings of a name, an address or an id are the same, whether two entries with
-  one id agree, reading the files, and the report.
+- Against a slow model, on generated cases with several spellings and age limits: the list has as
+  many sets as its limit allows, with none repeated or skipped, and the extra set is added only when
+  it's needed. The points of the entries in `explain` add up to the total.
+- On generated cases: which reason a referral gives.
+- By examples: which spellings of a name, an address or an id are the same, why a paper didn't count,
+  that the weakest documents are left out first, and that a record to a name that's already linked
+  does as well as the one that was asked for. So are reading the files, the report and the exit codes.
 - For size: 2,000 documents, a chain of 500 records and a policy of 300 types each take under a
   second. The search for the shortest sets is exact, so it has no proved limit on its time.
