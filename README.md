@@ -80,7 +80,7 @@ pub fn next_step(policy_json: [u8], application_json: [u8], today: Date) -> Text
 `findings.explain` says what each document contributed, and `report.report` writes the text above.
 
 ## What's proved
-These hold for every policy, application, date and limit for which `decide` returns. The claims are
+These hold for every policy, application, date and limit for which `decide` returns. Most claims are
 at the top of `decide`, and the reasoning is in src/proofs.
 
 **Referring**
@@ -109,7 +109,7 @@ at the top of `decide`, and the reasoning is in src/proofs.
 - The sets come shortest first, and nothing shorter than the first would do. Nor would any set
   without a record that's shorter than the first such set. This compares sets in the current name,
   with at most one record for each name at which the customer's records stop, and no other records.
-- Each paper in an unlinked name leads to one of those names, so none is overlooked.
+- Each valid paper in an unlinked name leads to one of those names, so none is overlooked.
 
 **Explaining**
 - `explain` says that an entry counts exactly when it's valid, linked and not a repeat. It gives the
