@@ -16,6 +16,20 @@ test "a document that's entered twice counts once" {
   expect decide_on(copy documents) is :incomplete(shortfall) and shortfall.standing.points == 95
 }
 
+test "a document counts once, however its id was typed the second time" {
+  // These have a slash, a sign, a scanner's separator, full-width forms and Arabic digits.
+  id = each(
+    "GAS/0912",
+    "#GAS-0912",
+    "GAS-0912\u{1d}",
+    "ＧＡＳー０９１２",
+    "GAS-\u{660}\u{669}\u{661}\u{662}",
+  )
+  bills = [paper("GAS-0912", "utility bill"), paper(id, "utility bill")]
+  expect decide_on([paper("P1", "passport"), bills[0], bills[1]]) is :incomplete(shortfall)
+    and shortfall.standing.points == 95
+}
+
 test "a conflicting birth date is referred, although the other documents are enough" {
   odd = Document { ..paper("L1", "library card"), birth_date: date("1981-05-17") }
   expect decide_on([paper("P1", "passport"), paper("D1", "driving licence"), odd])
