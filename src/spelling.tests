@@ -23,6 +23,45 @@ test "an id is the same however it's spaced" {
   expect DocumentId.read(id)?.key == "pa1234"
 }
 
+// Every character that Unicode has given a meaning.
+fn every_char() -> List<Char> {
+  var chars = List<Char>()
+  for code in 0..=0x10ffff {
+    char = Char.of(u32(code)) else continue
+    if unicode.category(char) is not :unassigned | :private_use { chars.push(char) }
+  }
+
+  chars
+}
+
+fn id_with(middle: Str) -> Text? { DocumentId.read("PA{middle}34")?.key }
+
+test "no punctuation, space or control character makes one paper into two" {
+  for char in every_char() {
+    label = unicode.category(char).label
+    if label[0] is 'P' | 'Z' | 'C' or (Int(char) < 128 and label[0] == 'S') {
+      expect (char, id_with("{char}")) == (char, id_with(""))
+    }
+  }
+}
+
+test "no other form of a letter or a digit makes one paper into two" {
+  for char in every_char() {
+    plain: Text = if unicode.digit_value(char) is some(digit) {
+      "{digit}"
+    } else {
+      unicode.nfkc("{char}")
+    }
+
+    expect (char, id_with("{char}")) == (char, id_with(plain))
+  }
+}
+
+test "papers whose ids differ in a letter or a digit are different" {
+  marks = "0123456789abcdefghijklmnopqrstuvwxyzβж中あ".char_list()
+  expect Set.of(marks.map(mark => id_with("{mark}")) + [id_with("")]).size == marks.size + 1
+}
+
 test "every shape of hyphen, comma and full stop is ignored, so that one paper isn't two" {
   mark = each("\u{2212}", "\u{fe63}", "\u{ff0d}", "\u{ff0c}", "\u{ff0e}", "\u{2010}", "\u{2015}")
   expect DocumentId.read("PA{mark}1234")?.key == "pa1234"
