@@ -28,8 +28,9 @@
   the shape of an apostrophe. Accents, initials, abbreviations and word order all matter.
 - A minus sign or a full-width hyphen, comma or full stop counts as the ordinary one. A backtick, a
   lone acute accent or a prime counts as an apostrophe.
-- Ids match in the same way, and with no regard to spaces at all. Entries with one id are one paper,
-  even if their types differ.
+- Only the letters and digits of an id count, whatever their case, width or accents, and a digit is
+  the same in any script. An id that has neither is refused. Entries with one id are one paper, even
+  if their types differ.
 - A case also goes to a person if two entries for one paper differ, if the customer's birth is in
   the future, or if a document was issued in the future or before that birth, or expires before its
   issue.

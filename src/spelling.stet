@@ -20,24 +20,45 @@ pub Phrase is Shown, FromText {
 
 pub fn Phrase.matches(self, other: Phrase) -> Bool { @key == other.key }
 
-// What tells one paper from another, such as its serial number. It's compared as a Phrase is,
-// except that the gaps between words don't count at all, so "PA 12-34" is the same as "pa1234".
+// What tells one paper from another, such as its serial number. Only its letters and digits count,
+// so "PA 12/34" is the same as "pa1234". This errs the other way from a Phrase: two papers that are
+// taken for one go to a person or count once, but one that's taken for two earns its points twice.
 pub type DocumentId { written: Text, pub readonly key: Text }
 
 pub DocumentId is Shown, FromText {
-  misfit = "must not be blank"
+  misfit = "must have a letter or a digit"
 
   fn text(self) -> Text { @written }
 
   fn read(text: Str) -> DocumentId? {
-    words = plain_words(text)
-    if words.is_empty() { return none }
-    DocumentId { written: unicode.trim(text), key: words.join("") }
+    key = letters_and_digits(text)
+    if key.is_empty() { return none }
+    DocumentId { written: unicode.trim(text), key }
   }
 }
 
+// Returns them in their plainest form: in lower case, of ordinary width, and without accents.
+fn letters_and_digits(text: Str) -> Text {
+  var kept = ""
+  for char in unicode.fold_full(unicode.nfkd(text)).chars {
+    if unicode.digit_value(char) is some(digit) {
+      kept.add_int(digit)
+    } else if is_letter_or_numeral(char) and not unicode.is_default_ignorable(char) {
+      kept.push_char(char)
+    }
+  }
+
+  kept
+}
+
+// Modifier letters are left out, since some of them are typed for a hyphen or an apostrophe.
+fn is_letter_or_numeral(char: Char) -> Bool {
+  unicode.category(char) is :uppercase_letter | :lowercase_letter | :titlecase_letter
+    | :other_letter | :letter_number | :other_number
+}
+
 fn plain_words(text: Str) -> List<Text> {
-  // Invisible characters come along with pasted text, and would make one paper look like two.
+  // Invisible characters come along with pasted text, and would make one name look like two.
   var visible = ""
   for char in text.chars {
     if not unicode.is_default_ignorable(char) { visible.push_char(plain_char(char)) }
