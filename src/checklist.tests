@@ -1,3 +1,4 @@
+import ./documents { Customer }
 import ./model { Papers, PolicySketch, build_application, model_is_enough, model_standing }
 import ./samples { ann, date, paper, phrase, sample_policy, today }
 
@@ -28,6 +29,16 @@ test "a document counts once, however its id was typed the second time" {
   bills = [paper("GAS-0912", "utility bill"), paper(id, "utility bill")]
   expect decide_on([paper("P1", "passport"), bills[0], bills[1]]) is :incomplete(shortfall)
     and shortfall.standing.points == 95
+}
+
+test "papers that print a Turkish name in capitals are the customer's own" {
+  (name, printed) = each(("Ayşe Yılmaz", "AYŞE YILMAZ"), ("Elif Çelik", "ELİF ÇELİK"))
+  application = Application {
+    customer: Customer { ..ann(), name: phrase(name) },
+    documents: [paper("P1", "passport", printed), paper("D1", "driving licence", printed)],
+  }
+
+  expect decide(sample_policy(), application, today()) is :accepted(_)
 }
 
 test "a conflicting birth date is referred, although the other documents are enough" {
