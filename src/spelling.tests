@@ -57,6 +57,17 @@ test "no other form of a letter or a digit makes one paper into two" {
   }
 }
 
+test "every letter matches itself in the other case, in a name and in an id" {
+  for char in every_char() {
+    if not unicode.is_letter(char) { continue }
+    letter = "{char}"
+    for other in [unicode.upper(letter), unicode.lower(letter), unicode.lower_simple(letter)] {
+      expect (char, Phrase.read("a{letter}a")?.key) == (char, Phrase.read("a{other}a")?.key)
+      expect (char, id_with(letter)) == (char, id_with(other))
+    }
+  }
+}
+
 test "papers whose ids differ in a letter or a digit are different" {
   marks = "0123456789abcdefghijklmnopqrstuvwxyzβж中あ".char_list()
   expect Set.of(marks.map(mark => id_with("{mark}")) + [id_with("")]).size == marks.size + 1
