@@ -26,6 +26,7 @@
 ## Other rules
 - Names, addresses and type names match regardless of case, spacing, commas, full stops, hyphens and
   the shape of an apostrophe. Accents, initials, abbreviations and word order all matter.
+- I, i and the Turkish İ and ı are one letter, so that Yılmaz matches YILMAZ.
 - A minus sign or a full-width hyphen, comma or full stop counts as the ordinary one. A backtick, a
   lone acute accent or a prime counts as an apostrophe.
 - Only the letters and digits of an id count, whatever their case, width or accents, and a digit is

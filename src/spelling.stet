@@ -40,7 +40,7 @@ pub DocumentId is Shown, FromText {
 // Returns them in their plainest form: in lower case, of ordinary width, and without accents.
 fn letters_and_digits(text: Str) -> Text {
   var kept = ""
-  for char in unicode.fold_full(unicode.nfkd(text)).chars {
+  for char in unicode.nfd(without_case(unicode.nfkc(text))).chars {
     if unicode.digit_value(char) is some(digit) {
       kept.add_int(digit)
     } else if is_letter_or_numeral(char) and not unicode.is_default_ignorable(char) {
@@ -61,11 +61,18 @@ fn plain_words(text: Str) -> List<Text> {
   // Invisible characters come along with pasted text, and would make one name look like two.
   var visible = ""
   for char in text.chars {
-    if not unicode.is_default_ignorable(char) { visible.push_char(plain_char(char)) }
+    if not unicode.is_default_ignorable(char) { visible.push_char(char) }
   }
 
-  key = unicode.name_key(visible)
+  var key = ""
+  for char in without_case(visible).chars { key.push_char(plain_char(char)) }
   unicode.words(key).map(word => copy word)
+}
+
+// Turkish pairs I with ı and İ with i, and other languages pair I with i. Nothing says which
+// language a name is in, so all four are one letter.
+fn without_case(text: Str) -> Text {
+  unicode.name_key(text).replace("ı", "i").replace("i\u{307}", "i")
 }
 
 fn plain_char(char: Char) -> Char {

@@ -18,8 +18,8 @@ test "nothing else is guessed" {
   expect not do_match("1/23 High St", "12/3 High St")
 }
 
-test "an id is the same however it's spaced" {
-  id = each("PA1234", "pa 12-34", " P.A. 1234", "PA\u{200b}1234")
+test "an id is the same however it's spaced or accented" {
+  id = each("PA1234", "pa 12-34", " P.A. 1234", "PA\u{200b}1234", "PÁ1234")
   expect DocumentId.read(id)?.key == "pa1234"
 }
 
