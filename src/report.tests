@@ -70,3 +70,22 @@ test "a request gives its number, its age limit, and whether it's on top of what
   expect request_text(Request { kind, copies, former_name: none }, ann(), findings)
     == "{words} (at most 90 days old)"
 }
+
+test "a paper that's relied on isn't shown as earning nothing" {
+  documents: List<Document> = [
+    paper("P1", "passport"),
+    Document { ..paper("D1", "driving licence"), address: phrase("9 Old Rd") },
+    paper("D2", "driving licence"),
+  ]
+  expect report_on(documents) == """
+    ACCEPTED with 110 of 100 points. Rely on:
+      passport P1
+      driving licence D2
+
+    Presented:
+      passport P1: 70 points; proves name, birth date
+      driving licence D1: 0 points; over the limit for its type; proves name, birth date; shows another address
+      driving licence D2: 40 points; proves name, birth date, address
+
+    """
+}
