@@ -1,3 +1,4 @@
+import ./checklist { decide }
 import ./model { Papers, PolicySketch, build_application, model_standing }
 import ./samples { ann, date, paper, phrase, sample_policy, today }
 
@@ -20,11 +21,26 @@ test "each entry is explained" {
   expect findings.map(finding => finding.status) == expected
 }
 
+fn points_shown(findings: [Finding]) -> Int {
+  findings.sum(finding => if finding.status is :counts(credit) { credit.points } else { 0 })
+}
+
 test "the points of the entries add up to the total" (sketch: PolicySketch, papers: Papers) {
   policy = sketch.build()
   application = build_application(papers)
   findings = explain(policy, application, today())
   expect findings.map(finding => finding.document) == application.documents
-  expect findings.sum(finding => if finding.status is :counts(credit) { credit.points } else { 0 })
-    == model_standing(policy, application.documents).0
+  expect points_shown(findings) == model_standing(policy, application.documents).0
+}
+
+test "the points of the papers that are relied on add up to those that were accepted" (
+  sketch: PolicySketch,
+  papers: Papers,
+) {
+  policy = sketch.build()
+  application = build_application(papers)
+  :accepted(selection) = decide(policy, application, today()) else return
+  relied_on = explain(policy, application, today())
+    .filter(finding => selection.documents.has(finding.document))
+  expect points_shown(relied_on) == selection.points
 }
