@@ -42,6 +42,7 @@
 - A document proves a birth date or an address only if it shows the customer's.
 - A record of a change of name has to be valid like any document, and earns its type's points.
 - A document past its type's `max_counted` earns no points, but still proves facts and links names.
+  The points go first to the documents that are relied on, and then to those that were entered first.
 - The accepted set is found by leaving out the weakest documents first. It has none to spare, but
   may not be the smallest there is.
 - A record is asked for only from a name at which the customer's records stop, and is counted as one

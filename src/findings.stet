@@ -1,9 +1,10 @@
 // Explains what each entry contributed, so that staff can see why a paper didn't help.
 import time { Date }
 import ./chains { leads_to, names_leading_to }
+import ./checklist { Decision }
 import ./documents { Application, Document, Flaw, is_repeat, is_valid, usable_documents }
 import ./evidence { face_value, shows }
-import ./policy { Fact, Policy }
+import ./policy { DocumentType, Fact, Policy }
 
 pub data Finding { document: Document, status: Status }
 
@@ -16,7 +17,7 @@ pub type Status =
 pub data Credit {
   points: Int,
   facts: List<Fact>,
-  is_over_limit: Bool = false,  // Earlier documents took all the points that its type can give.
+  is_over_limit: Bool = false,  // Other documents took all the points that its type can give.
   has_other_address: Bool = false,
 }
 
@@ -45,8 +46,14 @@ spec fn is_truthful(
     }
 }
 
-// Returns one finding for each entry, in the same order.
-pub fn explain(policy: Policy, application: Application, today: Date) -> List<Finding> {
+// Returns one finding for each entry, in the same order. The decision is what `decide` gave for
+// them.
+pub fn explain(
+  policy: Policy,
+  application: Application,
+  today: Date,
+  decision: Decision,
+) -> List<Finding> {
   claim result.map(finding => finding.document) == application.documents
   claim every at, finding in result {
     is_truthful(
@@ -63,7 +70,14 @@ pub fn explain(policy: Policy, application: Application, today: Date) -> List<Fi
   usable = usable_documents(policy, application.documents, today)
   names = names_leading_to(policy, usable, customer.name.key)
 
-  var findings = List<Finding>(), counted = Map<Text, Int>()
+  // A type's points go first to the papers that are relied on, and then to the earliest.
+  in_turn = usable
+    .filter(document => names.has(document.name.key))
+    .sorted_by(
+      document => not (decision is :accepted(selection) and selection.documents.has(document))
+    )
+
+  var findings = List<Finding>()
   for at, document in application.documents {
     invariant findings.size == at
     invariant every i, finding in findings {
@@ -79,9 +93,7 @@ pub fn explain(policy: Policy, application: Application, today: Date) -> List<Fi
       :name_not_linked
     } else {
       kind = policy.find_type(document.kind) else panic("a valid document has an accepted type")
-      edit count = counted.get_or_insert(kind.name.key, 0)
-      count += 1
-      is_over_limit = kind.max_counted is some(most) and count > most
+      is_over_limit = comes_too_late(kind, document, in_turn)
       :counts(Credit {
         points: if is_over_limit { 0 } else { kind.points },
         facts: Fact.all.filter(fact => document.proves(fact, policy, customer)),
@@ -95,4 +107,11 @@ pub fn explain(policy: Policy, application: Application, today: Date) -> List<Fi
   }
 
   findings
+}
+
+// Whether the documents that are ahead of this one take all the points that its type can give.
+fn comes_too_late(kind: DocumentType, document: Document, in_turn: [Document]) -> Bool {
+  most = kind.max_counted else return false
+  turn = in_turn.find(document) else panic("each document that counts has a turn")
+  in_turn[..turn].count(ahead => ahead.kind.matches(kind.name)) >= most
 }

@@ -2,6 +2,10 @@ import ./checklist { decide }
 import ./model { Papers, PolicySketch, build_application, model_standing }
 import ./samples { ann, date, paper, phrase, sample_policy, today }
 
+fn findings_for(policy: Policy, application: Application) -> List<Finding> {
+  explain(policy, application, today(), decide(policy, application, today()))
+}
+
 test "each entry is explained" {
   documents: List<Document> = [
     Document { ..paper("D1", "driving licence"), address: phrase("9 Old Rd") },
@@ -10,7 +14,7 @@ test "each entry is explained" {
     Document { ..paper("P1", "passport"), expires: date("2026-12-31") },
     paper("B1", "birth certificate", "Ann Smith"),
   ]
-  findings = explain(sample_policy(), Application { customer: ann(), documents }, today())
+  findings = findings_for(sample_policy(), Application { customer: ann(), documents })
   expected: List<Status> = [
     :counts(Credit { points: 40, facts: [:name, :birth_date], has_other_address: true }),
     :counts(Credit { points: 0, facts: [:name, :birth_date, :address], is_over_limit: true }),
@@ -28,7 +32,7 @@ fn points_shown(findings: [Finding]) -> Int {
 test "the points of the entries add up to the total" (sketch: PolicySketch, papers: Papers) {
   policy = sketch.build()
   application = build_application(papers)
-  findings = explain(policy, application, today())
+  findings = findings_for(policy, application)
   expect findings.map(finding => finding.document) == application.documents
   expect points_shown(findings) == model_standing(policy, application.documents).0
 }
@@ -40,7 +44,7 @@ test "the points of the papers that are relied on add up to those that were acce
   policy = sketch.build()
   application = build_application(papers)
   :accepted(selection) = decide(policy, application, today()) else return
-  relied_on = explain(policy, application, today())
-    .filter(finding => selection.documents.has(finding.document))
+  relied_on =
+    findings_for(policy, application).filter(finding => selection.documents.has(finding.document))
   expect points_shown(relied_on) == selection.points
 }

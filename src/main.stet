@@ -53,7 +53,7 @@ fn run(options: Options) -> u8 {
   today = options.today else local_date()
 
   decision = decide(policy, application, today, options.alternatives)
-  findings = explain(policy, application, today)
+  findings = explain(policy, application, today, decision)
   io.write_stdout(report(policy, application.customer, decision, findings))
   exit_code(decision)
 }

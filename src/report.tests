@@ -6,12 +6,8 @@ import ./samples { ann, date, paper, phrase, sample_policy, today }
 fn report_on(documents: List<Document>, customer: Customer = ann()) -> Text {
   policy = sample_policy()
   application = Application { customer, documents }
-  report(
-    policy,
-    customer,
-    decide(policy, application, today(), 3),
-    explain(policy, application, today()),
-  )
+  decision = decide(policy, application, today(), 3)
+  report(policy, customer, decision, explain(policy, application, today(), decision))
 }
 
 test "a referral gives every reason, and no points" {
