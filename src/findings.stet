@@ -3,7 +3,7 @@ import time { Date }
 import ./chains { leads_to, names_leading_to }
 import ./checklist { Decision }
 import ./documents { Application, Document, Flaw, is_repeat, is_valid, usable_documents }
-import ./evidence { face_value, shows }
+import ./evidence { face_value, linked_documents, shows }
 import ./policy { DocumentType, Fact, Policy }
 
 pub data Finding { document: Document, status: Status }
@@ -21,8 +21,15 @@ pub data Credit {
   has_other_address: Bool = false,
 }
 
-// Whether staff are told that the entry at this position counts only if it does, and for no more
-// than it's worth.
+// Whether more of these documents are of this one's type than can earn points.
+spec fn exceeds_limit(policy: Policy, document: Document, counted: [Document]) -> Bool {
+  policy.find_type(document.kind) is some(kind)
+    and kind.max_counted is some(most)
+    and counted.count(other => other.kind.key == kind.name.key) > most
+}
+
+// Whether staff are told that the entry at this position counts only if it does, for no more than
+// it's worth, and for less only if its type is over its limit.
 spec fn is_truthful(
   finding: Finding,
   policy: Policy,
@@ -41,6 +48,11 @@ spec fn is_truthful(
   :counts(credit) = finding.status else return not is_counted
   is_counted
     and credit.points == (if credit.is_over_limit { 0 } else { face_value(policy, document) })
+    and (if credit.is_over_limit {
+      exceeds_limit(policy, document, linked_documents(policy, application.customer, usable))
+    })
+    and credit.has_other_address
+      == (document.address is some(address) and address.key != application.customer.address.key)
     and every fact: Fact {
       credit.facts.has(fact) == shows(policy, application.customer, document, fact)
     }
