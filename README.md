@@ -103,8 +103,9 @@ at the top of `decide`, and the reasoning is in src/proofs.
 **Asking for more**
 - At least one set is listed, and at least one needs no record of a change of name.
 - A customer who comes back that day with the same papers and any one listed set is accepted. The new
-  papers have to be as asked: valid, with ids of their own, not issued before the customer's birth,
-  and showing the current name, birth date and address.
+  papers have to be as asked: valid, in the current name, with ids of their own, and showing the
+  birth date or address that their type proves. They mustn't be older than the customer, or show
+  another birth date.
 - No listed set has a document that the customer could do without.
 - The sets come shortest first, and nothing shorter than the first would do. Nor would any set
   without a record that's shorter than the first such set. This compares sets in the current name,
@@ -113,7 +114,8 @@ at the top of `decide`, and the reasoning is in src/proofs.
 
 **Explaining**
 - `explain` says that an entry counts exactly when it's valid, linked and not a repeat. It gives the
-  facts that the entry proves, and its type's points unless it marks the entry as over the limit.
+  facts that the entry proves, and its type's points unless it marks the entry as over the limit. It
+  does that only if more papers of the type count than the limit allows.
 
 The proofs start from values that have been read, and take as given which names, addresses and ids
 are the same. They end at the decision, before it's put into words. They don't show that `decide`

@@ -168,15 +168,27 @@ test "a decision lists the shortest sets up to its limit, and one that needs no 
   }
 }
 
+// Leaves off what the document's type doesn't prove, as a real bill leaves off the birth date.
+fn made_bare(policy: Policy, document: Document) -> Document {
+  kind = policy.find_type(document.kind) else panic("it was asked for")
+  Document {
+    ..document,
+    birth_date: if kind.proves.has(:birth_date) { document.birth_date } else { none },
+    address: if kind.proves.has(:address) { document.address } else { none },
+  }
+}
+
 test "a customer who comes back with a listed set is accepted, and all of it is relied on" (
   sketch: PolicySketch,
   papers: Papers,
+  are_bare: Bool,
 ) {
   policy = sketch.build()
   application = build_application(papers)
   :incomplete(shortfall) = decide(policy, application, today()) else return
   for way in shortfall.alternatives {
-    extra = way.brought()
+    extra =
+      way.brought().map(document => if are_bare { made_bare(policy, document) } else { document })
     second_visit = Application { ..application, documents: application.documents + extra }
     expect decide(policy, second_visit, today()) is :accepted(selection)
       and extra.all(document => selection.documents.has(document))

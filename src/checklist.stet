@@ -147,8 +147,8 @@ pub fn decide(
 }
 
 // Rule 6 from the customer's side. Whoever comes back that day with the same papers and any listed
-// set is accepted, provided that the new papers are valid, have ids of their own, and weren't
-// issued before the customer's birth.
+// set is accepted, provided that the new papers are valid, have ids of their own, weren't
+// issued before the customer's birth, and show no other birth date.
 pub proof fn second_visit_is_accepted(
   policy: Policy,
   first: Application,
@@ -164,6 +164,7 @@ pub proof fn second_visit_is_accepted(
   require every document in extra {
     is_valid(policy, document, today)
       and document.issued >= first.customer.birth_date
+      and (document.birth_date is none or document.birth_date == first.customer.birth_date)
       and first.documents.all(earlier => earlier.id.key != document.id.key)
   }
 

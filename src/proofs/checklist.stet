@@ -50,7 +50,7 @@ proof fn still_consistent(
   require every document in extra {
     is_valid(policy, document, today)
       and document.issued >= first.customer.birth_date
-      and document.birth_date == first.customer.birth_date
+      and (document.birth_date is none or document.birth_date == first.customer.birth_date)
       and first.documents.all(earlier => earlier.id.key != document.id.key)
   }
 

@@ -1,7 +1,8 @@
 // Picks add up to just what the real documents that they stand for would.
 part of offers
 
-// Whether this is a document of the given type, which shows the customer's current details.
+// Whether this is a document of the given type in the current name, which shows the customer's own
+// details for whatever that type proves. A bill needn't show a birth date.
 pub spec fn is_as_asked(
   customer: Customer,
   kind: DocumentType,
@@ -11,8 +12,8 @@ pub spec fn is_as_asked(
   document.kind.key == kind.name.key
     and document.name.key == customer.name.key
     and document.former_name?.key == former_name?.key
-    and document.birth_date == customer.birth_date
-    and document.address?.key == customer.address.key
+    and (if kind.proves.has(:birth_date) { document.birth_date == customer.birth_date })
+    and (if kind.proves.has(:address) { document.address?.key == customer.address.key })
 }
 
 // A record is on offer for each gap, and any other type just once.
