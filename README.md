@@ -106,6 +106,8 @@ at the top of `decide`, and the reasoning is in src/proofs.
   papers have to be as asked: valid, in the current name, with ids of their own, and showing the
   birth date or address that their type proves. They mustn't be older than the customer, or show
   another birth date.
+- Only the policy's own types are asked for, and a record always comes with the name that it has to
+  link.
 - No listed set has a document that the customer could do without.
 - The sets come shortest first, and nothing shorter than the first would do. Nor would any set
   without a record that's shorter than the first such set. This compares sets in the current name,

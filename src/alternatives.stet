@@ -26,6 +26,14 @@ pub data Request {
   former_name: Phrase?,  // For a record, the name that it has to link to the current one.
 }
 
+// Whether it asks for one of the policy's own types, and names a former name just if that's a
+// record.
+pub spec fn Request.follows(self, policy: Policy) -> Bool {
+  policy.document_types.has(@kind)
+    and @kind.proves.has(:name_change) == (@former_name is not none)
+    and @copies >= 1
+}
+
 // Requests that are enough together, and none of which could be left out.
 pub data Alternative { requests: List<Request> }
 
@@ -125,6 +133,7 @@ pub fn find_alternatives(
   limit: Count,
 ) -> List<Alternative> {
   claim every alternative in result { alternative.is_just_enough(policy, customer, documents) }
+  claim every alternative in result { alternative.requests.all(request => request.follows(policy)) }
 
   claim result.any(alternative => not alternative.needs_record())
   claim are_shortest_first(result) and result.size <= limit + 1
@@ -137,10 +146,12 @@ pub fn find_alternatives(
     found.map(orders => Alternative { requests: orders.map(order => order.request(prospects)) })
   prove every at, alternative in alternatives {
     alternative.is_just_enough(policy, customer, documents)
+      and alternative.requests.all(request => request.follows(policy))
       and alternative.length() == picks_of(found[at]).size
       and alternative.needs_record() == has_record(found[at])
   } by {
     answer_is_just_enough(prospects, policy, customer, documents, found[at], alternative)
+    answer_follows_policy(prospects, policy, found[at], alternative)
     same_length_and_records(prospects, found[at], alternative)
   }
 

@@ -109,6 +109,13 @@ pub fn decide(
     }
   }
 
+  // Nobody is sent for a type that the policy doesn't list, or told another age limit for it.
+  claim if result is :incomplete(shortfall) {
+    every alternative in shortfall.alternatives {
+      alternative.requests.all(request => request.follows(policy))
+    }
+  }
+
   // There's always a set, and one that needs no record, in case those papers are somebody else's.
   claim if result is :incomplete(shortfall) {
     shortfall.alternatives.any(alternative => not alternative.needs_record())

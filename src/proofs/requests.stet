@@ -71,6 +71,21 @@ proof fn answer_is_just_enough(
   }
 }
 
+proof fn answer_follows_policy(
+  prospects: Prospects,
+  policy: Policy,
+  orders: [Order],
+  alternative: Alternative,
+) {
+  require prospects.kinds == policy.document_types
+  require every offer in prospects.offers { prospects.is_on_offer(offer) }
+  require is_answer(prospects, prospects.offers, orders), alternative.words(prospects, orders)
+  claim alternative.requests.all(request => request.follows(policy))
+
+  tidy_picks(orders)
+  prove every order in orders { prospects.is_on_offer(order.offer) }
+}
+
 // The offer that a document meets, if it's one that could be asked for.
 spec fn offer_for(prospects: Prospects, document: Document) -> Offer {
   Offer {
