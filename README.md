@@ -57,14 +57,13 @@ document has:
 - `former_name`, if it records a change of name. Its `name` is then the new one.
 
 ## The library
-The modules in src/, apart from main.stet, use no files and no clock. From a module beside them:
+It uses no files and no clock. Add it to a project with `stet add DIR acme/identity_checklist`, where
+DIR is this folder and the scope is your own. identity_checklist.stet lists all that it offers.
 
 ```stet
 import json
 import time { Date }
-import ./checklist { decide }
-import ./documents { Application }
-import ./policy { Policy }
+import acme/identity_checklist { Application, Policy, decide }
 
 pub fn next_step(policy_json: [u8], application_json: [u8], today: Date) -> Text {
   policy = json.decode_strict<Policy>(policy_json)
@@ -77,11 +76,11 @@ pub fn next_step(policy_json: [u8], application_json: [u8], today: Date) -> Text
 }
 ```
 
-`findings.explain` says what each document contributed, and `report.report` writes the text above.
+Given the decision, `explain` says what each document contributed, and `report` writes the text above.
 
 ## What's proved
 These hold for every policy, application, date and limit for which `decide` returns. Most claims are
-at the top of `decide`, and the reasoning is in src/proofs.
+at the top of `decide` in src/checklist.stet, and the reasoning is in src/proofs.
 
 **Referring**
 - Conflicting birth dates, between two documents or with the customer's own, always send the case to

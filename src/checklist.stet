@@ -1,4 +1,4 @@
-// The library's entry point. It uses no files and no clock.
+// Makes the decision. It uses no files and no clock.
 import time { Date }
 import ./alternatives { Alternative, are_shortest_first, are_unbeaten, find_alternatives }
 import ./contradictions { Contradiction, find_contradictions, is_consistent }

@@ -1,15 +1,13 @@
 // identity-checklist POLICY APPLICATION [--today DATE] [--alternatives N]
 import cli
+import identity_checklist {
+  Application, Count, Decision, Policy, decide, default_alternatives, report,
+}
 import io
 import json { Json }
 import system
 import time { Date }
 import zone
-import ./checklist { Decision, decide, default_alternatives }
-import ./documents { Application }
-import ./findings { explain }
-import ./policy { Count, Policy }
-import ./report { report }
 
 // Decides whether a customer's documents establish name, birth date and address. Exits with 0 if
 // they do, 1 if more are needed, 2 for an error, and 3 if a person has to decide.
@@ -53,8 +51,7 @@ fn run(options: Options) -> u8 {
   today = options.today else local_date()
 
   decision = decide(policy, application, today, options.alternatives)
-  findings = explain(policy, application, today, decision)
-  io.write_stdout(report(policy, application.customer, decision, findings))
+  io.write_stdout(report(policy, application, today, decision))
   exit_code(decision)
 }
 

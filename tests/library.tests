@@ -1,0 +1,20 @@
+// These tests see only what another project would.
+import identity_checklist { Application, Policy, decide, explain, report }
+import json
+import time { Date }
+
+const policy_json: [u8] = embed "../examples/policy.json"
+const broken_chain: [u8] = embed "../examples/broken-chain.json"
+
+test "a caller can decide a case, look inside the answer and print it" {
+  policy = json.decode_strict<Policy>(policy_json)
+  application = json.decode_strict<Application>(broken_chain)
+  today = Date.read("2027-01-06") else panic("that's a date")
+
+  decision = decide(policy, application, today, 2)
+  expect decision is :incomplete(shortfall)
+    and shortfall.alternatives.map(way => "{way.requests[0].kind.name}")
+      == ["marriage certificate", "deed poll", "passport"]
+  expect explain(policy, application, today, decision)[3].status == :invalid(:too_old)
+  expect report(policy, application, today, decision).starts_with("NOT ENOUGH with 25 of 100")
+}
