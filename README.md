@@ -43,15 +43,15 @@ Both files are JSON, and a field that isn't listed here is refused. Dates are li
 **A policy** has `required_points` and `document_types`. Each type has:
 - `name` and `points`
 - `proves`: any of `name`, `birth_date`, `address` and `name_change`. The last makes the type an
-  accepted record of a change of name.
+  accepted record of a change of name, which is then asked for only to link a name.
 - `max_age` (optional): the time since issue, as `{"days": 90}`, `{"months": 3}` or `{"years": 10}`
 - `max_counted` (optional): how many documents of the type earn points. Set it to 1 for what people
   have only one of, or they may be asked for two.
 
 **An application** has a `customer`, with `name`, `birth_date` and `address`, and `documents`. Each
 document has:
-- `id`: what tells this paper from any other, such as its serial number. Don't use an account number
-  that several bills share.
+- `id`: what tells this paper from any other, such as its serial number. Only its letters and digits
+  count. Don't use an account number that several bills share.
 - `type`, `name` and `issued`
 - `birth_date`, `address` and `expires`, if it shows them
 - `former_name`, if it records a change of name. Its `name` is then the new one.
@@ -76,7 +76,7 @@ pub fn next_step(policy_json: [u8], application_json: [u8], today: Date) -> Text
 }
 ```
 
-Given the decision, `explain` says what each document contributed, and `report` writes the text above.
+Given the decision, `explain` says what each entry contributed, and `report` writes the text above.
 
 ## What's proved
 These hold for every policy, application, date and limit for which `decide` returns. Most claims are
@@ -130,9 +130,14 @@ it can be met without records. The last two checks are proved to test just that.
 - Against a slow model, on generated cases with several spellings and age limits: the list has as
   many sets as its limit allows, with none repeated or skipped, and the extra set is added only when
   it's needed. The points of the entries in `explain` add up to the total.
-- On generated cases: which reason a referral gives.
+- On generated cases: which reason a referral gives, and that the papers that are relied on are
+  shown with the points that they were accepted with.
+- On every Unicode character: a letter matches its other case, and neither punctuation nor another
+  form of a letter or a digit changes an id.
 - By examples: which spellings of a name, an address or an id are the same, why a paper didn't count,
   that the weakest documents are left out first, and that a record to a name that's already linked
-  does as well as the one that was asked for. So are reading the files, the report and the exit codes.
+  does as well as the one that was asked for. So are reading the files, the report, the exit codes,
+  and the functions in identity_checklist.stet, which only pass each call on.
 - For size: 2,000 documents, a chain of 500 records and a policy of 300 types each take under a
-  second. The search for the shortest sets is exact, so it has no proved limit on its time.
+  second. The search for the shortest sets is exact, so it has no limit on its time or memory.
+  NOTES.md has a case where that matters. A chain's time grows with the cube of its length.

@@ -2,8 +2,8 @@
 // and "Rd" isn't "Road", since a wrong guess would credit a customer with somebody else's papers.
 import unicode
 
-// A name, an address or the name of a document type. Two phrases match if they differ only in case,
-// spacing, commas, full stops, hyphens or the shape of an apostrophe.
+// A name, an address or the name of a document type. Two phrases match if they have the same words,
+// in any case and with any shape of apostrophe. Spaces, commas, full stops and hyphens end a word.
 pub type Phrase { written: Text, pub readonly key: Text }
 
 pub Phrase is Shown, FromText {

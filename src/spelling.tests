@@ -13,6 +13,7 @@ test "nothing else is guessed" {
   expect not do_match("Ann Smith", "Anne Smith")
   expect not do_match("Ann Smith", "Smith, Ann")
   expect not do_match("Ann Smith", "Ann M. Smith")
+  expect not do_match("Ann Aston", "Anna Ston")
   expect not do_match("Seán", "Sean")
   expect not do_match("1-2 High St", "12 High St")
   expect not do_match("1/23 High St", "12/3 High St")
