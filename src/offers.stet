@@ -98,8 +98,6 @@ fn Tally.new(prospects: Prospects) -> Tally {
   }
 
   for at, worth in prospects.presented {
-    invariant tally.agrees(prospects) and tally.picks.size == 0
-
     if worth.is_linked { tally.count_presented(prospects, at) }
   }
 

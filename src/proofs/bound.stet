@@ -227,7 +227,10 @@ proof fn greedy_keeps_up(
       }
     }
 
+    // The rival's picks split into those that compete with this gain and the rest.
     prove rivals.size + others.size == more.size
+
+    // So do their points.
     prove gain_sum(prospects, picks, more)
       == gain_sum(prospects, picks, rivals) + gain_sum(prospects, picks, others)
     sum_at_most(prospects, picks, rivals, gain.points)

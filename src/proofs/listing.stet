@@ -80,7 +80,6 @@ proof fn policy_can_be_met(
     }
   }
 
-  prove is_askable(picks, ordinary)
   askable_within(trimmed(prospects, picks), picks, ordinary)
 }
 
@@ -101,7 +100,6 @@ proof fn extra_set_comes_last(prospects: Prospects, found: [List<Order>], extra:
     and is_no_shorter(goal, found)
 
   prove every offer in goal.offers { offer.gap is none }
-  prove is_goal(prospects, prospects.offers, goal)
   prove every orders in found { not is_same_picks(picks_of(orders), goal.offers) } by {
     record_is_picked(orders, goal.offers)
   }
