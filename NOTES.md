@@ -12,12 +12,12 @@
   shortest. Papers in very many unlinked names can exhaust the machine: 21 papers in 21 names took
   over 2 GB under a policy that was made to show it. The alternative is to send such a case to a
   person, or to list sets that may be longer.
-- **How alike do two spellings have to be?** "P.O. Box" isn't "PO Box", "LS1 4AB" isn't "LS14AB", and
-  a name isn't the same without its accents or in full-width letters. These customers are asked for
-  more. Matching them would also match some names that differ, such as Ann Aston and Anna Ston.
-- **Should two entries that differ only in their ids go to a person?** They count as two papers, even
-  if one id has O for 0, or a Cyrillic letter for a Latin one. The alternative would also stop two
-  real bills that were issued on one day.
+- **How alike do two spellings have to be?** "P.O. Box" isn't "PO Box", "LS1 4AB" isn't "LS14AB",
+  and a name isn't the same without its accents or in full-width letters. These customers are asked
+  for more. Matching them would also match some names that differ, such as Ann Aston and Anna Ston.
+- **Should two entries that differ only in their ids go to a person?** They count as two papers,
+  even if one id has O for 0, or a Cyrillic letter for a Latin one. The alternative would also stop
+  two real bills that were issued on one day.
 - **Should another address send the case to a person?** People move, so it doesn't. The document
   keeps its points, doesn't prove the address, and is marked in the report.
 - **Do two different documents of one type both count?** They do, unless the policy sets

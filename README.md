@@ -57,8 +57,8 @@ document has:
 - `former_name`, if it records a change of name. Its `name` is then the new one.
 
 ## The library
-It uses no files and no clock. Add it to a project with `stet add DIR acme/identity_checklist`, where
-DIR is this folder and the scope is your own. identity_checklist.stet lists all that it offers.
+It uses no files and no clock. Add it to a project with `stet add DIR acme/identity_checklist`,
+where DIR is this folder and the scope is your own. identity_checklist.stet lists what it offers.
 
 ```stet
 import json
@@ -101,8 +101,8 @@ at the top of `decide` in src/checklist.stet, and the reasoning is in src/proofs
 
 **Asking for more**
 - At least one set is listed, and at least one needs no record of a change of name.
-- A customer who comes back that day with the same papers and any one listed set is accepted. The new
-  papers have to be as asked: valid, in the current name, with ids of their own, and showing the
+- A customer who comes back that day with the same papers and any one listed set is accepted. The
+  new papers have to be as asked: valid, in the current name, with ids of their own, and showing the
   birth date or address that their type proves. They mustn't be older than the customer, or show
   another birth date.
 - Only the policy's own types are asked for, and a record always comes with the name that it has to
@@ -134,10 +134,10 @@ it can be met without records. The last two checks are proved to test just that.
   shown with the points that they were accepted with.
 - On every Unicode character: a letter matches its other case, and neither punctuation nor another
   form of a letter or a digit changes an id.
-- By examples: which spellings of a name, an address or an id are the same, why a paper didn't count,
-  that the weakest documents are left out first, and that a record to a name that's already linked
-  does as well as the one that was asked for. So are reading the files, the report, the exit codes,
-  and the functions in identity_checklist.stet, which only pass each call on.
+- By examples: which spellings of a name, an address or an id are the same, why a paper didn't
+  count, that the weakest documents are left out first, and that a record to a name that's already
+  linked does as well as the one that was asked for. So are reading the files, the report, the exit
+  codes, and the functions in identity_checklist.stet, which only pass each call on.
 - For size: 2,000 documents, a chain of 500 records and a policy of 300 types each take under a
   second. The search for the shortest sets is exact, so it has no limit on its time or memory.
   NOTES.md has a case where that matters. A chain's time grows with the cube of its length.
