@@ -121,3 +121,35 @@ test "a bad option is an error, and never a decision" with scenarios {
       == CommandResult { exit_code: 2, stderr }
   })
 }
+
+const born = `"birth_date": "1980-05-17"`
+const lives = `"address": "1 High St, Leeds"`
+
+fn formerly(name: Str) -> Text { "\"former_name\": \"{name}\"" }
+
+// A recent document as JSON, with any further fields.
+fn entry(id: Str, kind: Str, fields: List<Text> = [], name: Str = "Ann Brown") -> Text {
+  more = fields.map(field => ", {field}").join("")
+  "\{\"id\": \"{id}\", \"type\": \"{kind}\", \"name\": \"{name}\", \"issued\": \"2026-12-01\"{more}}"
+}
+
+fn ann_with(entries: [Text]) -> Text {
+  customer = "\{\"name\": \"Ann Brown\", {born}, {lives}}"
+  "\{\"customer\": {customer}, \"documents\": [{entries.join(", ")}]}"
+}
+
+// The passport and the bill prove every fact, and are 5 points short.
+fn passport_bill_and(record: Str) -> Text {
+  ann_with([entry("P1", "passport", [born]), entry("U1", "utility bill", [lives]), record])
+}
+
+test "a deed poll that records no change of name earns no points" with scenarios {
+  record = each(entry("DP1", "deed poll"), entry("DP1", "deed poll", [formerly("ANN-BROWN")]))
+  with_tool(() => {
+    ran = run_on(passport_bill_and(record))
+    expect ran.stdout.starts_with("NOT ENOUGH with 95 of 100 points.\n") and ran.exit_code == 1
+    expect ran.stdout.ends_with(
+      "  deed poll DP1: not counted, since it records no change of name\n"
+    )
+  })
+}
