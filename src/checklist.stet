@@ -3,7 +3,8 @@ import time { Date }
 import ./alternatives { Alternative, are_shortest_first, are_unbeaten, find_alternatives }
 import ./contradictions { Contradiction, find_contradictions, is_consistent }
 import ./documents {
-  Application, Document, has_distinct_ids, is_repeat, is_same_paper, is_valid, usable_documents,
+  Application, Document, has_distinct_ids, is_empty_record, is_in_date, is_repeat, is_same_paper,
+  is_valid, usable_documents,
 }
 import ./evidence {
   Standing, establishes_identity, face_value, is_needed, is_standing, more_is_still_enough,
@@ -116,6 +117,13 @@ pub fn decide(
     }
   }
 
+  // Nor is anybody sent for a record that would record no change of name.
+  claim if result is :incomplete(shortfall) {
+    every alternative in shortfall.alternatives {
+      alternative.requests.all(request => request.former_name?.key != application.customer.name.key)
+    }
+  }
+
   // There's always a set, and one that needs no record, in case those papers are somebody else's.
   claim if result is :incomplete(shortfall) {
     shortfall.alternatives.any(alternative => not alternative.needs_record())
@@ -154,7 +162,7 @@ pub fn decide(
 }
 
 // Rule 6 from the customer's side. Whoever comes back that day with the same papers and any listed
-// set is accepted, provided that the new papers are valid, have ids of their own, weren't
+// set is accepted, provided that the new papers are in date, have ids of their own, weren't
 // issued before the customer's birth, and show no other birth date.
 pub proof fn second_visit_is_accepted(
   policy: Policy,
@@ -169,7 +177,7 @@ pub proof fn second_visit_is_accepted(
   require second.customer == first.customer, second.documents == first.documents + extra
   require has_distinct_ids(extra)
   require every document in extra {
-    is_valid(policy, document, today)
+    is_in_date(policy, document, today)
       and document.issued >= first.customer.birth_date
       and (document.birth_date is none or document.birth_date == first.customer.birth_date)
       and first.documents.all(earlier => earlier.id.key != document.id.key)

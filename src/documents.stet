@@ -26,11 +26,23 @@ pub Application is Json
 
 pub type Flaw = type_not_accepted | not_yet_issued | expired | too_old
 
-pub spec fn is_valid(policy: Policy, document: Document, today: Date) -> Bool {
+// Whether the document is of an accepted type, and its dates allow it today.
+pub spec fn is_in_date(policy: Policy, document: Document, today: Date) -> Bool {
   policy.find_type(document.kind) is some(kind)
     and document.issued <= today
     and (if document.expires is some(last_day) { today <= last_day })
     and (if kind.max_age is some(limit) { limit.allows(document.issued, today) })
+}
+
+// Whether the document is of a type that's a record, but records no change of name.
+pub spec fn is_empty_record(policy: Policy, document: Document) -> Bool {
+  policy.find_type(document.kind) is some(kind)
+    and kind.proves.has(:name_change)
+    and (document.former_name is none or document.former_name?.key == document.name.key)
+}
+
+pub spec fn is_valid(policy: Policy, document: Document, today: Date) -> Bool {
+  is_in_date(policy, document, today) and not is_empty_record(policy, document)
 }
 
 // Returns why the document can't be used today, whoever it belongs to.

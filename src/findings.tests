@@ -1,5 +1,5 @@
 import ./checklist { decide }
-import ./model { Papers, PolicySketch, build_application, model_standing }
+import ./model { EmptyRecordSketch, Papers, PolicySketch, build_application, model_standing }
 import ./samples { ann, date, paper, phrase, sample_policy, today }
 
 fn findings_for(policy: Policy, application: Application) -> List<Finding> {
@@ -47,4 +47,22 @@ test "the points of the papers that are relied on add up to those that were acce
   relied_on =
     findings_for(policy, application).filter(finding => selection.documents.has(finding.document))
   expect points_shown(relied_on) == selection.points
+}
+
+test "a record of no change of name alters neither the decision nor any other entry's finding" (
+  sketch: PolicySketch,
+  papers: Papers,
+  record: EmptyRecordSketch,
+  place: u8,
+) {
+  policy = sketch.build()
+  without = build_application(papers)
+  at = place % (without.documents.size + 1)
+  var with_record = copy without
+  with_record.documents.insert(at, record.build())
+  expect decide(policy, with_record, today()) == decide(policy, without, today())
+
+  var findings = findings_for(policy, with_record)
+  expect findings.remove(at).status is not :counts(_)
+  expect findings == findings_for(policy, without)
 }

@@ -100,6 +100,16 @@ fn PaperSketch.build(self, number: Int, spelling: Spelling) -> Document {
   document
 }
 
+type RecordNumber = Int where 3 <= it <= 4
+
+// A record that has no former name, or has its own name again in some spelling.
+pub data EmptyRecordSketch { kind: RecordNumber, name: Name, again: Spelling? }
+
+pub fn EmptyRecordSketch.build(self) -> Document {
+  former_name = @again.map(spelling => phrase(spelling.spell(@name.text)))
+  Document { ..paper("empty record", "type {@kind}", @name.text), former_name }
+}
+
 // The model tries every chain, so its time grows with the fourth power of this size.
 pub type Papers = List<PaperSketch> where it.size <= 20
 
@@ -124,10 +134,16 @@ pub fn reads_as(written: Phrase?, text: Str) -> Bool {
   written is some(words) and letters("{words}") == letters(text)
 }
 
-// Returns the document's type, if it's accepted and the document is in date.
+// Returns the document's type, if it's accepted and the document is in date. A record also has to
+// run from one name to another.
 fn valid_type(policy: Policy, document: Document) -> DocumentType? {
   if document.expires is some(last_day) and last_day < date("2027-01-06") { return none }
   kind = try policy.document_types.first_where(kind => reads_as(document.kind, "{kind.name}"))
+  if kind.proves.has(:name_change) {
+    former = try document.former_name
+    if reads_as(former, "{document.name}") { return none }
+  }
+
   age = Age.all.first_where(age => age.limit == kind.max_age) else panic("it's a sketched type")
   if document.issued >= date(age.oldest) { kind } else { none }
 }

@@ -48,7 +48,7 @@ proof fn still_consistent(
   require is_consistent(first, today), has_distinct_ids(extra)
   require second.customer == first.customer, second.documents == first.documents + extra
   require every document in extra {
-    is_valid(policy, document, today)
+    is_in_date(policy, document, today)
       and document.issued >= first.customer.birth_date
       and (document.birth_date is none or document.birth_date == first.customer.birth_date)
       and first.documents.all(earlier => earlier.id.key != document.id.key)
