@@ -24,7 +24,7 @@ pub data Application { customer: Customer, documents: List<Document> }
 pub Document is Json { kind as "type" }
 pub Application is Json
 
-pub type Flaw = type_not_accepted | not_yet_issued | expired | too_old
+pub type Flaw = type_not_accepted | not_yet_issued | expired | too_old | no_name_change
 
 // Whether the document is of an accepted type, and its dates allow it today.
 pub spec fn is_in_date(policy: Policy, document: Document, today: Date) -> Bool {
@@ -53,7 +53,12 @@ pub fn Document.flaw(self, policy: Policy, today: Date) -> Flaw? {
   if @issued > today { return :not_yet_issued }
   if @expires is some(last_day) and last_day < today { return :expired }
   if kind.max_age is some(limit) and not limit.allows(@issued, today) { return :too_old }
+  if kind.is_record() and not @shows_name_change() { return :no_name_change }
   none
+}
+
+fn Document.shows_name_change(self) -> Bool {
+  @former_name is some(former) and not former.matches(@name)
 }
 
 // Whether the document establishes this fact, provided that it's valid and is the customer's own.

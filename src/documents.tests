@@ -1,4 +1,4 @@
-import ./samples { ann, date, paper, phrase, sample_policy, today }
+import ./samples { ann, date, marriage, paper, phrase, sample_policy, today }
 
 fn flaw_of(document: Document) -> Flaw? { document.flaw(sample_policy(), today()) }
 
@@ -14,6 +14,13 @@ test "the policy decides which types are accepted, and for how long" {
   expect flaw_of(Document { ..bill, issued: date("2026-10-06") }) is none
   expect flaw_of(Document { ..bill, issued: date("2026-10-05") }) == :too_old
   expect flaw_of(paper("L1", "library card")) == :type_not_accepted
+}
+
+test "a record needs a former name that doesn't match its own" {
+  expect flaw_of(paper("M1", "marriage certificate")) == :no_name_change
+  expect flaw_of(marriage("M1", "ANN BROWN", "Ann Brown")) == :no_name_change
+  expect flaw_of(marriage("M1", "AYŞE YILMAZ", "Ayşe Yılmaz")) == :no_name_change
+  expect flaw_of(marriage("M1", each("Anne Brown", "Brown Ann", "Ánn Brown"), "Ann Brown")) is none
 }
 
 fn facts_of(document: Document) -> List<Fact> {

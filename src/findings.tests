@@ -25,6 +25,33 @@ test "each entry is explained" {
   expect findings.map(finding => finding.status) == expected
 }
 
+test "recording no change of name comes after the other reasons, but before an unlinked name" {
+  order = DocumentType {
+    name: phrase("order"),
+    points: 10,
+    proves: [:name_change],
+    max_age: :years(1),
+  }
+
+  policy = Policy { ..sample_policy(), document_types: sample_policy().document_types + [order] }
+  documents: List<Document> = [
+    paper("O1", "order"),
+    paper("o-1", "order"),
+    Document { ..paper("O2", "order"), expires: date("2026-12-31") },
+    Document { ..paper("O3", "order"), issued: date("2026-01-05") },
+    paper("O4", "order", "Ann Jones"),
+  ]
+  findings = findings_for(policy, Application { customer: ann(), documents })
+  expected: List<Status> = [
+    :invalid(:no_name_change),
+    :repeated,
+    :invalid(:expired),
+    :invalid(:too_old),
+    :invalid(:no_name_change),
+  ]
+  expect findings.map(finding => finding.status) == expected
+}
+
 fn points_shown(findings: [Finding]) -> Int {
   findings.sum(finding => if finding.status is :counts(credit) { credit.points } else { 0 })
 }
@@ -63,6 +90,6 @@ test "a record of no change of name alters neither the decision nor any other en
   expect decide(policy, with_record, today()) == decide(policy, without, today())
 
   var findings = findings_for(policy, with_record)
-  expect findings.remove(at).status is not :counts(_)
+  expect findings.remove(at).status == :invalid(:no_name_change)
   expect findings == findings_for(policy, without)
 }

@@ -132,4 +132,5 @@ table flaw_text(flaw: Flaw) -> Str {
   :not_yet_issued    => "its date of issue is in the future"
   :expired           => "it has expired"
   :too_old           => "it's too old"
+  :no_name_change    => "it records no change of name"
 }
