@@ -6,7 +6,7 @@
 //
 // The claims speak of picks, which are offers with one entry for each copy. The terms that they use
 // are defined in src/proofs.
-import ./documents { Customer, Document }
+import ./documents { Customer, Document, is_empty_record }
 import ./evidence { establishes_identity }
 import ./gaps { Gap, find_gaps }
 import ./offers {
@@ -69,6 +69,11 @@ pub spec fn Alternative.length(self) -> Int { @requests.sum(request => request.c
 
 pub spec fn Alternative.needs_record(self) -> Bool {
   @requests.any(request => request.former_name is not none)
+}
+
+// Whether each record that it asks for would record a change of name.
+pub spec fn Alternative.asks_for_real_changes(self, customer: Customer) -> Bool {
+  every request in @requests { request.former_name?.key != customer.name.key }
 }
 
 pub spec fn are_shortest_first(alternatives: [Alternative]) -> Bool {
@@ -134,6 +139,7 @@ pub fn find_alternatives(
 ) -> List<Alternative> {
   claim every alternative in result { alternative.is_just_enough(policy, customer, documents) }
   claim every alternative in result { alternative.requests.all(request => request.follows(policy)) }
+  claim every alternative in result { alternative.asks_for_real_changes(customer) }
 
   claim result.any(alternative => not alternative.needs_record())
   claim are_shortest_first(result) and result.size <= limit + 1
@@ -147,11 +153,13 @@ pub fn find_alternatives(
   prove every at, alternative in alternatives {
     alternative.is_just_enough(policy, customer, documents)
       and alternative.requests.all(request => request.follows(policy))
+      and alternative.asks_for_real_changes(customer)
       and alternative.length() == picks_of(found[at]).size
       and alternative.needs_record() == has_record(found[at])
   } by {
     answer_is_just_enough(prospects, policy, customer, documents, found[at], alternative)
     answer_follows_policy(prospects, policy, found[at], alternative)
+    answer_asks_for_real_changes(prospects, customer, found[at], alternative)
     same_length_and_records(prospects, found[at], alternative)
   }
 

@@ -1,6 +1,8 @@
 // Makes the decision. It uses no files and no clock.
 import time { Date }
-import ./alternatives { Alternative, are_shortest_first, are_unbeaten, find_alternatives }
+import ./alternatives {
+  Alternative, are_shortest_first, are_unbeaten, find_alternatives, no_empty_record_is_brought,
+}
 import ./contradictions { Contradiction, find_contradictions, is_consistent }
 import ./documents {
   Application, Document, has_distinct_ids, is_empty_record, is_in_date, is_repeat, is_same_paper,
@@ -120,7 +122,7 @@ pub fn decide(
   // Nor is anybody sent for a record that would record no change of name.
   claim if result is :incomplete(shortfall) {
     every alternative in shortfall.alternatives {
-      alternative.requests.all(request => request.former_name?.key != application.customer.name.key)
+      alternative.asks_for_real_changes(application.customer)
     }
   }
 
@@ -189,6 +191,14 @@ pub proof fn second_visit_is_accepted(
 
   few = usable_documents(policy, first.documents, today) + extra
   still_consistent(policy, first, second, today, extra)
+  prove every document in extra { not is_empty_record(policy, document) } by {
+    if decide(policy, first, today, max_alternatives) is :incomplete(shortfall)
+        and shortfall.alternatives.first_where(way => way.is_met_by(first.customer, extra))
+          is some(met) {
+      no_empty_record_is_brought(policy, first.customer, met, extra)
+    }
+  }
+
   prove establishes_identity(policy, first.customer, few)
   prove has_distinct_ids(few) and few.size <= second.documents.size
   prove few.all(document => second.documents.has(document) and is_valid(policy, document, today))

@@ -44,6 +44,7 @@ pub fn find_gaps(policy: Policy, customer: Customer, documents: [Document]) -> L
       and not leads_to(policy, documents, gap.name.key, customer.name.key)
   }
 
+  claim every gap in result { gap.name.key != customer.name.key }
   claim every i, gap in result {
     every j, other in result {
       i == j or not leads_to(policy, documents, gap.name.key, other.name.key)
