@@ -153,3 +153,114 @@ test "a deed poll that records no change of name earns no points" with scenarios
     )
   })
 }
+
+test "a real record earns its points, though no other paper is in the former name" with scenarios {
+  opening = """
+    ACCEPTED with 105 of 100 points. Rely on:
+      passport P1
+      utility bill U1
+      deed poll DP1
+
+    """
+  with_tool(() => {
+    ran = run_on(passport_bill_and(entry("DP1", "deed poll", [formerly("Ann Smith")])))
+    expect ran.stdout.starts_with(opening) and ran.exit_code == 0
+  })
+}
+
+test "six deed polls from a name to itself add nothing to a licence" with scenarios {
+  var entries: List<Text> = [entry("D1", "driving licence", [born, lives])]
+  for number in 1..=6 {
+    entries.push(entry("DP{number}", "deed poll", [formerly("Ann Brown")]))
+  }
+
+  with_tool(() => {
+    ran = run_on(ann_with(entries))
+    expect ran.stdout.starts_with("NOT ENOUGH with 40 of 100 points.\n") and ran.exit_code == 1
+    expect ran.stdout.contains("  1. passport (at most 10 years old)\n")
+  })
+}
+
+test "nobody is asked to link a record of no change of name" with scenarios {
+  stdout = """
+    NOT ENOUGH with 95 of 100 points.
+
+    Also bring any one of these sets, in date and with current details:
+      1. birth certificate
+      2. driving licence
+      3. another utility bill (at most 3 months old)
+      4. bank statement (at most 90 days old)
+
+    Presented:
+      passport P1: 70 points; proves name, birth date
+      utility bill U1: 25 points; proves address
+      deed poll DP1: not counted, since it records no change of name
+
+    """
+  application = passport_bill_and(entry("DP1", "deed poll", [formerly("Ann Jones")], "Ann Jones"))
+  with_tool(() => {
+    expect run_on(application) == CommandResult { exit_code: 1, stdout }
+  })
+}
+
+test "a record of no change of name is still searched for contradictions" with scenarios {
+  stdout = """
+    REFER TO A PERSON, whatever the points:
+      deed poll DP1 gives the birth date 1980-05-18, but the customer gave 1980-05-17
+
+    """
+  application = passport_bill_and(entry("DP1", "deed poll", [`"birth_date": "1980-05-18"`]))
+  with_tool(() => {
+    expect run_on(application) == CommandResult { exit_code: 3, stdout }
+  })
+}
+
+test "an expired record of no change of name is reported as expired" with scenarios {
+  application = passport_bill_and(entry("DP1", "deed poll", [`"expires": "2026-12-31"`]))
+  with_tool(() => {
+    expect run_on(application).stdout
+      .ends_with("deed poll DP1: not counted, since it has expired\n")
+  })
+}
+
+test "a record of no change proves no other fact, and takes no place under a limit" with scenarios {
+  amended = `"name": "amended birth certificate", "points": 50, "max_counted": 1`
+  proves = `"proves": ["name", "birth_date", "name_change"]`
+  policy =
+    policy_json.replace(`"document_types": [`, "\"document_types\": [\{{amended}, {proves}},")
+  entries = [
+    entry("U1", "utility bill", [lives]),
+    entry("U2", "utility bill", [lives]),
+    entry("AB1", "amended birth certificate", [born]),
+    entry("AB2", "amended birth certificate", [born, formerly("Ann Smith")]),
+  ]
+  stdout = """
+    ACCEPTED with 100 of 100 points. Rely on:
+      utility bill U1
+      utility bill U2
+      amended birth certificate AB2
+
+    Presented:
+      utility bill U1: 25 points; proves address
+      utility bill U2: 25 points; proves address
+      amended birth certificate AB1: not counted, since it records no change of name
+      amended birth certificate AB2: 50 points; proves name, birth date; records the change from Ann Smith
+
+    """
+  scenarios.run(main, autostart: false, files: [("policy", policy)], () => {
+    expect run_on(ann_with(entries[..3])).stdout
+      .starts_with("NOT ENOUGH with 50 of 100 points. Not yet proved: name, birth date.\n")
+    expect run_on(ann_with(entries)) == CommandResult { stdout }
+  })
+}
+
+test "a former name doesn't stop a paper that isn't a record from counting" with scenarios {
+  application = ann_with([
+    entry("D1", "driving licence", [born, lives]),
+    entry("P1", "passport", [born, formerly("Ann Brown")]),
+  ])
+  with_tool(() => {
+    ran = run_on(application)
+    expect ran.stdout.starts_with("ACCEPTED with 110 of 100 points.") and ran.exit_code == 0
+  })
+}
