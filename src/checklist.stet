@@ -5,8 +5,8 @@ import ./alternatives {
 }
 import ./contradictions { Contradiction, find_contradictions, is_consistent }
 import ./documents {
-  Application, Document, has_distinct_ids, is_empty_record, is_in_date, is_repeat, is_same_paper,
-  is_valid, usable_documents,
+  Application, Document, has_distinct_ids, invalid_entry_is_ignored, is_empty_record, is_in_date,
+  is_repeat, is_same_paper, is_valid, usable_documents,
 }
 import ./evidence {
   Standing, establishes_identity, face_value, is_needed, is_standing, more_is_still_enough,
@@ -145,6 +145,18 @@ pub fn decide(
     )
   }
 
+  // Only the usable papers have a say in which documents are selected or asked for.
+  claim if result is :accepted(selection) {
+    establishes_identity(policy, application.customer, in_hand)
+      and selection.documents == select(policy, application.customer, in_hand)
+  }
+
+  claim if result is :incomplete(shortfall) {
+    shortfall.standing == weigh(policy, application.customer, in_hand)
+      and shortfall.alternatives
+        == find_alternatives(policy, application.customer, in_hand, max_alternatives)
+  }
+
   contradictions = find_contradictions(application, today)
   if not contradictions.is_empty() { return :referred(contradictions) }
 
@@ -202,4 +214,32 @@ pub proof fn second_visit_is_accepted(
   prove establishes_identity(policy, first.customer, few)
   prove has_distinct_ids(few) and few.size <= second.documents.size
   prove few.all(document => second.documents.has(document) and is_valid(policy, document, today))
+}
+
+// Rule 8. A record of no change of name never gets anybody accepted. Unless the case goes to a
+// person, the whole decision is the same as without it.
+pub proof fn empty_record_never_helps(
+  policy: Policy,
+  with_record: Application,
+  without: Application,
+  today: Date,
+  max_alternatives: Count,
+  at: Size,
+) {
+  spec presented = with_record.documents
+
+  require at < presented.size and is_empty_record(policy, presented[at])
+  require without.customer == with_record.customer, without.documents == presented.without(at)
+  require is_consistent(with_record, today)
+
+  claim if decide(policy, with_record, today, max_alternatives) returns decision {
+    if decide(policy, without, today, max_alternatives) returns other { decision == other }
+  }
+
+  prove is_consistent(without, today)
+  prove every other in presented {
+    if other.id.key == presented[at].id.key { is_same_paper(other, presented[at]) }
+  }
+
+  invalid_entry_is_ignored(policy, presented, today, at)
 }

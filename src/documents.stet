@@ -4,6 +4,8 @@ import time { Date }
 import ./policy { Fact, Policy }
 import ./spelling { DocumentId, Phrase }
 
+part proofs/documents
+
 // The details that the customer gives, which the documents have to establish.
 pub data Customer { name: Phrase, birth_date: Date, address: Phrase }
 
@@ -113,6 +115,7 @@ pub spec fn has_distinct_ids(documents: [Document]) -> Bool {
 
 // Returns the valid documents, each of them once.
 pub fn usable_documents(policy: Policy, documents: [Document], today: Date) -> List<Document> {
+  claim result == first_valid_entries(policy, documents, today)
   claim has_distinct_ids(result) and result.size <= documents.size
   claim every document in result {
     documents.has(document) and is_valid(policy, document, today)
@@ -124,6 +127,7 @@ pub fn usable_documents(policy: Policy, documents: [Document], today: Date) -> L
 
   var usable = List<Document>()
   for at, document in documents {
+    invariant usable == first_valid_entries(policy, documents[..at], today)
     invariant every kept in usable { documents[..at].has(kept) and is_valid(policy, kept, today) }
 
     if not is_repeat(documents, at) and document.flaw(policy, today) is none {
