@@ -42,8 +42,12 @@ Both files are JSON, and a field that isn't listed here is refused. Dates are li
 
 **A policy** has `required_points` and `document_types`. Each type has:
 - `name` and `points`
-- `proves`: any of `name`, `birth_date`, `address` and `name_change`. The last makes the type an
-  accepted record of a change of name, which is then asked for only to link a name.
+- `proves`: any of `name`, `birth_date`, `address` and `name_change`. The last makes the type a
+  record of a change of name, whatever else it proves. A record counts only if it has a
+  `former_name` that doesn't match its own `name`, and is asked for only to link a name. So a type
+  is never both a record and an ordinary document. To take a paper in both roles, list two types,
+  such as "birth certificate" and "amended birth certificate". Each type has its own `max_counted`,
+  so a customer with one of each earns the points of both.
 - `max_age` (optional): the time since issue, as `{"days": 90}`, `{"months": 3}` or `{"years": 10}`
 - `max_counted` (optional): how many documents of the type earn points. Set it to 1 for what people
   have only one of, or they may be asked for two.
@@ -51,7 +55,8 @@ Both files are JSON, and a field that isn't listed here is refused. Dates are li
 **An application** has a `customer`, with `name`, `birth_date` and `address`, and `documents`. Each
 document has:
 - `id`: what tells this paper from any other, such as its serial number. Only its letters and digits
-  count. Don't use an account number that several bills share.
+  count. Don't use an account number that several bills share. Entries whose ids differ are two
+  papers, even by O for 0, so a paper that's entered again with a mistyped id can count twice.
 - `type`, `name` and `issued`
 - `birth_date`, `address` and `expires`, if it shows them
 - `former_name`, if it records a change of name. Its `name` is then the new one.
@@ -76,11 +81,13 @@ pub fn next_step(policy_json: [u8], application_json: [u8], today: Date) -> Text
 }
 ```
 
-Given the decision, `explain` says what each entry contributed, and `report` writes the text above.
+Given the decision, `explain` says what each entry contributed, and `report` writes the text above. A
+record that records no change of name has the status `:invalid(:no_name_change)`.
 
 ## What's proved
 These hold for every policy, application, date and limit for which `decide` returns. Most claims are
-at the top of `decide` in src/checklist.stet, and the reasoning is in src/proofs.
+at the top of `decide` in src/checklist.stet, and the reasoning is in src/proofs. A paper is valid
+if it's of an accepted type, is in date and, if it's a record, records a change of name.
 
 **Referring**
 - Conflicting birth dates, between two documents or with the customer's own, always send the case to
@@ -88,8 +95,8 @@ at the top of `decide` in src/checklist.stet, and the reasoning is in src/proofs
   else does.
 
 **Accepting**
-- The documents that a customer is accepted on were all presented, are of accepted types, have
-  neither expired nor passed their age limit, and have different ids.
+- The documents that a customer is accepted on were all presented, are valid, and have different
+  ids.
 - Those documents alone reach the required points and prove name, birth date and address, and none
   of them could be left out. One in a former name counts only if an unbroken chain of accepted
   records among them leads to the current name.
@@ -98,15 +105,17 @@ at the top of `decide` in src/checklist.stet, and the reasoning is in src/proofs
 - A customer whose valid documents are enough, all together or in any selection, is never sent away
   for more.
 - The points that `decide` gives, and the facts that it calls missing, are exactly right.
+- A record that records no change of name never helps. Unless the case goes to a person, the
+  decision, the points and the documents relied on or asked for are the same as without it.
 
 **Asking for more**
 - At least one set is listed, and at least one needs no record of a change of name.
 - A customer who comes back that day with the same papers and any one listed set is accepted. The
-  new papers have to be as asked: valid, in the current name, with ids of their own, and showing the
-  birth date or address that their type proves. They mustn't be older than the customer, or show
+  new papers have to be as asked: in date, in the current name, with ids of their own, and showing
+  the birth date or address that their type proves. They mustn't be older than the customer, or show
   another birth date.
 - Only the policy's own types are asked for, and a record always comes with the name that it has to
-  link.
+  link, which is never the current one.
 - No listed set has a document that the customer could do without.
 - The sets come shortest first, and nothing shorter than the first would do. Nor would any set
   without a record that's shorter than the first such set. This compares sets in the current name,
@@ -140,4 +149,5 @@ it can be met without records. The last two checks are proved to test just that.
   codes, and the functions in identity_checklist.stet, which only pass each call on.
 - For size: 2,000 documents, a chain of 500 records and a policy of 300 types each take under a
   second. The search for the shortest sets is exact, so it has no limit on its time or memory.
-  NOTES.md has a case where that matters. A chain's time grows with the cube of its length.
+  Papers in very many unlinked names can exhaust the machine: 21 papers in 21 names took over 2 GB
+  under a policy that was made to show it. A chain's time grows with the cube of its length.
