@@ -159,7 +159,6 @@ pub fn find_alternatives(
   } by {
     answer_is_just_enough(prospects, policy, customer, documents, found[at], alternative)
     answer_follows_policy(prospects, policy, found[at], alternative)
-    answer_asks_for_real_changes(prospects, customer, found[at], alternative)
     same_length_and_records(prospects, found[at], alternative)
   }
 

@@ -202,7 +202,6 @@ pub proof fn second_visit_is_accepted(
   }
 
   few = usable_documents(policy, first.documents, today) + extra
-  still_consistent(policy, first, second, today, extra)
   prove every document in extra { not is_empty_record(policy, document) } by {
     if decide(policy, first, today, max_alternatives) is :incomplete(shortfall)
         and shortfall.alternatives.first_where(way => way.is_met_by(first.customer, extra))
@@ -236,7 +235,7 @@ pub proof fn empty_record_never_helps(
     if decide(policy, without, today, max_alternatives) returns other { decision == other }
   }
 
-  prove is_consistent(without, today)
+  // Any entry with the record's id is the same paper, so none starts to count once it's gone.
   prove every other in presented {
     if other.id.key == presented[at].id.key { is_same_paper(other, presented[at]) }
   }

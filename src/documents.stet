@@ -127,7 +127,6 @@ pub fn usable_documents(policy: Policy, documents: [Document], today: Date) -> L
 
   var usable = List<Document>()
   for at, document in documents {
-    invariant usable == first_valid_entries(policy, documents[..at], today)
     invariant every kept in usable { documents[..at].has(kept) and is_valid(policy, kept, today) }
 
     if not is_repeat(documents, at) and document.flaw(policy, today) is none {

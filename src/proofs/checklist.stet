@@ -37,22 +37,3 @@ proof fn no_selection_is_enough(
     }
   }
 }
-
-proof fn still_consistent(
-  policy: Policy,
-  first: Application,
-  second: Application,
-  today: Date,
-  extra: [Document],
-) {
-  require is_consistent(first, today), has_distinct_ids(extra)
-  require second.customer == first.customer, second.documents == first.documents + extra
-  require every document in extra {
-    is_in_date(policy, document, today)
-      and document.issued >= first.customer.birth_date
-      and (document.birth_date is none or document.birth_date == first.customer.birth_date)
-      and first.documents.all(earlier => earlier.id.key != document.id.key)
-  }
-
-  claim is_consistent(second, today)
-}

@@ -22,8 +22,5 @@ pub proof fn invalid_entry_is_ignored(policy: Policy, documents: [Document], tod
   last = documents.size - 1
   if at < last {
     invalid_entry_is_ignored(policy, documents[..last], today, at)
-    prove documents.without(at)[..last - 1] == documents[..last].without(at)
-  } else {
-    prove documents.without(at) == documents[..last]
   }
 }

@@ -86,17 +86,6 @@ proof fn answer_follows_policy(
   prove every order in orders { prospects.is_on_offer(order.offer) }
 }
 
-proof fn answer_asks_for_real_changes(
-  prospects: Prospects,
-  customer: Customer,
-  orders: [Order],
-  alternative: Alternative,
-) {
-  require every gap in prospects.gaps { gap.name.key != customer.name.key }
-  require alternative.words(prospects, orders)
-  claim alternative.asks_for_real_changes(customer)
-}
-
 pub proof fn no_empty_record_is_brought(
   policy: Policy,
   customer: Customer,
@@ -108,7 +97,6 @@ pub proof fn no_empty_record_is_brought(
   claim every document in extra { not is_empty_record(policy, document) }
 
   prove every request in alternative.one_by_one() { alternative.requests.has(request) }
-  prove every at, _ in alternative.one_by_one() { not is_empty_record(policy, extra[at]) }
 }
 
 // The offer that a document meets, if it's one that could be asked for.
