@@ -112,8 +112,8 @@ if it's of an accepted type, is in date and, if it's a record, records a change 
 - At least one set is listed, and at least one needs no record of a change of name.
 - A customer who comes back that day with the same papers and any one listed set is accepted. The
   new papers have to be as asked: in date, in the current name, with ids of their own, and showing
-  the birth date or address that their type proves. They mustn't be older than the customer, or show
-  another birth date.
+  the birth date or address that their type proves. They mustn't be older than the customer, or
+  show another birth date.
 - Only the policy's own types are asked for, and a record always comes with the name that it has to
   link, which is never the current one.
 - No listed set has a document that the customer could do without.
