@@ -1,5 +1,13 @@
 # Notes
 
+## Open questions
+- Should a record be asked for from a short form, if that would prove the name? Take a licence for
+  "A Smith" and a bill for "Ann Smith". Only a record from Ann Smith is asked for, as the owner
+  ruled. It leaves the licence a short form, so each set needs another paper to prove the name.
+  "Shortest" means among the sets that may be asked for.
+- Should a record from "Ann Brown" to "Ann Marie Brown" count as a change of name? It does, and
+  earns its points, since a short form is a different name.
+
 ## Rules that must always hold
 1. Nobody is accepted unless their documents establish name, birth date and address, and reach the
    points that the organization requires. Anybody whose documents do, without contradiction, is.
@@ -13,12 +21,24 @@
 8. A record that records no change of name never helps anybody to be accepted. Unless it shares an
    id with another entry or contradicts something, the decision, the points and the documents asked
    for are the same as without it.
+9. Nobody is accepted on short forms alone. Some paper that's relied on proves the name, and shows
+   in full the current name or one that the relied-on records link to it.
+10. Under a policy without `spelling` or `short_names`, no name is reordered, no word is dropped,
+    replaced or joined, and no short form counts or is remarked on.
 
 ## Other rules
 - Names, addresses and type names match if they have the same words, regardless of case and the
   shape of an apostrophe. Any spaces, commas, full stops and hyphens may stand between the words.
   Accents, initials, abbreviations, word order and where a word ends all matter. So "P.O. Box" isn't
-  "PO Box", "LS1 4AB" isn't "LS14AB", and a name isn't the same in full-width letters.
+  "PO Box", "LS1 4AB" isn't "LS14AB", and a name isn't the same in full-width letters. A policy's
+  `spelling` and `short_names` relax this as README.md says, and work on these same words.
+- A title may be listed twice, and a group of address words may be empty. An address word is refused
+  even if it's listed twice in one group.
+- Under `join_postcodes`, a run of any length becomes one word, anywhere in the address. Letters and
+  digits of any script count.
+- A word's first letter keeps its accents, so Émile's is É and not E. Anything before it that isn't
+  a letter, such as an apostrophe or a bracket, is passed over.
+- A short form of a former name that's linked counts even if only a record shows that name.
 - I, i and the Turkish İ and ı are one letter, so that Yılmaz matches YILMAZ.
 - A minus sign or a full-width hyphen, comma or full stop counts as the ordinary one. A backtick, a
   lone acute accent or a prime counts as an apostrophe.
@@ -54,6 +74,10 @@
   may not be the smallest there is.
 - A record is asked for only from a name at which the customer's records stop, and is counted as one
   document. Records to any name that's already linked will do.
+- No record is asked for from a name whose papers all count already, or would all count as short
+  forms through a record from another name that could be asked for.
+- A record that's asked for brings in the short forms of each name that it links. A paper that
+  counts as a short form counts in full once a record links its own name, and earns nothing more.
 - If every listed set needs such a record, the shortest set that doesn't is listed as well.
 - The search for sets is exact, and never gives up.
 - The sets to bring back are worked out for the day of the check, so a customer who returns after
