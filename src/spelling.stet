@@ -1,5 +1,6 @@
 // Decides when two things that staff typed are the same. Nothing here guesses: "Ann" isn't "Anne",
 // and "Rd" isn't "Road", since a wrong guess would credit a customer with somebody else's papers.
+// Only a policy's Spelling can make more things the same.
 import unicode
 
 // A name, an address or the name of a document type. Two phrases match if they have the same words,
@@ -19,6 +20,73 @@ pub Phrase is Shown, FromText {
 }
 
 pub fn Phrase.matches(self, other: Phrase) -> Bool { @key == other.key }
+
+// A title, or a word of an address, as a policy lists it.
+pub type Word { written: Text, key: Text }
+
+pub Word is Shown, FromText {
+  misfit = "must be one word without digits"
+
+  fn text(self) -> Text { @written }
+
+  fn read(text: Str) -> Word? {
+    [key] = plain_words(text) else return none
+    if has_digit(key) { return none }
+    Word { written: unicode.trim(text), key }
+  }
+}
+
+// The differences in names and addresses that an organization accepts.
+pub data Spelling {
+  surname_first: Bool = false,
+  titles: List<Word> = [],
+  address_words: List<List<Word>> = [],  // The words of each group are the same word.
+  join_postcodes: Bool = false,
+} where has_distinct_words(address_words), "lists an address word twice"
+
+fn has_distinct_words(groups: [List<Word>]) -> Bool {
+  keys = groups.flat_map(group => group.map(word => word.key))
+  Set.of(keys).size == keys.size
+}
+
+// Returns the name as it was written, with the key that it has under this spelling.
+pub fn Spelling.name(self, name: Phrase) -> Phrase {
+  parts = name.written.replace("\u{ff0c}", ",").split(',').map(part => copy part)
+  words = if @surname_first and parts is [surname, rest] {
+    plain_words(rest) + plain_words(surname)
+  } else {
+    plain_words(name.written)
+  }
+
+  var first = 0
+  while words.size - first > 2 and is_listed(words[first], @titles) { first += 1 }
+  Phrase { written: name.written, key: words[first..].join(" ") }
+}
+
+// Returns the address as it was written, with the key that it has under this spelling.
+pub fn Spelling.address(self, address: Phrase) -> Phrase {
+  words = plain_words(address.written)
+  var key = ""
+  for at, word in words {
+    if at > 0 and not (@join_postcodes and is_code(words[at - 1]) and is_code(word)) {
+      key.push(' ')
+    }
+
+    group = @address_words.first_where(group => is_listed(word, group))
+    key.add(if group is some(same) { same[0].key } else { word })
+  }
+
+  Phrase { written: address.written, key }
+}
+
+fn is_listed(key: Str, words: [Word]) -> Bool { words.any(word => word.key == key) }
+
+fn has_digit(word: Str) -> Bool { word.chars.any(char => unicode.is_digit(char)) }
+
+// Whether the word could be part of a postcode.
+fn is_code(word: Str) -> Bool {
+  has_digit(word) and word.chars.any(char => unicode.is_letter(char))
+}
 
 // What tells one paper from another, such as its serial number. Only its letters and digits count,
 // so "PA 12/34" is the same as "pa1234". This errs the other way from a Phrase: two papers that are

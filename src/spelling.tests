@@ -93,3 +93,65 @@ test "blank text is refused" {
 test "a phrase is shown as it was written" {
   expect Phrase.read(" Ann McLeod ").map(name => "{name}") == "Ann McLeod"
 }
+
+fn listed(texts: [Str]) -> List<Word> {
+  texts.map(text => Word.read(text) else panic("that's one word"))
+}
+
+fn lenient() -> Spelling {
+  Spelling {
+    surname_first: true,
+    titles: listed(["Mrs", "Dr."]),
+    address_words: [listed(["Street", "St"]), [], listed(["Road", "Rd"])],
+    join_postcodes: true,
+  }
+}
+
+fn typed(text: Str) -> Phrase { Phrase.read(text) else panic("it isn't blank") }
+
+test "a name is reordered at its only comma, and then loses its titles down to two words" {
+  (written, key) = each(
+    ("BROWN, Ann Marie", "ann marie brown"),
+    ("Smith-Brown\u{ff0c}Ann", "ann smith brown"),
+    ("Brown, Ann, Marie", "brown ann marie"),
+    ("Brown, Ann\u{ff0c} Marie", "brown ann marie"),
+    ("Ann Brown,", "ann brown"),
+    ("BROWN, Dr Ann M", "ann m brown"),
+    ("Mrs Brown, Ann", "ann mrs brown"),
+    ("Mrs. Dr Ann Brown", "ann brown"),
+    ("Mrs Dr Brown", "dr brown"),
+    ("Mrs Brown", "mrs brown"),
+    ("Ann St John", "ann st john"),
+  )
+  expect lenient().name(typed(written)) == Phrase { written, key }
+}
+
+test "an address has one word for each group, and its postcode run together" {
+  (written, key) = each(
+    ("1 High St., Leeds LS1 4AB", "1 high street leeds ls14ab"),
+    ("1 Stone Rd", "1 stone road"),
+    ("Flat 1, 12 High St", "flat 1 12 high street"),
+    ("Flat 1A, 2 High St", "flat 1a 2 high street"),
+    ("A1 B2-C3 D", "a1b2c3 d"),
+    ("Dr Johnson House, Leeds", "dr johnson house leeds"),
+  )
+  expect lenient().address(typed(written)) == Phrase { written, key }
+}
+
+test "each difference is accepted only if it's asked for" {
+  expect Spelling { ..lenient(), surname_first: false }.name(typed("Dr Brown, Ann")).key
+    == "brown ann"
+  expect Spelling { ..lenient(), join_postcodes: false }.address(typed("High St LS1 4AB")).key
+    == "high street ls1 4ab"
+}
+
+test "an empty spelling changes nothing, and undoes any other" (text: Text) {
+  phrase = Phrase.read(text) else return
+  expect Spelling {}.name(phrase) == phrase and Spelling {}.address(phrase) == phrase
+  expect Spelling {}.name(lenient().name(phrase)) == phrase
+}
+
+test "a listed word is one word without digits" {
+  expect Word.read(" ST. ")?.key == "st"
+  expect Word.read(each("", ".", "Rt Hon", "Lt-Col", "P.O.", "1st", "st\u{661}")) is none
+}
