@@ -21,6 +21,8 @@ pub type AgeLimit = policies.AgeLimit
 pub type Fact = policies.Fact
 pub type Points = policies.Points
 pub type Count = policies.Count
+pub type Spelling = spelling.Spelling
+pub type Word = spelling.Word
 
 // What the customer brings.
 pub type Application = documents.Application
@@ -42,6 +44,7 @@ pub type Contradiction = contradictions.Contradiction
 pub type Finding = findings.Finding
 pub type Status = findings.Status
 pub type Credit = findings.Credit
+pub type NameForm = findings.NameForm
 pub type Flaw = documents.Flaw
 
 pub const default_alternatives = checklist.default_alternatives

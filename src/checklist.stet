@@ -6,7 +6,7 @@ import ./alternatives {
 import ./contradictions { Contradiction, find_contradictions, is_consistent }
 import ./documents {
   Application, Document, has_distinct_ids, invalid_entry_is_ignored, is_empty_record, is_in_date,
-  is_repeat, is_same_paper, is_valid, usable_documents,
+  is_repeat, is_same_paper, is_valid, respell_all, usable_documents,
 }
 import ./evidence {
   Standing, establishes_identity, face_value, is_needed, is_standing, more_is_still_enough,
@@ -31,25 +31,26 @@ pub data Selection { documents: List<Document>, points: Int }
 pub data Shortfall { standing: Standing, alternatives: List<Alternative> }
 
 // If the shortest `max_alternatives` sets all need a record of a change of name, one more is listed
-// that doesn't.
+// that doesn't. The documents in the decision are the caller's own entries, as they were typed.
 pub fn decide(
   policy: Policy,
-  application: Application,
+  typed: Application,
   today: Date,
   max_alternatives: Count = default_alternatives,
 ) -> Decision {
+  spec application = typed.respelled(policy.spelling)
   spec presented = application.documents
   spec in_hand = usable_documents(policy, presented, today)
 
   // Conflicting birth dates always send the case to a person, and only a contradiction does.
-  claim if presented.any(
-    document => document.birth_date is some(born) and born != application.customer.birth_date
+  claim if typed.documents.any(
+    document => document.birth_date is some(born) and born != typed.customer.birth_date
   ) {
     result is :referred(_)
   }
 
-  claim every a in presented {
-    every b in presented {
+  claim every a in typed.documents {
+    every b in typed.documents {
       if a.birth_date is some(one) and b.birth_date is some(other) and one != other {
         result is :referred(_)
       }
@@ -60,23 +61,23 @@ pub fn decide(
 
   // The selected documents were presented, are valid, are all different, and are enough alone.
   claim if result is :accepted(selection) {
-    selection.documents.all(
-      document => presented.has(document) and is_valid(policy, document, today)
-    )
+    relied_on = respell_all(selection.documents, policy.spelling)
+    selection.documents.all(document => typed.documents.has(document))
+      and relied_on.all(document => is_valid(policy, document, today))
       and has_distinct_ids(selection.documents)
-      and establishes_identity(policy, application.customer, selection.documents)
+      and establishes_identity(policy, application.customer, relied_on)
   }
 
   // None of them could be left out.
   claim if result is :accepted(selection) {
-    every spare in selection.documents {
-      is_needed(policy, application.customer, selection.documents, spare)
-    }
+    relied_on = respell_all(selection.documents, policy.spelling)
+    every spare in relied_on { is_needed(policy, application.customer, relied_on, spare) }
   }
 
   // The points and the missing facts that are reported are those of the documents.
   claim if result is :accepted(selection) {
-    selection.points == points_earned(policy, application.customer, selection.documents)
+    relied_on = respell_all(selection.documents, policy.spelling)
+    selection.points == points_earned(policy, application.customer, relied_on)
   }
 
   claim if result is :incomplete(shortfall) {
@@ -148,7 +149,8 @@ pub fn decide(
   // Only the usable papers have a say in which documents are selected or asked for.
   claim if result is :accepted(selection) {
     establishes_identity(policy, application.customer, in_hand)
-      and selection.documents == select(policy, application.customer, in_hand)
+      and selection.documents
+        == as_typed(select(policy, application.customer, in_hand), typed.documents)
   }
 
   claim if result is :incomplete(shortfall) {
@@ -157,14 +159,15 @@ pub fn decide(
         == find_alternatives(policy, application.customer, in_hand, max_alternatives)
   }
 
-  contradictions = find_contradictions(application, today)
+  respelled = typed.respelled(policy.spelling)
+  contradictions = find_contradictions(respelled, typed.documents, today)
   if not contradictions.is_empty() { return :referred(contradictions) }
 
-  customer = application.customer
-  usable = usable_documents(policy, application.documents, today)
+  customer = respelled.customer
+  usable = usable_documents(policy, respelled.documents, today)
   standing = weigh(policy, customer, usable)
   if not standing.is_enough(policy) {
-    proof no_selection_is_enough(policy, application, today, usable)
+    proof no_selection_is_enough(policy, respelled, today, usable)
     alternatives = find_alternatives(policy, customer, usable, max_alternatives)
     return :incomplete(Shortfall { standing, alternatives })
   }
@@ -172,7 +175,15 @@ pub fn decide(
   documents = select(policy, customer, usable)
   points = weigh(policy, customer, documents).points
   proof no_points_count_twice(policy, customer, documents)
-  :accepted(Selection { documents, points })
+  :accepted(Selection { documents: as_typed(documents, typed.documents), points })
+}
+
+// Returns the first entry for each of these papers.
+fn as_typed(documents: [Document], entries: [Document]) -> List<Document> {
+  documents.map(
+    document => entries.first_where(entry => entry.id.key == document.id.key)
+      else panic("each paper was entered")
+  )
 }
 
 // Rule 6 from the customer's side. Whoever comes back that day with the same papers and any listed
@@ -225,11 +236,12 @@ pub proof fn empty_record_never_helps(
   max_alternatives: Count,
   at: Size,
 ) {
-  spec presented = with_record.documents
+  spec presented = with_record.respelled(policy.spelling).documents
 
-  require at < presented.size and is_empty_record(policy, presented[at])
-  require without.customer == with_record.customer, without.documents == presented.without(at)
-  require is_consistent(with_record, today)
+  require at < with_record.documents.size and is_empty_record(policy, presented[at])
+  require without.customer == with_record.customer
+  require without.documents == with_record.documents.without(at)
+  require is_consistent(with_record.respelled(policy.spelling), today)
 
   claim if decide(policy, with_record, today, max_alternatives) returns decision {
     if decide(policy, without, today, max_alternatives) returns other { decision == other }

@@ -1,6 +1,6 @@
 import ./documents { Customer }
 import ./model { Papers, PolicySketch, build_application, model_is_enough, model_standing }
-import ./samples { ann, date, paper, phrase, sample_policy, today }
+import ./samples { ann, as_printed_policy, date, paper, phrase, sample_policy, today }
 
 fn decide_on(documents: List<Document>) -> Decision {
   decide(sample_policy(), Application { customer: ann(), documents }, today())
@@ -39,6 +39,20 @@ test "papers that print a Turkish name in capitals are the customer's own" {
   }
 
   expect decide(sample_policy(), application, today()) is :accepted(_)
+}
+
+test "a decision holds the caller's own entries, whatever the policy's spelling" {
+  policy = as_printed_policy()
+  documents: List<Document> = [
+    paper("P1", "passport", "BROWN, Ann"),
+    paper("D1", "driving licence", "Mrs Ann Brown"),
+  ]
+  expect decide(policy, Application { customer: ann(), documents }, today())
+    == :accepted(Selection { documents, points: 110 })
+
+  odd = Document { ..documents[0], birth_date: date("1981-05-17") }
+  expect decide(policy, Application { customer: ann(), documents: [odd] }, today())
+    == :referred([:other_birth_date(odd)])
 }
 
 test "a conflicting birth date is referred, although the other documents are enough" {

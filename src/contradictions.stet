@@ -23,27 +23,32 @@ pub spec fn is_consistent(application: Application, today: Date) -> Bool {
   }
 }
 
-pub fn find_contradictions(application: Application, today: Date) -> List<Contradiction> {
+// `entries` are the application's documents as they were typed, which is how they're returned.
+pub fn find_contradictions(
+  application: Application,
+  entries: [Document],
+  today: Date,
+) -> List<Contradiction> {
+  require entries.size == application.documents.size
   claim result.is_empty() == is_consistent(application, today)
 
   born = application.customer.birth_date
   var found = List<Contradiction>()
   if born > today { found.push(:born_in_future) }
   for at, document in application.documents {
-    if document.birth_date is some(shown) and shown != born {
-      found.push(:other_birth_date(document))
-    }
+    entry = entries[at]
+    if document.birth_date is some(shown) and shown != born { found.push(:other_birth_date(entry)) }
 
-    if document.issued < born { found.push(:issued_before_birth(document)) }
-    if document.issued > today { found.push(:issued_in_future(document)) }
+    if document.issued < born { found.push(:issued_before_birth(entry)) }
+    if document.issued > today { found.push(:issued_in_future(entry)) }
     if document.expires is some(last_day) and last_day < document.issued {
-      found.push(:expires_before_issue(document))
+      found.push(:expires_before_issue(entry))
     }
 
     if application.documents[..at].any(
       earlier => earlier.id.key == document.id.key and not has_same_details(earlier, document)
     ) {
-      found.push(:entries_differ(document))
+      found.push(:entries_differ(entry))
     }
   }
 

@@ -1,7 +1,7 @@
 import ./samples { ann, date, paper, phrase, today }
 
 fn found_in(documents: List<Document>) -> List<Contradiction> {
-  find_contradictions(Application { customer: ann(), documents }, today())
+  find_contradictions(Application { customer: ann(), documents }, documents, today())
 }
 
 test "another birth date is a contradiction, even on a document that wouldn't count" {
@@ -28,7 +28,7 @@ test "dates have to be possible" {
   expect found_in([early]) == [:issued_before_birth(early)]
   expect found_in([late]) == [:issued_in_future(late)]
   expect found_in([backwards]) == [:expires_before_issue(backwards)]
-  expect find_contradictions(Application { customer: ann(), documents: [] }, date("1980-05-16"))
+  expect find_contradictions(Application { customer: ann(), documents: [] }, [], date("1980-05-16"))
     == [:born_in_future]
 }
 

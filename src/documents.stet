@@ -2,7 +2,7 @@
 import json { Json }
 import time { Date }
 import ./policy { Fact, Policy }
-import ./spelling { DocumentId, Phrase }
+import ./spelling { DocumentId, Phrase, Spelling }
 
 part proofs/documents
 
@@ -25,6 +25,31 @@ pub data Application { customer: Customer, documents: List<Document> }
 
 pub Document is Json { kind as "type" }
 pub Application is Json
+
+// Gives each name and address the key that it has under the policy's spelling. The rules compare
+// only keys, so `decide` and `explain` do this first, and pass on the result.
+pub fn Application.respelled(self, spelling: Spelling) -> Application {
+  customer = Customer {
+    ..@customer,
+    name: spelling.name(@customer.name),
+    address: spelling.address(@customer.address),
+  }
+
+  Application { customer, documents: respell_all(@documents, spelling) }
+}
+
+pub fn respell_all(documents: [Document], spelling: Spelling) -> List<Document> {
+  documents.map(document => document.respelled(spelling))
+}
+
+pub fn Document.respelled(self, spelling: Spelling) -> Document {
+  Document {
+    ..self,
+    name: spelling.name(@name),
+    former_name: @former_name.map(name => spelling.name(name)),
+    address: @address.map(address => spelling.address(address)),
+  }
+}
 
 pub type Flaw = type_not_accepted | not_yet_issued | expired | too_old | no_name_change
 

@@ -14,9 +14,13 @@ pub type Status =
   | invalid(Flaw)
   | name_not_linked
 
+// How the name on a paper that counts relates to the customer's.
+pub type NameForm = current | former
+
 pub data Credit {
   points: Int,
   facts: List<Fact>,
+  name_form: NameForm = :current,
   is_over_limit: Bool = false,  // Other documents took all the points that its type can give.
   has_other_address: Bool = false,
 }
@@ -38,7 +42,7 @@ spec fn is_truthful(
   usable: [Document],
   at: Int,
 ) -> Bool {
-  document = finding.document
+  document = application.documents.get(at) else return false
   is_counted = (every before in 0..at {
     application.documents.get(before)?.id.key != document.id.key
   })
@@ -51,6 +55,7 @@ spec fn is_truthful(
     and (if credit.is_over_limit {
       exceeds_limit(policy, document, linked_documents(policy, application.customer, usable))
     })
+    and (credit.name_form == :current) == (document.name.key == application.customer.name.key)
     and credit.has_other_address
       == (document.address is some(address) and address.key != application.customer.address.key)
     and every fact: Fact {
@@ -62,22 +67,25 @@ spec fn is_truthful(
 // them.
 pub fn explain(
   policy: Policy,
-  application: Application,
+  typed: Application,
   today: Date,
   decision: Decision,
 ) -> List<Finding> {
-  claim result.map(finding => finding.document) == application.documents
+  spec respelled = typed.respelled(policy.spelling)
+
+  claim result.map(finding => finding.document) == typed.documents
   claim every at, finding in result {
     is_truthful(
       finding,
       policy,
-      application,
+      respelled,
       today,
-      usable_documents(policy, application.documents, today),
+      usable_documents(policy, respelled.documents, today),
       at,
     )
   }
 
+  application = typed.respelled(policy.spelling)
   customer = application.customer
   usable = usable_documents(policy, application.documents, today)
   names = names_leading_to(policy, usable, customer.name.key)
@@ -85,15 +93,13 @@ pub fn explain(
   // A type's points go first to the papers that are relied on, and then to the earliest.
   in_turn = usable
     .filter(document => names.has(document.name.key))
-    .sorted_by(
-      document => not (decision is :accepted(selection) and selection.documents.has(document))
-    )
+    .sorted_by(document => not is_relied_on(document, decision))
 
   var findings = List<Finding>()
   for at, document in application.documents {
     invariant findings.size == at
     invariant every i, finding in findings {
-      finding.document == application.documents[i]
+      finding.document == typed.documents[i]
         and is_truthful(finding, policy, application, today, usable, i)
     }
 
@@ -109,16 +115,22 @@ pub fn explain(
       :counts(Credit {
         points: if is_over_limit { 0 } else { kind.points },
         facts: Fact.all.filter(fact => document.proves(fact, policy, customer)),
+        name_form: if document.name.matches(customer.name) { :current } else { :former },
         is_over_limit,
         has_other_address: document.address is some(address)
           and not address.matches(customer.address),
       })
     }
 
-    findings.push(Finding { document, status })
+    findings.push(Finding { document: typed.documents[at], status })
   }
 
   findings
+}
+
+fn is_relied_on(document: Document, decision: Decision) -> Bool {
+  decision is :accepted(selection)
+    and selection.documents.any(entry => entry.id.key == document.id.key)
 }
 
 // Whether the documents that are ahead of this one take all the points that its type can give.

@@ -1,6 +1,6 @@
 // These tests run the real main on a simulated machine.
 import server/scenarios { CommandResult, run_command }
-import ./samples { policy_json }
+import ./samples { as_printed_json, policy_json }
 
 const accepted: [u8] = embed "../examples/accepted.json"
 const broken_chain: [u8] = embed "../examples/broken-chain.json"
@@ -262,5 +262,72 @@ test "a former name doesn't stop a paper that isn't a record from counting" with
   with_tool(() => {
     ran = run_on(application)
     expect ran.stdout.starts_with("ACCEPTED with 110 of 100 points.") and ran.exit_code == 0
+  })
+}
+
+// The rest are about Ann Marie Brown, under the policy that takes names as they're printed.
+fn with_as_printed(scene: fn()) {
+  files = [("policy", as_printed_json), ("plain", policy_json)]
+  scenarios.run(main, autostart: false, files: files, scene)
+}
+
+const full_name = "Ann Marie Brown"
+const home = "1 High St, Leeds LS1 4AB"
+
+fn living_at(address: Str) -> Text { "\"address\": \"{address}\"" }
+
+fn ann_marie_with(entries: [Text], name: Str = full_name, address: Str = home) -> Text {
+  customer = "\{\"name\": \"{name}\", {born}, {living_at(address)}}"
+  "\{\"customer\": {customer}, \"documents\": [{entries.join(", ")}]}"
+}
+
+fn passport(name: Str = full_name) -> Text { entry("P1", "passport", [born], name) }
+
+fn bill(name: Str = full_name, address: Str = home, id: Str = "U1") -> Text {
+  entry(id, "utility bill", [living_at(address)], name)
+}
+
+test "the spelling applies to both ends of a record, and to entries with one id" with scenarios {
+  record = entry("DP1", "deed poll", [formerly("Miss Ann Marie Brown")], "BROWN, Ann Marie")
+  entries: List<Text> = [passport(), bill(), record]
+  with_as_printed(() => {
+    once = run_on(ann_marie_with(entries)).stdout
+    expect once.starts_with("NOT ENOUGH with 95 of 100 points.\n")
+    expect once.ends_with("  deed poll DP1: not counted, since it records no change of name\n")
+
+    repeat = bill(address: "1 High Street, Leeds LS14AB")
+    expect run_on(ann_marie_with(entries + [repeat])).stdout
+      == once + "  utility bill U1: not counted, since it was entered earlier\n"
+    expect run_on(ann_marie_with(entries + [bill("A Brown")])).exit_code == 3
+  })
+}
+
+test "plain numbers in an address aren't run together" with scenarios {
+  entries = [passport(), bill(address: "Flat 11, 2 High St")]
+  with_as_printed(() => {
+    stdout = run_on(ann_marie_with(entries, address: "Flat 1, 12 High St")).stdout
+    expect stdout.starts_with("NOT ENOUGH with 95 of 100 points. Not yet proved: address.\n")
+    expect stdout.ends_with("  utility bill U1: 25 points; shows another address\n")
+  })
+}
+
+test "another spelling of the customer's own name isn't a former name" with scenarios {
+  application = ann_marie_with([passport("BROWN, Ann Marie")], "Dr Ann Marie Brown")
+  with_as_printed(() => {
+    expect run_on(application).stdout.ends_with("passport P1: 70 points; proves name, birth date\n")
+  })
+}
+
+test "a policy that's refused says what's wrong with it" with scenarios {
+  (original, changed, message) = each(
+    (`"Rd"]`, `"Rd"], ["Saint", "ST."]`, `"spelling": lists an address word twice`),
+    (`"Rd"`, `"Rd", "RD"`, `"spelling": lists an address word twice`),
+    (`"Dr"`, `"Rt Hon"`, `"spelling.titles[4]": must be one word without digits`),
+    (`"Rd"`, `"1st"`, `"spelling.address_words[1][1]": must be one word without digits`),
+  )
+  policy = as_printed_json.replace(original, changed)
+  stderr = "identity-checklist: the policy: {message}\n"
+  scenarios.run(main, autostart: false, files: [("policy", policy)], () => {
+    expect run_on(accepted) == CommandResult { exit_code: 2, stderr }
   })
 }

@@ -1,7 +1,7 @@
 // What an organization accepts as proof of identity.
 import json { Json }
 import time { Date }
-import ./spelling { Phrase }
+import ./spelling { Phrase, Spelling }
 
 // The upper limits are far beyond any real scheme, and keep the totals within an Int.
 pub type Points = Int where 0 <= it <= 1_000_000
@@ -23,7 +23,11 @@ pub data DocumentType {
   max_counted: Count? = none,  // More documents of this type than this add no points.
 }
 
-pub data Policy { required_points: Points, document_types: List<DocumentType> }
+pub data Policy {
+  required_points: Points,
+  document_types: List<DocumentType>,
+  spelling: Spelling = Spelling {},
+}
   where has_distinct_names(document_types), "lists a document type twice",
     can_be_met(required_points, document_types),
     "can't be met by a customer who has never changed their name"

@@ -100,7 +100,7 @@ fn contradiction_text(contradiction: Contradiction, customer: Customer) -> Text 
 fn finding_text(finding: Finding, customer: Customer) -> Text {
   document = finding.document
   verdict: Text = match finding.status {
-    :counts(credit) => credit_text(credit, document, customer)
+    :counts(credit) => credit_text(credit, document)
     :repeated => "not counted, since it was entered earlier"
     :invalid(flaw) => "not counted, since {flaw_text(flaw)}"
     :name_not_linked =>
@@ -110,10 +110,13 @@ fn finding_text(finding: Finding, customer: Customer) -> Text {
   "{label(document)}: {verdict}"
 }
 
-fn credit_text(credit: Credit, document: Document, customer: Customer) -> Text {
+fn credit_text(credit: Credit, document: Document) -> Text {
   var parts: List<Text> = [credit.points.with_noun("point", "points")]
   if credit.is_over_limit { parts.push("over the limit for its type") }
-  if not document.name.matches(customer.name) { parts.push("in the former name {document.name}") }
+  match credit.name_form {
+    :current => {}
+    :former => parts.push("in the former name {document.name}")
+  }
 
   facts = credit.facts.filter(fact => fact != :name_change)
   if not facts.is_empty() { parts.push("proves {facts_text(facts)}") }

@@ -6,9 +6,14 @@ import ./policy { Policy }
 import ./spelling { DocumentId, Phrase }
 
 pub const policy_json: [u8] = embed "../examples/policy.json"
+pub const as_printed_json: [u8] = embed "../examples/policy-as-printed.json"
 
 pub fn sample_policy() -> Policy {
   json.decode_strict<Policy>(policy_json) catch e { panic("the sample policy is valid: {e}") }
+}
+
+pub fn as_printed_policy() -> Policy {
+  json.decode_strict<Policy>(as_printed_json) catch e { panic("the second policy is valid: {e}") }
 }
 
 pub fn date(text: Str) -> Date { Date.read(text) else panic("that's a date") }
