@@ -3,6 +3,7 @@ import time { Date }
 import ./alternatives {
   Alternative, are_shortest_first, are_unbeaten, find_alternatives, no_empty_record_is_brought,
 }
+import ./chains { leads_to }
 import ./contradictions { Contradiction, find_contradictions, is_consistent }
 import ./documents {
   Application, Document, has_distinct_ids, invalid_entry_is_ignored, is_empty_record, is_in_date,
@@ -68,7 +69,17 @@ pub fn decide(
       and establishes_identity(policy, application.customer, relied_on)
   }
 
-  // None of them could be left out.
+  // Nobody is accepted on short forms alone.
+  claim if result is :accepted(selection) {
+    relied_on = respell_all(selection.documents, policy.spelling)
+    any document in relied_on {
+      policy.find_type(document.kind) is some(kind)
+        and kind.proves.has(:name)
+        and leads_to(policy, relied_on, document.name.key, application.customer.name.key)
+    }
+  }
+
+  // None of the selected documents could be left out.
   claim if result is :accepted(selection) {
     relied_on = respell_all(selection.documents, policy.spelling)
     every spare in relied_on { is_needed(policy, application.customer, relied_on, spare) }

@@ -90,10 +90,17 @@ fn Document.shows_name_change(self) -> Bool {
 
 // Whether the document establishes this fact, provided that it's valid and is the customer's own.
 // Its type has to prove the fact, and the paper has to show what the customer gave.
-pub fn Document.proves(self, fact: Fact, policy: Policy, customer: Customer) -> Bool {
+// `is_in_full` says that its name is the current one or a linked one, and not just a short form.
+pub fn Document.proves(
+  self,
+  fact: Fact,
+  policy: Policy,
+  customer: Customer,
+  is_in_full: Bool,
+) -> Bool {
   kind = policy.find_type(@kind) else return false
   kind.proves.has(fact) and match fact {
-    :name => true  // The customer's own papers are in the current name, or one that's linked to it.
+    :name => is_in_full
     :birth_date => @birth_date == customer.birth_date
     :address => @address is some(address) and address.matches(customer.address)
     :name_change => @former_name is not none

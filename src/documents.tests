@@ -24,7 +24,7 @@ test "a record needs a former name that doesn't match its own" {
 }
 
 fn facts_of(document: Document) -> List<Fact> {
-  Fact.all.filter(fact => document.proves(fact, sample_policy(), ann()))
+  Fact.all.filter(fact => document.proves(fact, sample_policy(), ann(), is_in_full: true))
 }
 
 test "a document proves only what its type does and what it shows" {

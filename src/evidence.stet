@@ -2,6 +2,7 @@
 import ./chains { chains_are_kept, leads_to, names_leading_to }
 import ./documents { Customer, Document, has_distinct_ids, is_among, is_same_paper }
 import ./policy { DocumentType, Fact, Policy, required_facts }
+import ./short_forms { bears_one_of, counts_for }
 
 part proofs/evidence
 
@@ -13,7 +14,7 @@ pub spec fn linked_documents(
   customer: Customer,
   documents: [Document],
 ) -> [Document] {
-  documents.filter(document => leads_to(policy, documents, document.name.key, customer.name.key))
+  documents.filter(document => counts_for(policy, documents, document, customer.name.key))
 }
 
 pub spec fn type_points(kind: DocumentType, documents: [Document]) -> Int {
@@ -39,6 +40,18 @@ pub spec fn shows(policy: Policy, customer: Customer, document: Document, fact: 
   }
 }
 
+// What a document that counts proves, among these ones. A short form doesn't prove the name.
+pub spec fn attests(
+  policy: Policy,
+  customer: Customer,
+  documents: [Document],
+  document: Document,
+  fact: Fact,
+) -> Bool {
+  shows(policy, customer, document, fact)
+    and (fact != :name or leads_to(policy, documents, document.name.key, customer.name.key))
+}
+
 pub spec fn is_proved(
   policy: Policy,
   customer: Customer,
@@ -46,7 +59,7 @@ pub spec fn is_proved(
   fact: Fact,
 ) -> Bool {
   linked_documents(policy, customer, documents)
-    .any(document => shows(policy, customer, document, fact))
+    .any(document => attests(policy, customer, documents, document, fact))
 }
 
 pub spec fn points_earned(policy: Policy, customer: Customer, documents: [Document]) -> Int {
@@ -82,10 +95,12 @@ pub fn weigh(policy: Policy, customer: Customer, documents: [Document]) -> Stand
   claim result.is_enough(policy) == establishes_identity(policy, customer, documents)
 
   names = names_leading_to(policy, documents, customer.name.key)
-  linked = documents.filter(document => names.has(document.name.key))
+  linked = documents.filter(document => bears_one_of(policy, document, names))
   prove linked == linked_documents(policy, customer, documents)
   missing_facts = required_facts.filter(
-    fact => not linked.any(document => document.proves(fact, policy, customer))
+    fact => not linked.any(
+      document => document.proves(fact, policy, customer, names.has(document.name.key))
+    )
   )
   Standing { points: add_points(policy, linked), missing_facts }
 }

@@ -2,9 +2,10 @@
 import time { Date }
 import ./chains { leads_to, names_leading_to }
 import ./checklist { Decision }
-import ./documents { Application, Document, Flaw, is_repeat, is_valid, usable_documents }
-import ./evidence { face_value, linked_documents, shows }
+import ./documents { Application, Customer, Document, Flaw, is_repeat, is_valid, usable_documents }
+import ./evidence { attests, face_value, linked_documents }
 import ./policy { DocumentType, Fact, Policy }
+import ./short_forms { bears_one_of, counts_for }
 
 pub data Finding { document: Document, status: Status }
 
@@ -14,8 +15,9 @@ pub type Status =
   | invalid(Flaw)
   | name_not_linked
 
-// How the name on a paper that counts relates to the customer's.
-pub type NameForm = current | former
+// How the name on a paper that counts relates to the customer's. A short form may be of the current
+// name or of a former one.
+pub type NameForm = current | former | short
 
 pub data Credit {
   points: Int,
@@ -47,7 +49,7 @@ spec fn is_truthful(
     application.documents.get(before)?.id.key != document.id.key
   })
     and is_valid(policy, document, today)
-    and leads_to(policy, usable, document.name.key, application.customer.name.key)
+    and counts_for(policy, usable, document, application.customer.name.key)
 
   :counts(credit) = finding.status else return not is_counted
   is_counted
@@ -56,10 +58,12 @@ spec fn is_truthful(
       exceeds_limit(policy, document, linked_documents(policy, application.customer, usable))
     })
     and (credit.name_form == :current) == (document.name.key == application.customer.name.key)
+    and (credit.name_form != :short)
+      == leads_to(policy, usable, document.name.key, application.customer.name.key)
     and credit.has_other_address
       == (document.address is some(address) and address.key != application.customer.address.key)
     and every fact: Fact {
-      credit.facts.has(fact) == shows(policy, application.customer, document, fact)
+      credit.facts.has(fact) == attests(policy, application.customer, usable, document, fact)
     }
 }
 
@@ -92,7 +96,7 @@ pub fn explain(
 
   // A type's points go first to the papers that are relied on, and then to the earliest.
   in_turn = usable
-    .filter(document => names.has(document.name.key))
+    .filter(document => bears_one_of(policy, document, names))
     .sorted_by(document => not is_relied_on(document, decision))
 
   var findings = List<Finding>()
@@ -107,15 +111,18 @@ pub fn explain(
       :repeated
     } else if document.flaw(policy, today) is some(flaw) {
       :invalid(flaw)
-    } else if not names.has(document.name.key) {
+    } else if not bears_one_of(policy, document, names) {
       :name_not_linked
     } else {
       kind = policy.find_type(document.kind) else panic("a valid document has an accepted type")
       is_over_limit = comes_too_late(kind, document, in_turn)
+      name_form = name_form_of(document, customer, names)
       :counts(Credit {
         points: if is_over_limit { 0 } else { kind.points },
-        facts: Fact.all.filter(fact => document.proves(fact, policy, customer)),
-        name_form: if document.name.matches(customer.name) { :current } else { :former },
+        facts: Fact.all.filter(
+          fact => document.proves(fact, policy, customer, name_form != :short)
+        ),
+        name_form,
         is_over_limit,
         has_other_address: document.address is some(address)
           and not address.matches(customer.address),
@@ -126,6 +133,12 @@ pub fn explain(
   }
 
   findings
+}
+
+// The document has to count, and `linked` is the names that lead to the customer's.
+fn name_form_of(document: Document, customer: Customer, linked: Set<Text>) -> NameForm {
+  if document.name.matches(customer.name) { return :current }
+  if linked.has(document.name.key) { :former } else { :short }
 }
 
 fn is_relied_on(document: Document, decision: Decision) -> Bool {

@@ -320,6 +320,11 @@ test "another spelling of the customer's own name isn't a former name" with scen
 
 test "a policy that's refused says what's wrong with it" with scenarios {
   (original, changed, message) = each(
+    (
+      `"deed poll",`,
+      `"deed poll", "short_names": true,`,
+      `"document_types[6]": is a record, so it can't have short_names`,
+    ),
     (`"Rd"]`, `"Rd"], ["Saint", "ST."]`, `"spelling": lists an address word twice`),
     (`"Rd"`, `"Rd", "RD"`, `"spelling": lists an address word twice`),
     (`"Dr"`, `"Rt Hon"`, `"spelling.titles[4]": must be one word without digits`),
@@ -329,5 +334,66 @@ test "a policy that's refused says what's wrong with it" with scenarios {
   stderr = "identity-checklist: the policy: {message}\n"
   scenarios.run(main, autostart: false, files: [("policy", policy)], () => {
     expect run_on(accepted) == CommandResult { exit_code: 2, stderr }
+  })
+}
+
+fn licence(name: Str, address: Str = home) -> Text {
+  entry("L1", "driving licence", [born, living_at(address)], name)
+}
+
+test "papers count as they're printed, if the policy allows it" with scenarios {
+  stdout = """
+    ACCEPTED with 110 of 100 points. Rely on:
+      passport P1
+      driving licence L1
+
+    Presented:
+      passport P1: 70 points; proves name, birth date
+      driving licence L1: 40 points; in the short form Mrs Ann M. Brown; proves birth date, address
+
+    """
+  application = ann_marie_with([
+    passport("BROWN, Ann Marie"),
+    licence("Mrs Ann M. Brown", "1 High Street, Leeds, LS14AB"),
+  ])
+  with_as_printed(() => {
+    expect run_on(application) == CommandResult { stdout }
+    expect run_command("plain - --today 2027-01-06", input: application).stdout
+      .starts_with("NOT ENOUGH with 0 of 100 points.")
+  })
+}
+
+test "a bill in a name that isn't a short form doesn't count" with scenarios {
+  name = each("Marie Brown", "M Brown", "Mrs Brown", "AM Brown", "Ann L Brown", "Anne Brown")
+  with_as_printed(() => {
+    expect run_on(ann_marie_with([passport(), bill(name)])).stdout
+      .starts_with("NOT ENOUGH with 70 of 100 points. Not yet proved: address.\n")
+  })
+}
+
+fn smith_papers() -> List<Text> { [passport("Ann Marie Smith"), bill("Miss A Smith")] }
+
+fn married_from(name: Str) -> Text {
+  record = entry("M1", "marriage certificate", [formerly(name)], "Mrs Ann Marie Brown")
+  ann_marie_with(smith_papers() + [record])
+}
+
+test "a short form of a former name counts, but a record joins only the same name" with scenarios {
+  stdout = """
+    ACCEPTED with 105 of 100 points. Rely on:
+      passport P1
+      utility bill U1
+      marriage certificate M1
+
+    Presented:
+      passport P1: 70 points; in the former name Ann Marie Smith; proves name, birth date
+      utility bill U1: 25 points; in the short form Miss A Smith; proves address
+      marriage certificate M1: 10 points; records the change from SMITH, Ann Marie
+
+    """
+  with_as_printed(() => {
+    expect run_on(married_from("SMITH, Ann Marie")) == CommandResult { stdout }
+    expect run_on(married_from("Ann Smith")).stdout
+      .starts_with("NOT ENOUGH with 35 of 100 points. Not yet proved: name, birth date.\n")
   })
 }

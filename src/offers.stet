@@ -46,7 +46,7 @@ pub fn survey(policy: Policy, customer: Customer, documents: [Document]) -> (Pro
   presented = documents.map(document => Worth {
     kind: policy.document_types.find_where(kind => kind.name.matches(document.kind))
       else panic("a valid document has an accepted type"),
-    facts: required_facts.filter(fact => document.proves(fact, policy, customer)),
+    facts: required_facts.filter(fact => document.proves(fact, policy, customer, is_in_full: true)),
     is_linked: linked.has(document.name.key),
   })
 

@@ -21,7 +21,8 @@ pub data DocumentType {
   proves: List<Fact>,
   max_age: AgeLimit? = none,
   max_counted: Count? = none,  // More documents of this type than this add no points.
-}
+  short_names: Bool = false,   // Whether a document counts if its name is only a short form.
+} where not (short_names and proves.has(:name_change)), "is a record, so it can't have short_names"
 
 pub data Policy {
   required_points: Points,
@@ -80,6 +81,10 @@ pub fn Policy.find_type(self, name: Phrase) -> read DocumentType? {
   }
 
   @document_types.first_where(kind => kind.name.matches(name))
+}
+
+pub fn Policy.takes_short_names(self, kind: Phrase) -> Bool {
+  @find_type(kind) is some(found) and found.short_names
 }
 
 fn has_distinct_names(kinds: [DocumentType]) -> Bool {

@@ -116,6 +116,7 @@ fn credit_text(credit: Credit, document: Document) -> Text {
   match credit.name_form {
     :current => {}
     :former => parts.push("in the former name {document.name}")
+    :short => parts.push("in the short form {document.name}")
   }
 
   facts = credit.facts.filter(fact => fact != :name_change)

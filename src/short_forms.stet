@@ -1,5 +1,36 @@
 // Decides when a name stands for a fuller one. Names are given by their keys.
 import unicode
+import ./chains { leads_to }
+import ./documents { Document }
+import ./policy { Policy }
+
+// The proofs take the answers of `is_short_form` as given.
+pub spec fn shortens(short: Str, full: Str) -> Bool {
+  opaque
+
+  is_short_form(short, full) returns _ and is_short_form(short, full)
+}
+
+// Whether the document would count for somebody with the target name: it's in a name that the
+// records lead from, or in a short form of one if its type allows that.
+pub spec fn counts_for(
+  policy: Policy,
+  documents: [Document],
+  document: Document,
+  target: Str,
+) -> Bool {
+  leads_to(policy, documents, document.name.key, target)
+    or (policy.find_type(document.kind) is some(kind) and kind.short_names and any full: Text {
+      shortens(document.name.key, full) and leads_to(policy, documents, full, target)
+    })
+}
+
+// Whether the document is in one of these names, or in a short form that its type allows.
+pub fn bears_one_of(policy: Policy, document: Document, names: Set<Text>) -> Bool {
+  names.has(document.name.key)
+    or (policy.takes_short_names(document.kind)
+      and names.any(full => is_short_form(document.name.key, full)))
+}
 
 // Whether the first name is the second with some middle names left out, or some forenames cut to
 // their first letters. The last word is taken as the surname.

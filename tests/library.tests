@@ -1,9 +1,10 @@
 // These tests see only what another project would.
-import identity_checklist { Application, Policy, decide, explain, report }
+import identity_checklist { Application, Phrase, Policy, decide, explain, report }
 import json
 import time { Date }
 
 const policy_json: [u8] = embed "../examples/policy.json"
+const as_printed: [u8] = embed "../examples/policy-as-printed.json"
 const broken_chain: [u8] = embed "../examples/broken-chain.json"
 
 test "a caller can decide a case, look inside the answer and print it" {
@@ -17,4 +18,15 @@ test "a caller can decide a case, look inside the answer and print it" {
       == ["marriage certificate", "deed poll", "passport"]
   expect explain(policy, application, today, decision)[3].status == :invalid(:too_old)
   expect report(policy, application, today, decision).starts_with("NOT ENOUGH with 25 of 100")
+}
+
+test "a caller can tell that a paper counted as a short form" {
+  policy = json.decode_strict<Policy>(as_printed)
+  var application = json.decode_strict<Application>(broken_chain)
+  application.documents[2].name = Phrase.read("Mrs A Brown") else panic("that isn't blank")
+  today = Date.read("2027-01-06") else panic("that's a date")
+
+  finding = explain(policy, application, today, decide(policy, application, today))[2]
+  expect finding.document == application.documents[2]
+  expect finding.status is :counts(credit) and credit.name_form == :short
 }
