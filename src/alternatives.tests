@@ -4,7 +4,7 @@ import ./model {
   Name, PaperSketch, Papers, PolicySketch, build_application, model_is_enough, model_leads,
   model_links, reads_as,
 }
-import ./samples { ann, marriage, paper, phrase, sample_policy, today }
+import ./samples { ann, as_printed_policy, marriage, paper, phrase, sample_policy, today }
 
 fn Alternative.summary(self) -> Text {
   @requests
@@ -15,8 +15,8 @@ fn Alternative.summary(self) -> Text {
     .join(" + ")
 }
 
-fn listed_for(documents: [Document], limit: Count) -> List<Text> {
-  find_alternatives(sample_policy(), ann(), documents, limit).map(each_one => each_one.summary())
+fn listed_for(documents: [Document], limit: Count, policy: Policy = sample_policy()) -> List<Text> {
+  find_alternatives(policy, ann(), documents, limit).map(each_one => each_one.summary())
 }
 
 test "one document is asked for before two" {
@@ -45,6 +45,26 @@ test "there's always a way that needs no record" {
   documents = [paper("P1", "passport", "Bob Green"), paper("U1", "utility bill")]
   expect listed_for(documents, 1)
     == ["1 marriage certificate from Bob Green", "1 passport + 1 birth certificate"]
+}
+
+test "a record that's asked for brings in the short forms of every name that it links" {
+  documents = [
+    paper("P1", "passport", "Ann Smith"),
+    marriage("M1", "Ann Smith", "Ann Jones"),
+    paper("U1", "utility bill", each("A Smith", "A Jones")),
+  ]
+  expect listed_for(documents, 1, as_printed_policy())[0] == "1 marriage certificate from Ann Jones"
+}
+
+test "a record that's asked for proves the name only by a paper that it links in full" {
+  (name, is_enough) = each(("Ann Smith", true), ("A Smith", false))
+  documents = [
+    paper("D1", "driving licence", name),
+    paper("U1", "utility bill", "Ann Smith"),
+    paper("U2", "utility bill"),
+  ]
+  expect listed_for(documents, 5, as_printed_policy()).has("1 deed poll from Ann Smith")
+    == is_enough
 }
 
 // The names that need a record: those that aren't linked, and whose records lead nowhere else.

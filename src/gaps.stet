@@ -1,13 +1,16 @@
 // Finds where a record of a change of name is missing.
 import ./chains { chains_join, leads_to, leads_to_itself, names_leading_to }
 import ./documents { Customer, Document }
+import ./evidence { shows }
 import ./policy { Policy }
+import ./short_forms { bears_one_of, counts_for }
 import ./spelling { Phrase }
 
 // A name at which the customer's records stop short of the current name.
 pub data Gap {
   name: Phrase,
-  waiting: List<Size>,  // The positions of the documents that one record from this name would link.
+  waiting: List<Size>,  // The positions of the documents that a record from this name brings in.
+  proves_name: Bool,    // Whether that record would link, in full, a paper that proves the name.
 }
 
 // Whether the document doesn't count yet, and would with a record from this name.
@@ -18,8 +21,8 @@ pub spec fn waits_for(
   document: Document,
   name: Phrase,
 ) -> Bool {
-  leads_to(policy, documents, document.name.key, name.key)
-    and not leads_to(policy, documents, document.name.key, customer.name.key)
+  counts_for(policy, documents, document, name.key)
+    and not counts_for(policy, documents, document, customer.name.key)
 }
 
 pub spec fn lists_its_documents(
@@ -28,9 +31,13 @@ pub spec fn lists_its_documents(
   documents: [Document],
   gap: Gap,
 ) -> Bool {
-  every at, document in documents {
-    gap.waiting.has(at) == waits_for(policy, customer, documents, document, gap.name)
-  }
+  gap.proves_name == documents.any(
+    document => leads_to(policy, documents, document.name.key, gap.name.key)
+      and shows(policy, customer, document, :name)
+  )
+    and every at, document in documents {
+      gap.waiting.has(at) == waits_for(policy, customer, documents, document, gap.name)
+    }
 }
 
 // Only the ends of chains are gaps. With a passport in the name Smith and a record from Smith to
@@ -106,6 +113,7 @@ pub fn find_gaps(policy: Policy, customer: Customer, documents: [Document]) -> L
     ends.push((name, sources))
   }
 
+  is_counted = documents.map(document => bears_one_of(policy, document, linked))
   var gaps = List<Gap>()
   for done, (name, sources) in ends {
     invariant gaps.size == done and every i, gap in gaps {
@@ -119,10 +127,14 @@ pub fn find_gaps(policy: Policy, customer: Customer, documents: [Document]) -> L
         waiting.has(i) == waits_for(policy, customer, documents, documents[i], name)
       }
 
-      if sources.has(document.name.key) and not linked.has(document.name.key) { waiting.push(at) }
+      if not is_counted[at] and bears_one_of(policy, document, sources) { waiting.push(at) }
     }
 
-    gaps.push(Gap { name, waiting })
+    proves_name = documents.any(
+      document => sources.has(document.name.key)
+        and document.proves(:name, policy, customer, is_in_full: true)
+    )
+    gaps.push(Gap { name, waiting, proves_name })
   }
 
   gaps

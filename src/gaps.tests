@@ -2,7 +2,9 @@ import ./samples { ann, date, marriage, paper, phrase, sample_policy }
 
 fn gaps_in(documents: [Document]) -> List<Gap> { find_gaps(sample_policy(), ann(), documents) }
 
-fn gap(name: Str, waiting: List<Size>) -> Gap { Gap { name: phrase(name), waiting } }
+fn gap(name: Str, waiting: List<Size>, proves_name: Bool = true) -> Gap {
+  Gap { name: phrase(name), waiting, proves_name }
+}
 
 test "a whole chain has no gap" {
   expect gaps_in([paper("P1", "passport", "Smith"), marriage("M1", "Smith", "Ann Brown")]) == []
@@ -18,12 +20,13 @@ test "the gap is where the records stop" {
 
 test "unrelated names each have a gap" {
   expect gaps_in([paper("P1", "passport", "Smith"), paper("U1", "utility bill", "Green")])
-    == [gap("Smith", [0]), gap("Green", [1])]
+    == [gap("Smith", [0]), gap("Green", [1], proves_name: false)]
 }
 
 test "a circle has one gap, at its newest name" {
   back = Document { ..marriage("M2", "Jones", "Smith"), issued: date("2026-12-02") }
-  expect gaps_in([marriage("M1", "Smith", "Jones"), back]) == [gap("Smith", [0, 1])]
+  expect gaps_in([marriage("M1", "Smith", "Jones"), back])
+    == [gap("Smith", [0, 1], proves_name: false)]
 }
 
 test "a document that's already linked isn't waiting" {

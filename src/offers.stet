@@ -2,9 +2,12 @@
 // alternatives tries many combinations, so this keeps a running tally and compares no text.
 import ./chains { leads_to, leads_to_with_more, links, names_leading_to }
 import ./documents { Customer, Document }
-import ./evidence { establishes_identity, is_proved, linked_documents, points_earned, shows }
+import ./evidence {
+  attests, establishes_identity, is_proved, linked_documents, points_earned, shows,
+}
 import ./gaps { Gap, find_gaps, lists_its_documents }
 import ./policy { DocumentType, Fact, Policy, required_facts }
+import ./short_forms { bears_one_of, counts_for }
 import ./spelling { Phrase }
 
 part proofs/gains, proofs/picks, proofs/survey, proofs/tally
@@ -15,7 +18,8 @@ pub data Offer {
   gap: Size?,  // For a record of a change of name, the position of the gap that it closes.
 }
 
-// What one document gives once it counts.
+// What one document gives once it counts. If it takes a record to make it prove the name, that's
+// left to the record's gap.
 data Worth { kind: Size, facts: List<Fact>, is_linked: Bool }
 
 pub type Prospects {
@@ -46,8 +50,10 @@ pub fn survey(policy: Policy, customer: Customer, documents: [Document]) -> (Pro
   presented = documents.map(document => Worth {
     kind: policy.document_types.find_where(kind => kind.name.matches(document.kind))
       else panic("a valid document has an accepted type"),
-    facts: required_facts.filter(fact => document.proves(fact, policy, customer, is_in_full: true)),
-    is_linked: linked.has(document.name.key),
+    facts: required_facts.filter(
+      fact => document.proves(fact, policy, customer, linked.has(document.name.key))
+    ),
+    is_linked: bears_one_of(policy, document, linked),
   })
 
   prospects = Prospects {
@@ -115,6 +121,10 @@ pub fn Tally.add(edit self, prospects: Prospects, offer: Offer, copies: Size = 1
   if copies == 0 { return }
   spec before = self
   @count(prospects, offer.kind, prospects.kinds[offer.kind].proves, copies)
+  if offer.gap is some(closed) and prospects.gaps[closed].proves_name {
+    @missing_facts.retain(fact => fact != :name)
+  }
+
   @picks = proof_only(@picks + repeated(offer, copies))
   prove @agrees(prospects)
   if offer.gap is some(gap) {

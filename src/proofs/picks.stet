@@ -38,8 +38,13 @@ pub spec fn Prospects.points_with(self, picks: [Offer]) -> Int {
   range_list(0, @kinds.size).sum(kind => @worth(kind, @count_with(picks, kind)))
 }
 
+spec fn Prospects.links_proof_of_name(self, offer: Offer) -> Bool {
+  offer.gap is some(gap) and gap < @gaps.size and @gaps[gap].proves_name
+}
+
 spec fn Prospects.offer_proves(self, offer: Offer, fact: Fact) -> Bool {
-  offer.kind < @kinds.size and @kinds[offer.kind].proves.has(fact)
+  (offer.kind < @kinds.size and @kinds[offer.kind].proves.has(fact))
+    or (fact == :name and @links_proof_of_name(offer))
 }
 
 pub spec fn Prospects.lacks(self, picks: [Offer], fact: Fact) -> Bool {

@@ -63,11 +63,10 @@ pub spec fn Prospects.is_survey_of(
     and every at, worth in @presented {
       worth.kind < @kinds.size
         and @kinds[worth.kind].name.key == documents[at].kind.key
-        and worth.is_linked
-          == leads_to(policy, documents, documents[at].name.key, customer.name.key)
+        and worth.is_linked == counts_for(policy, documents, documents[at], customer.name.key)
         and every fact: Fact {
           fact == :name_change
-            or worth.facts.has(fact) == shows(policy, customer, documents[at], fact)
+            or worth.facts.has(fact) == attests(policy, customer, documents, documents[at], fact)
         }
     }
 }
@@ -102,7 +101,7 @@ spec fn is_linked(
   documents: [Document],
   document: Document,
 ) -> Bool {
-  leads_to(policy, documents, document.name.key, customer.name.key)
+  counts_for(policy, documents, document, customer.name.key)
 }
 
 spec fn Prospects.counts_the_same(
