@@ -40,25 +40,76 @@ pub spec fn lists_its_documents(
     }
 }
 
-// Only the ends of chains are gaps. With a passport in the name Smith and a record from Smith to
-// Jones, what's missing is a record from Jones. The documents have to be valid ones.
-pub fn find_gaps(policy: Policy, customer: Customer, documents: [Document]) -> List<Gap> {
-  claim every gap in result { lists_its_documents(policy, customer, documents, gap) }
-
-  // A gap is a name on one of the papers, which isn't linked and doesn't lead to another gap.
-  claim every gap in result {
-    documents.any(document => document.name == gap.name)
+// Whether each gap is a name on one of the papers, which isn't linked and doesn't lead to another
+// gap, and lists what waits on it.
+spec fn are_chain_ends(
+  policy: Policy,
+  customer: Customer,
+  documents: [Document],
+  gaps: [Gap],
+) -> Bool {
+  (every gap in gaps {
+    lists_its_documents(policy, customer, documents, gap)
+      and documents.any(document => document.name == gap.name)
       and not leads_to(policy, documents, gap.name.key, customer.name.key)
+      and gap.name.key != customer.name.key
+  })
+    and gaps.all_distinct(gap => gap.name.key)
+    and every gap in gaps {
+      every other in gaps {
+        gap.name.key == other.name.key
+          or not leads_to(policy, documents, gap.name.key, other.name.key)
+      }
+    }
+}
+
+// Whether a record from this name would bring in a paper that wouldn't count as a short form
+// through a record for another of the gaps.
+spec fn is_worth_asking(policy: Policy, documents: [Document], gaps: [Gap], gap: Gap) -> Bool {
+  any at, document in documents {
+    gap.waiting.has(at)
+      and (if policy.takes_short_names(document.kind) {
+        every other in gaps { other.name.key == gap.name.key or not other.waiting.has(at) }
+      })
+  }
+}
+
+// Returns the names from which a record may be asked for. The documents have to be valid ones.
+pub fn find_gaps(policy: Policy, customer: Customer, documents: [Document]) -> List<Gap> {
+  claim are_chain_ends(policy, customer, documents, result)
+  claim every gap in result { is_worth_asking(policy, documents, result, gap) }
+
+  // No paper is overlooked.
+  claim every at, document in documents {
+    counts_for(policy, documents, document, customer.name.key)
+      or result.any(gap => gap.waiting.has(at))
   }
 
-  claim every gap in result { gap.name.key != customer.name.key }
-  claim every i, gap in result {
-    every j, other in result {
-      i == j or not leads_to(policy, documents, gap.name.key, other.name.key)
+  ends = find_chain_ends(policy, customer, documents)
+  var gaps = copy ends
+  for end in ends {
+    if is_covered(policy, documents, gaps, end) {
+      gaps.retain(gap => not gap.name.matches(end.name))
     }
   }
 
-  // No paper is overlooked.
+  gaps
+}
+
+// Whether all that waits on this gap, if anything does, would come in through the others as short
+// forms. A short form of a short form is one too, so it's the papers in the gap's own name that
+// settle this.
+fn is_covered(policy: Policy, documents: [Document], gaps: [Gap], gap: Gap) -> Bool {
+  gap.waiting.all(at => policy.takes_short_names(documents[at].kind))
+    and gap.waiting.all(
+      at => gaps.any(other => other.waiting.has(at) and not other.name.matches(gap.name))
+    )
+}
+
+// Only the ends of chains are gaps. With a passport in the name Smith and a record from Smith to
+// Jones, what's missing is a record from Jones.
+fn find_chain_ends(policy: Policy, customer: Customer, documents: [Document]) -> List<Gap> {
+  claim are_chain_ends(policy, customer, documents, result)
   claim every document in documents {
     leads_to(policy, documents, document.name.key, customer.name.key)
       or result.any(gap => leads_to(policy, documents, document.name.key, gap.name.key))

@@ -1,4 +1,4 @@
-import ./samples { ann, date, marriage, paper, phrase, sample_policy }
+import ./samples { ann, as_printed_policy, date, marriage, paper, phrase, sample_policy }
 
 fn gaps_in(documents: [Document]) -> List<Gap> { find_gaps(sample_policy(), ann(), documents) }
 
@@ -32,4 +32,29 @@ test "a circle has one gap, at its newest name" {
 test "a document that's already linked isn't waiting" {
   expect gaps_in([paper("P1", "passport"), marriage("M1", "Ann Brown", "Green")])
     == [gap("Green", [1])]
+}
+
+fn gaps_as_printed(documents: [Document]) -> List<Gap> {
+  find_gaps(as_printed_policy(), ann(), documents)
+}
+
+test "a short form is a gap only while one of its papers doesn't count" {
+  licence = paper("D1", "driving licence", "A Brown")
+  expect gaps_as_printed([licence]) == []
+  expect gaps_as_printed([licence, paper("P1", "passport", "A Brown")]) == [gap("A Brown", [1])]
+}
+
+test "of names that shorten one another, only the fullest is a gap" {
+  names = each(
+    ["A Smith", "Ann Smith", "Ann M Smith"],
+    ["Ann Smith", "A Smith", "Ann M Smith"],
+    ["Ann M Smith", "Ann Smith", "A Smith"],
+  )
+  expect gaps_as_printed(names.map(name => paper(name, "utility bill", name)))
+    == [gap("Ann M Smith", [0, 1, 2], proves_name: false)]
+}
+
+test "a paper that has to be in full keeps its own gap" {
+  documents = [paper("P1", "passport", "A Smith"), paper("D1", "driving licence", "Ann Smith")]
+  expect gaps_as_printed(documents) == [gap("A Smith", [0]), gap("Ann Smith", [1])]
 }

@@ -397,3 +397,40 @@ test "a short form of a former name counts, but a record joins only the same nam
       .starts_with("NOT ENOUGH with 35 of 100 points. Not yet proved: name, birth date.\n")
   })
 }
+
+test "short forms alone aren't enough" with scenarios {
+  opening = """
+    NOT ENOUGH with 110 of 100 points. Not yet proved: name.
+
+    Also bring any one of these sets, in date and with current details:
+      1. passport (at most 10 years old)
+      2. birth certificate
+      3. another driving licence
+
+    Presented:
+    """
+  application = ann_marie_with([
+    licence("Ann Brown"),
+    bill("A Brown"),
+    bill("A.M. Brown", id: "U2"),
+    entry("S1", "bank statement", [living_at(home)], "BROWN, Dr Ann M"),
+  ])
+  with_as_printed(() => { expect run_on(application).stdout.starts_with(opening) })
+}
+
+test "one record is asked for, from the full former name" with scenarios {
+  opening = """
+    NOT ENOUGH with 0 of 100 points. Not yet proved: name, birth date, address.
+
+    Also bring any one of these sets, in date and with current details:
+      1. marriage certificate that links Ann Marie Smith to Ann Marie Brown
+      2. deed poll that links Ann Marie Smith to Ann Marie Brown
+
+    """
+  input = ann_marie_with(smith_papers())
+  with_as_printed(() => {
+    ran = run_command("policy - --today 2027-01-06 --alternatives 1000", input: input)
+    (sets, _) = ran.stdout.cut_text("Presented:")
+    expect sets.starts_with(opening) and not sets.contains("A Smith")
+  })
+}
