@@ -5,9 +5,14 @@ import ./checklist { Decision }
 import ./documents { Application, Customer, Document, Flaw, is_repeat, is_valid, usable_documents }
 import ./evidence { attests, face_value, linked_documents }
 import ./policy { DocumentType, Fact, Policy }
-import ./short_forms { bears_one_of, counts_for }
+import ./short_forms { bears_one_of, counts_for, is_short_form }
 
-pub data Finding { document: Document, status: Status }
+pub data Finding {
+  document: Document,
+  status: Status,
+  // The paper isn't linked, and the customer may have given only a short form of its name.
+  has_fuller_name: Bool = false,
+}
 
 pub type Status =
   | counts(Credit)
@@ -129,7 +134,10 @@ pub fn explain(
       })
     }
 
-    findings.push(Finding { document: typed.documents[at], status })
+    has_fuller_name = status is :name_not_linked
+      and policy.document_types.any(kind => kind.short_names)
+      and is_short_form(customer.name.key, document.name.key)
+    findings.push(Finding { document: typed.documents[at], status, has_fuller_name })
   }
 
   findings

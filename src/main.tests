@@ -434,3 +434,29 @@ test "one record is asked for, from the full former name" with scenarios {
     expect sets.starts_with(opening) and not sets.contains("A Smith")
   })
 }
+
+test "staff are told to check a name that a paper shows more fully" with scenarios {
+  (policy, stated, printed, advice) = each(
+    ("policy", "Ann Brown", full_name, "; check the customer's full name"),
+    ("policy", "Mrs Ann Brown", "BROWN, Ann M", "; check the customer's full name"),
+    ("policy", full_name, "Ann Brown", ""),
+    ("plain", "Ann Brown", full_name, ""),
+  )
+  input = ann_marie_with([passport(printed)], stated)
+  reason = "no chain of records leads from {printed} to {stated}"
+  with_as_printed(() => {
+    stdout = run_command("{policy} - --today 2027-01-06", input: input).stdout
+    expect stdout.starts_with("NOT ENOUGH with 0 of 100 points.")
+    expect stdout.ends_with("  passport P1: not counted, since {reason}{advice}\n")
+  })
+}
+
+test "a fuller name isn't remarked on if the paper is linked, or has expired" with scenarios {
+  linked: List<Text> = [passport(), entry("DP1", "deed poll", [formerly(full_name)])]
+  expired: List<Text> = [entry("P1", "passport", [`"expires": "2026-12-31"`], full_name)]
+  application = ann_marie_with(each(linked, expired), "Ann Brown")
+  with_as_printed(() => {
+    ran = run_on(application)
+    expect ran.exit_code == 1 and not ran.stdout.contains("full name")
+  })
+}

@@ -107,7 +107,8 @@ fn finding_text(finding: Finding, customer: Customer) -> Text {
       "not counted, since no chain of records leads from {document.name} to {customer.name}"
   }
 
-  "{label(document)}: {verdict}"
+  advice = if finding.has_fuller_name { "; check the customer's full name" } else { "" }
+  "{label(document)}: {verdict}{advice}"
 }
 
 fn credit_text(credit: Credit, document: Document) -> Text {
