@@ -1,8 +1,8 @@
 import ./checklist { decide, default_alternatives }
 import ./documents { Application, usable_documents }
 import ./model {
-  Name, PaperSketch, Papers, PolicySketch, build_application, model_is_enough, model_leads,
-  model_links, reads_as,
+  Cast, PaperSketch, Papers, PolicySketch, build_application, model_is_enough, model_is_short_for,
+  model_leads, model_links, name_of,
 }
 import ./samples { ann, as_printed_policy, marriage, paper, phrase, sample_policy, today }
 
@@ -67,20 +67,37 @@ test "a record that's asked for proves the name only by a paper that it links in
     == is_enough
 }
 
-// The names that need a record: those that aren't linked, and whose records lead nowhere else.
-fn model_gaps(policy: Policy, usable: [Document]) -> List<Str> {
-  links = model_links(policy, usable)
-  var gaps = List<Name>()
-  for name in Name.all {
-    reached = Name.all.filter(other => model_leads(links, name, other))
-    if usable.any(document => reads_as(document.name, name.text))
-        and not reached.has(:current)
-        and reached.all(other => model_leads(links, other, name) and not gaps.has(other)) {
-      gaps.push(name)
+// The names that aren't linked, and whose records lead nowhere else.
+fn model_ends(links: [(Text, Text)], usable: [Document]) -> List<Text> {
+  names = usable.map(document => name_of(document.name))
+  var ends = List<Text>()
+  for name in names {
+    reached = names.filter(other => model_leads(links, name, other))
+    if not reached.has("ann brown")
+        and reached.all(other => model_leads(links, other, name) and not ends.has(other)) {
+      ends.push(name)
     }
   }
 
-  gaps.map(name => name.text)
+  ends
+}
+
+// No record is asked for from a name whose papers all count already, or would all count as short
+// forms through a record from another name that could be asked for.
+fn model_asks_from(policy: Policy, usable: [Document], name: Str) -> Bool {
+  links = model_links(policy, usable)
+  papers = usable.filter(document => name_of(document.name) == name)
+  not papers.all(document => model_is_short_for(policy, links, document, "ann brown"))
+    and not model_ends(links, usable).any(
+      other => other != name
+        and papers.all(document => model_is_short_for(policy, links, document, other))
+        and model_asks_from(policy, usable, other)
+    )
+}
+
+fn model_gaps(policy: Policy, usable: [Document]) -> List<Text> {
+  model_ends(model_links(policy, usable), usable)
+    .filter(name => model_asks_from(policy, usable, name))
 }
 
 fn brought(kind: Str, copy_number: Int, former_name: Phrase?) -> Document {
@@ -89,7 +106,7 @@ fn brought(kind: Str, copy_number: Int, former_name: Phrase?) -> Document {
 }
 
 // Every set that could be just enough.
-fn every_set(policy: Policy, documents: [Document], gaps: [Str]) -> List<List<Document>> {
+fn every_set(policy: Policy, documents: [Document], gaps: [Text]) -> List<List<Document>> {
   var sets: List<List<Document>> = [[]]
   for kind in policy.document_types[..3] {
     most = if kind.points == 0 { 1 } else { policy.required_points / kind.points + 1 }
@@ -149,11 +166,14 @@ type FewPapers = List<PaperSketch> where it.size <= 5
 test "the alternatives are all the sets that are just enough, shortest first" (
   sketch: PolicySketch,
   papers: FewPapers,
+  cast: Cast,
 ) {
   policy = sketch.build()
-  documents = build_application(papers).documents
-  usable = usable_documents(policy, documents, today())
-  sets = find_alternatives(policy, ann(), usable, 1_000_000).map(way => way.brought())
+  application = build_application(papers, cast, sketch.has_spelling)
+  documents = application.documents
+  respelled = application.respelled(policy.spelling)
+  usable = usable_documents(policy, respelled.documents, today())
+  sets = find_alternatives(policy, respelled.customer, usable, 1_000_000).map(way => way.brought())
   expect_just_enough(policy, documents, sets)
   expect sets.map(extra => extra.size) == model_sets(policy, documents).map(extra => extra.size)
 }
@@ -163,9 +183,10 @@ fn has_record(extra: [Document]) -> Bool { extra.any(document => document.former
 test "a decision lists the shortest sets up to its limit, and one that needs no record" (
   sketch: PolicySketch,
   papers: FewPapers,
+  cast: Cast,
 ) {
   policy = sketch.build()
-  application = build_application(papers)
+  application = build_application(papers, cast, sketch.has_spelling)
   documents = application.documents
   possible = model_sets(policy, documents)
   for limit in 1..=default_alternatives {
@@ -201,10 +222,11 @@ fn made_bare(policy: Policy, document: Document) -> Document {
 test "a customer who comes back with a listed set is accepted, and all of it is relied on" (
   sketch: PolicySketch,
   papers: Papers,
+  cast: Cast,
   are_bare: Bool,
 ) {
   policy = sketch.build()
-  application = build_application(papers)
+  application = build_application(papers, cast, sketch.has_spelling)
   :incomplete(shortfall) = decide(policy, application, today()) else return
   for way in shortfall.alternatives {
     extra =

@@ -1,5 +1,5 @@
 import ./documents { Customer }
-import ./model { Papers, PolicySketch, build_application, model_is_enough, model_standing }
+import ./model { Cast, Papers, PolicySketch, build_application, model_is_enough, model_standing }
 import ./samples { ann, as_printed_policy, date, paper, phrase, sample_policy, today }
 
 fn decide_on(documents: List<Document>) -> Decision {
@@ -61,9 +61,9 @@ test "a conflicting birth date is referred, although the other documents are eno
     == :referred([:other_birth_date(odd)])
 }
 
-test "the decision matches the model" (sketch: PolicySketch, papers: Papers) {
+test "the decision matches the model" (sketch: PolicySketch, papers: Papers, cast: Cast) {
   policy = sketch.build()
-  application = build_application(papers)
+  application = build_application(papers, cast, sketch.has_spelling)
   match decide(policy, application, today()) {
     :accepted(selection) => {
       expect model_is_enough(policy, application.documents)
@@ -121,11 +121,12 @@ fn Slip.spoil(self, original: Document) -> (Document, Contradiction) {
 test "one contradiction refers any application, and is the only reason given" (
   sketch: PolicySketch,
   papers: Papers,
+  cast: Cast,
   slip: Slip,
   original: u8,
   place: u8,
 ) {
-  var application = build_application(papers)
+  var application = build_application(papers, cast, sketch.has_spelling)
   application.documents.push(paper("last", "type 0"))
   size = application.documents.size
   (entry, contradiction) = slip.spoil(application.documents[original % size])
@@ -139,9 +140,10 @@ test "one contradiction refers any application, and is the only reason given" (
 test "the order of the papers changes neither the answer nor the points so far" (
   sketch: PolicySketch,
   papers: Papers,
+  cast: Cast,
 ) {
   policy = sketch.build()
-  application = build_application(papers)
+  application = build_application(papers, cast, sketch.has_spelling)
   reversed = Application { ..application, documents: application.documents.reversed() }
   other = decide(policy, reversed, today())
   if decide(policy, application, today()) is :incomplete(shortfall) {

@@ -1,5 +1,5 @@
 import ./checklist { decide }
-import ./model { EmptyRecordSketch, Papers, PolicySketch, build_application, model_standing }
+import ./model { Cast, EmptyRecordSketch, Papers, PolicySketch, build_application, model_standing }
 import ./samples { ann, date, paper, phrase, sample_policy, today }
 
 fn findings_for(policy: Policy, application: Application) -> List<Finding> {
@@ -56,9 +56,13 @@ fn points_shown(findings: [Finding]) -> Int {
   findings.sum(finding => if finding.status is :counts(credit) { credit.points } else { 0 })
 }
 
-test "the points of the entries add up to the total" (sketch: PolicySketch, papers: Papers) {
+test "the points of the entries add up to the total" (
+  sketch: PolicySketch,
+  papers: Papers,
+  cast: Cast,
+) {
   policy = sketch.build()
-  application = build_application(papers)
+  application = build_application(papers, cast, sketch.has_spelling)
   findings = findings_for(policy, application)
   expect findings.map(finding => finding.document) == application.documents
   expect points_shown(findings) == model_standing(policy, application.documents).0
@@ -67,9 +71,10 @@ test "the points of the entries add up to the total" (sketch: PolicySketch, pape
 test "the points of the papers that are relied on add up to those that were accepted" (
   sketch: PolicySketch,
   papers: Papers,
+  cast: Cast,
 ) {
   policy = sketch.build()
-  application = build_application(papers)
+  application = build_application(papers, cast, sketch.has_spelling)
   :accepted(selection) = decide(policy, application, today()) else return
   relied_on =
     findings_for(policy, application).filter(finding => selection.documents.has(finding.document))
@@ -79,14 +84,15 @@ test "the points of the papers that are relied on add up to those that were acce
 test "a record of no change of name alters neither the decision nor any other entry's finding" (
   sketch: PolicySketch,
   papers: Papers,
+  cast: Cast,
   record: EmptyRecordSketch,
   place: u8,
 ) {
   policy = sketch.build()
-  without = build_application(papers)
+  without = build_application(papers, cast, sketch.has_spelling)
   at = place % (without.documents.size + 1)
   var with_record = copy without
-  with_record.documents.insert(at, record.build())
+  with_record.documents.insert(at, record.build(cast, sketch.has_spelling))
   expect decide(policy, with_record, today()) == decide(policy, without, today())
 
   var findings = findings_for(policy, with_record)

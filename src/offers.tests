@@ -1,5 +1,5 @@
 import ./documents { usable_documents }
-import ./model { Papers, PolicySketch, build_application, model_standing }
+import ./model { Cast, Papers, PolicySketch, build_application, model_standing }
 import ./samples { ann, marriage, paper, sample_policy, today }
 
 test "records are on offer only where there's a gap" {
@@ -25,10 +25,13 @@ test "a document that waits on two gaps counts once" {
   expect tally.points_short == 50
 }
 
-test "the first tally matches the model" (sketch: PolicySketch, papers: Papers) {
+test "the first tally matches the model" (sketch: PolicySketch, papers: Papers, cast: Cast) {
   policy = sketch.build()
-  documents = build_application(papers).documents
-  (_, tally) = survey(policy, ann(), usable_documents(policy, documents, today()))
+  application = build_application(papers, cast, sketch.has_spelling)
+  documents = application.documents
+  respelled = application.respelled(policy.spelling)
+  usable = usable_documents(policy, respelled.documents, today())
+  (_, tally) = survey(policy, respelled.customer, usable)
   expect (policy.required_points - tally.points_short, tally.missing_facts)
     == model_standing(policy, documents)
 }
