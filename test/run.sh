@@ -53,6 +53,20 @@ echo "One of 2,000 documents is selected."
 for n in $(seq 2000); do document "C$n" card N0 2020-01-01; done | application > in
 check 0 'ACCEPTED with 1 of 1 points. Rely on:' one-point in
 
+echo "200 short forms wait for one record, at the end of a chain of 200 names."
+bill='{"name": "bill", "points": 1, "proves": ["address"], "short_names": true}'
+printf '%s\n' "$card" "$record" "$bill" | policy 201 > short-names
+for n in $(seq 200); do
+  document "R$n" record "Ann N$n" 2020-01-01 ", \"former_name\": \"Ann N$((n + 1))\""
+  document "B$n" bill "A N$n" 2020-01-01
+done > chain
+document C1 card "Ann N201" 2020-01-01 >> chain
+application < chain > in
+check 1 '  1. another record that links Ann N1 to N0' short-names in
+document R0 record N0 2020-01-01 ', "former_name": "Ann N1"' >> chain
+application < chain > in
+check 0 'ACCEPTED with 201 of 201 points. Rely on:' short-names in
+
 echo "A policy may ask for the most points, or have 300 types."
 application < /dev/null > in
 echo "$card" | policy 1000000 > most-points
