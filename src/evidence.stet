@@ -2,7 +2,7 @@
 import ./chains { chains_are_kept, leads_to, names_leading_to }
 import ./documents { Customer, Document, has_distinct_ids, is_among, is_same_paper }
 import ./policy { DocumentType, Fact, Policy, required_facts }
-import ./short_forms { bears_one_of, counts_for }
+import ./short_forms { bearers_count, bearers_of, counts_for }
 
 part proofs/evidence
 
@@ -95,8 +95,16 @@ pub fn weigh(policy: Policy, customer: Customer, documents: [Document]) -> Stand
   claim result.is_enough(policy) == establishes_identity(policy, customer, documents)
 
   names = names_leading_to(policy, documents, customer.name.key)
-  linked = documents.filter(document => bears_one_of(policy, document, names))
+  proof bearers_count(policy, documents, names, customer.name.key)
+  linked = bearers_of(policy, documents, names)
   prove linked == linked_documents(policy, customer, documents)
+  prove every fact: Fact {
+    every document in linked {
+      document.proves(fact, policy, customer, names.has(document.name.key))
+        == attests(policy, customer, documents, document, fact)
+    }
+  }
+
   missing_facts = required_facts.filter(
     fact => not linked.any(
       document => document.proves(fact, policy, customer, names.has(document.name.key))

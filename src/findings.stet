@@ -5,7 +5,7 @@ import ./checklist { Decision }
 import ./documents { Application, Customer, Document, Flaw, is_repeat, is_valid, usable_documents }
 import ./evidence { attests, face_value, linked_documents }
 import ./policy { DocumentType, Fact, Policy }
-import ./short_forms { bears_one_of, counts_for, is_short_form }
+import ./short_forms { bearers_count, bearers_of, bears_one_of, counts_for, is_short_form }
 
 pub data Finding {
   document: Document,
@@ -98,18 +98,20 @@ pub fn explain(
   customer = application.customer
   usable = usable_documents(policy, application.documents, today)
   names = names_leading_to(policy, usable, customer.name.key)
+  proof bearers_count(policy, usable, names, customer.name.key)
+  spec counted = linked_documents(policy, customer, usable)
+  bearers = bearers_of(policy, usable, names)
+  prove bearers == counted
 
   // A type's points go first to the papers that are relied on, and then to the earliest.
-  in_turn = usable
-    .filter(document => bears_one_of(policy, document, names))
-    .sorted_by(document => not is_relied_on(document, decision))
+  in_turn = bearers.sorted_by(document => not is_relied_on(document, decision))
 
   var findings = List<Finding>()
   for at, document in application.documents {
     invariant findings.size == at
-    invariant every i, finding in findings {
-      finding.document == typed.documents[i]
-        and is_truthful(finding, policy, application, today, usable, i)
+    invariant every i, done in findings {
+      done.document == typed.documents[i]
+        and is_truthful(done, policy, application, today, usable, i)
     }
 
     status: Status = if is_repeat(application.documents, at) {
@@ -121,7 +123,9 @@ pub fn explain(
     } else {
       kind = policy.find_type(document.kind) else panic("a valid document has an accepted type")
       is_over_limit = comes_too_late(kind, document, in_turn)
+      prove if is_over_limit { exceeds_limit(policy, document, counted) }
       name_form = name_form_of(document, customer, names)
+      prove (name_form != :short) == leads_to(policy, usable, document.name.key, customer.name.key)
       :counts(Credit {
         points: if is_over_limit { 0 } else { kind.points },
         facts: Fact.all.filter(
@@ -137,7 +141,9 @@ pub fn explain(
     has_fuller_name = status is :name_not_linked
       and policy.document_types.any(kind => kind.short_names)
       and is_short_form(customer.name.key, document.name.key)
-    findings.push(Finding { document: typed.documents[at], status, has_fuller_name })
+    finding = Finding { document: typed.documents[at], status, has_fuller_name }
+    prove is_truthful(finding, policy, application, today, usable, at)
+    findings.push(finding)
   }
 
   findings
@@ -156,6 +162,12 @@ fn is_relied_on(document: Document, decision: Decision) -> Bool {
 
 // Whether the documents that are ahead of this one take all the points that its type can give.
 fn comes_too_late(kind: DocumentType, document: Document, in_turn: [Document]) -> Bool {
+  proved require document.kind.key == kind.name.key
+  claim if result {
+    kind.max_counted is some(most)
+      and in_turn.count(other => other.kind.key == kind.name.key) > most
+  }
+
   most = kind.max_counted else return false
   turn = in_turn.find(document) else panic("each document that counts has a turn")
   in_turn[..turn].count(ahead => ahead.kind.matches(kind.name)) >= most

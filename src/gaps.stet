@@ -3,8 +3,10 @@ import ./chains { chains_join, leads_to, leads_to_itself, names_leading_to }
 import ./documents { Customer, Document }
 import ./evidence { shows }
 import ./policy { Policy }
-import ./short_forms { bears_one_of, counts_for }
+import ./short_forms { bearers_count, bears_one_of, counts_for }
 import ./spelling { Phrase }
+
+part proofs/gaps
 
 // A name at which the customer's records stop short of the current name.
 pub data Gap {
@@ -87,9 +89,20 @@ pub fn find_gaps(policy: Policy, customer: Customer, documents: [Document]) -> L
 
   ends = find_chain_ends(policy, customer, documents)
   var gaps = copy ends
-  for end in ends {
+  for done, end in ends {
+    invariant gaps.all(gap => ends.has(gap)) and gaps.all_distinct(gap => gap.name.key)
+    invariant every gap in gaps {
+      if ends[..done].has(gap) { is_worth_asking(policy, documents, gaps, gap) }
+    }
+
+    invariant every at in 0..documents.size {
+      if ends.any(gap => gap.waiting.has(at)) { gaps.any(gap => gap.waiting.has(at)) }
+    }
+
     if is_covered(policy, documents, gaps, end) {
+      spec before = gaps
       gaps.retain(gap => not gap.name.matches(end.name))
+      proof still_worth_asking(policy, documents, gaps, before)
     }
   }
 
@@ -100,6 +113,8 @@ pub fn find_gaps(policy: Policy, customer: Customer, documents: [Document]) -> L
 // forms. A short form of a short form is one too, so it's the papers in the gap's own name that
 // settle this.
 fn is_covered(policy: Policy, documents: [Document], gaps: [Gap], gap: Gap) -> Bool {
+  claim result == not is_worth_asking(policy, documents, gaps, gap)
+
   gap.waiting.all(at => policy.takes_short_names(documents[at].kind))
     and gap.waiting.all(
       at => gaps.any(other => other.waiting.has(at) and not other.name.matches(gap.name))
@@ -164,6 +179,7 @@ fn find_chain_ends(policy: Policy, customer: Customer, documents: [Document]) ->
     ends.push((name, sources))
   }
 
+  proof bearers_count(policy, documents, linked, customer.name.key)
   is_counted = documents.map(document => bears_one_of(policy, document, linked))
   var gaps = List<Gap>()
   for done, (name, sources) in ends {
@@ -171,6 +187,7 @@ fn find_chain_ends(policy: Policy, customer: Customer, documents: [Document]) ->
       gap.name == ends[i].0 and lists_its_documents(policy, customer, documents, gap)
     }
 
+    proof bearers_count(policy, documents, sources, name.key)
     var waiting = List<Size>()
     for at, document in documents {
       invariant every i in waiting { i < at }

@@ -1,13 +1,13 @@
 // The documents that a customer could be asked for, and what each would add. The search for
 // alternatives tries many combinations, so this keeps a running tally and compares no text.
-import ./chains { leads_to, leads_to_with_more, links, names_leading_to }
+import ./chains { is_linked_by, leads_to, leads_to_with_more, links, names_leading_to }
 import ./documents { Customer, Document }
 import ./evidence {
   attests, establishes_identity, is_proved, linked_documents, points_earned, shows,
 }
 import ./gaps { Gap, find_gaps, lists_its_documents }
 import ./policy { DocumentType, Fact, Policy, required_facts }
-import ./short_forms { bears_one_of, counts_for }
+import ./short_forms { bearers_count, bears_one_of, brings_in, counts_for, counts_with_more }
 import ./spelling { Phrase }
 
 part proofs/gains, proofs/picks, proofs/survey, proofs/tally
@@ -47,6 +47,7 @@ pub fn survey(policy: Policy, customer: Customer, documents: [Document]) -> (Pro
   gaps = find_gaps(policy, customer, documents)
   offers = list_offers(policy.document_types, gaps.size)
   linked = names_leading_to(policy, documents, customer.name.key)
+  proof bearers_count(policy, documents, linked, customer.name.key)
   presented = documents.map(document => Worth {
     kind: policy.document_types.find_where(kind => kind.name.matches(document.kind))
       else panic("a valid document has an accepted type"),

@@ -1,8 +1,10 @@
 // Decides when a name stands for a fuller one. Names are given by their keys.
 import unicode
-import ./chains { leads_to }
+import ./chains { changes_from, is_linked_by, leads_to, leads_to_with_more }
 import ./documents { Document }
 import ./policy { Policy }
+
+part proofs/short_forms
 
 // The proofs take the answers of `is_short_form` as given.
 pub spec fn shortens(short: Str, full: Str) -> Bool {
@@ -26,10 +28,33 @@ pub spec fn counts_for(
 }
 
 // Whether the document is in one of these names, or in a short form that its type allows.
+pub spec fn is_borne(policy: Policy, document: Document, names: Set<Text>) -> Bool {
+  opaque
+
+  names.has(document.name.key)
+    or (policy.find_type(document.kind) is some(kind)
+      and kind.short_names
+      and any full in names { shortens(document.name.key, full) })
+}
+
 pub fn bears_one_of(policy: Policy, document: Document, names: Set<Text>) -> Bool {
+  claim result == is_borne(policy, document, names)
+
   names.has(document.name.key)
     or (policy.takes_short_names(document.kind)
       and names.any(full => is_short_form(document.name.key, full)))
+}
+
+// Returns the documents that bear one of these names, in order.
+pub fn bearers_of(policy: Policy, documents: [Document], names: Set<Text>) -> List<Document> {
+  claim result == documents.filter(document => is_borne(policy, document, names))
+
+  var bearers = List<Document>()
+  for document in documents {
+    if bears_one_of(policy, document, names) { bearers.push(document) }
+  }
+
+  bearers
 }
 
 // Whether the first name is the second with some middle names left out, or some forenames cut to

@@ -89,7 +89,9 @@ pub proof fn picks_match_documents(
     fact == :name_change
       or prospects.lacks(picks, fact) != is_proved(policy, customer, documents + extra, fact)
   } by {
-    if fact != :name_change {
+    if fact == :name {
+      same_name(prospects, policy, customer, documents, picks, extra)
+    } else if fact != :name_change {
       same_fact(prospects, policy, customer, documents, picks, extra, fact)
     }
   }
@@ -132,10 +134,10 @@ proof fn same_documents_count(
   prove every at, document in documents {
     prospects.is_counted(picks, at) == is_linked(policy, customer, documents + extra, document)
   } by {
-    leads_to_with_more(policy, documents, extra, document.name.key, customer.name.key)
+    counts_with_more(policy, documents, extra, document, customer.name.key)
     if not prospects.presented[at].is_linked {
       prove every i, offer in picks {
-        prospects.links(offer, at) == links(policy, documents, extra[i], document.name.key)
+        prospects.links(offer, at) == brings_in(policy, documents, extra[i], document)
       }
     }
   }
@@ -186,9 +188,69 @@ proof fn same_fact(
 ) {
   require prospects.is_survey_of(policy, customer, documents)
   require prospects.all_stand_for(customer, picks, extra)
-  require prospects.counts_the_same(policy, customer, documents, picks, extra), fact != :name_change
+  require prospects.counts_the_same(policy, customer, documents, picks, extra)
+  require fact == :birth_date or fact == :address
   claim prospects.lacks(picks, fact) != is_proved(policy, customer, documents + extra, fact)
 
   prove picks.any(offer => prospects.offer_proves(offer, fact))
     == extra.any(document => shows(policy, customer, document, fact))
+}
+
+// The name takes a paper in full, which may be a new one, or one that a new record links.
+proof fn same_name(
+  prospects: Prospects,
+  policy: Policy,
+  customer: Customer,
+  documents: [Document],
+  picks: [Offer],
+  extra: [Document],
+) {
+  require prospects.is_survey_of(policy, customer, documents)
+  require prospects.all_stand_for(customer, picks, extra)
+  claim prospects.lacks(picks, :name) != is_proved(policy, customer, documents + extra, :name)
+
+  name_with_more(policy, customer, documents, extra)
+  prove every i, offer in picks {
+    prospects.offer_proves(offer, :name) == adds_name(policy, customer, documents, extra[i])
+  }
+
+  prove picks.any(offer => prospects.offer_proves(offer, :name))
+    == extra.any(document => adds_name(policy, customer, documents, document))
+  prove is_proved(policy, customer, documents, :name) == any at, worth in prospects.presented {
+    prospects.is_counted(picks, at) and worth.facts.has(:name)
+  }
+}
+
+// Whether a new paper proves the name, or links in full one of these that does.
+spec fn adds_name(
+  policy: Policy,
+  customer: Customer,
+  documents: [Document],
+  new: Document,
+) -> Bool {
+  shows(policy, customer, new, :name)
+    or documents.any(
+      document => links(policy, documents, new, document.name.key)
+        and shows(policy, customer, document, :name)
+    )
+}
+
+proof fn name_with_more(
+  policy: Policy,
+  customer: Customer,
+  documents: [Document],
+  extra: [Document],
+) {
+  require every document in extra { document.name.key == customer.name.key }
+  claim is_proved(policy, customer, documents + extra, :name)
+    == (is_proved(policy, customer, documents, :name)
+      or extra.any(document => adds_name(policy, customer, documents, document)))
+
+  all = documents + extra
+  prove every document in all {
+    leads_to(policy, all, document.name.key, customer.name.key)
+      == is_linked_by(policy, documents, extra, document.name.key, customer.name.key)
+  } by {
+    leads_to_with_more(policy, documents, extra, document.name.key, customer.name.key)
+  }
 }
