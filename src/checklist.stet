@@ -6,8 +6,8 @@ import ./alternatives {
 import ./chains { leads_to }
 import ./contradictions { Contradiction, find_contradictions, is_consistent }
 import ./documents {
-  Application, Document, has_distinct_ids, invalid_entry_is_ignored, is_empty_record, is_in_date,
-  is_repeat, is_same_paper, is_valid, respell_all, usable_documents,
+  Application, Document, all_under, is_first_entry, has_distinct_ids, invalid_entry_is_ignored,
+  is_empty_record, is_in_date, is_repeat, is_same_paper, is_valid, usable_documents,
 }
 import ./evidence {
   Standing, establishes_identity, face_value, is_needed, is_standing, more_is_still_enough,
@@ -62,7 +62,7 @@ pub fn decide(
 
   // The selected documents were presented, are valid, are all different, and are enough alone.
   claim if result is :accepted(selection) {
-    relied_on = respell_all(selection.documents, policy.spelling)
+    relied_on = all_under(selection.documents, policy.spelling)
     selection.documents.all(document => typed.documents.has(document))
       and relied_on.all(document => is_valid(policy, document, today))
       and has_distinct_ids(selection.documents)
@@ -71,7 +71,7 @@ pub fn decide(
 
   // Nobody is accepted on short forms alone.
   claim if result is :accepted(selection) {
-    relied_on = respell_all(selection.documents, policy.spelling)
+    relied_on = all_under(selection.documents, policy.spelling)
     any document in relied_on {
       policy.find_type(document.kind) is some(kind)
         and kind.proves.has(:name)
@@ -81,13 +81,13 @@ pub fn decide(
 
   // None of the selected documents could be left out.
   claim if result is :accepted(selection) {
-    relied_on = respell_all(selection.documents, policy.spelling)
+    relied_on = all_under(selection.documents, policy.spelling)
     every spare in relied_on { is_needed(policy, application.customer, relied_on, spare) }
   }
 
   // The points and the missing facts that are reported are those of the documents.
   claim if result is :accepted(selection) {
-    relied_on = respell_all(selection.documents, policy.spelling)
+    relied_on = all_under(selection.documents, policy.spelling)
     selection.points == points_earned(policy, application.customer, relied_on)
   }
 
@@ -161,7 +161,7 @@ pub fn decide(
   claim if result is :accepted(selection) {
     establishes_identity(policy, application.customer, in_hand)
       and selection.documents
-        == as_typed(select(policy, application.customer, in_hand), typed.documents)
+        == first_entries(select(policy, application.customer, in_hand), typed.documents)
   }
 
   claim if result is :incomplete(shortfall) {
@@ -186,11 +186,26 @@ pub fn decide(
   documents = select(policy, customer, usable)
   points = weigh(policy, customer, documents).points
   proof no_points_count_twice(policy, customer, documents)
+  proof entries_are_the_same_papers(policy, documents, typed.documents)
   :accepted(Selection { documents: as_typed(documents, typed.documents), points })
 }
 
-// Returns the first entry for each of these papers.
+// The first entry for each of these papers.
+spec fn first_entries(documents: [Document], entries: [Document]) -> [Document] {
+  documents.map(document => first_entry(document, entries))
+}
+
+spec fn first_entry(document: Document, entries: [Document]) -> Document {
+  if entries.find_where(entry => entry.id.key == document.id.key) is some(at) {
+    entries[at]
+  } else {
+    document
+  }
+}
+
 fn as_typed(documents: [Document], entries: [Document]) -> List<Document> {
+  claim result == first_entries(documents, entries)
+
   documents.map(
     document => entries.first_where(entry => entry.id.key == document.id.key)
       else panic("each paper was entered")
@@ -208,8 +223,11 @@ pub proof fn second_visit_is_accepted(
   max_alternatives: Count,
   extra: [Document],
 ) {
+  spec customer = first.customer.under(policy.spelling)
+  spec brought = all_under(extra, policy.spelling)
+
   require decide(policy, first, today, max_alternatives) is :incomplete(shortfall)
-    and shortfall.alternatives.any(alternative => alternative.is_met_by(first.customer, extra))
+    and shortfall.alternatives.any(alternative => alternative.is_met_by(customer, brought))
   require second.customer == first.customer, second.documents == first.documents + extra
   require has_distinct_ids(extra)
   require every document in extra {
@@ -223,18 +241,21 @@ pub proof fn second_visit_is_accepted(
     decision is :accepted(_)
   }
 
-  few = usable_documents(policy, first.documents, today) + extra
-  prove every document in extra { not is_empty_record(policy, document) } by {
+  earlier = all_under(first.documents, policy.spelling)
+  presented = all_under(second.documents, policy.spelling)
+  prove presented == earlier + brought
+  few = usable_documents(policy, earlier, today) + brought
+  prove every document in brought { not is_empty_record(policy, document) } by {
     if decide(policy, first, today, max_alternatives) is :incomplete(shortfall)
-        and shortfall.alternatives.first_where(way => way.is_met_by(first.customer, extra))
+        and shortfall.alternatives.first_where(way => way.is_met_by(customer, brought))
           is some(met) {
-      no_empty_record_is_brought(policy, first.customer, met, extra)
+      no_empty_record_is_brought(policy, customer, met, brought)
     }
   }
 
-  prove establishes_identity(policy, first.customer, few)
+  prove establishes_identity(policy, customer, few)
   prove has_distinct_ids(few) and few.size <= second.documents.size
-  prove few.all(document => second.documents.has(document) and is_valid(policy, document, today))
+  prove few.all(document => presented.has(document) and is_valid(policy, document, today))
 }
 
 // Rule 8. A record of no change of name never gets anybody accepted. Unless the case goes to a
@@ -247,7 +268,7 @@ pub proof fn empty_record_never_helps(
   max_alternatives: Count,
   at: Size,
 ) {
-  spec presented = with_record.respelled(policy.spelling).documents
+  spec presented = all_under(with_record.documents, policy.spelling)
 
   require at < with_record.documents.size and is_empty_record(policy, presented[at])
   require without.customer == with_record.customer
@@ -264,4 +285,10 @@ pub proof fn empty_record_never_helps(
   }
 
   invalid_entry_is_ignored(policy, presented, today, at)
+  prove all_under(without.documents, policy.spelling) == presented.without(at)
+  prove every document in usable_documents(policy, presented, today) {
+    first_entry(document, with_record.documents) == first_entry(document, without.documents)
+  } by {
+    prove document.id.key != with_record.documents[at].id.key
+  }
 }

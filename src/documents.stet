@@ -26,23 +26,43 @@ pub data Application { customer: Customer, documents: List<Document> }
 pub Document is Json { kind as "type" }
 pub Application is Json
 
+// The customer's details, as they're compared under this spelling.
+pub spec fn Customer.under(self, spelling: Spelling) -> Customer {
+  Customer { ..self, name: spelling.as_name(@name), address: spelling.as_address(@address) }
+}
+
+// The spelling applies to both ends of a record, and not to an id or the name of a type.
+pub spec fn Document.under(self, spelling: Spelling) -> Document {
+  Document {
+    ..self,
+    name: spelling.as_name(@name),
+    former_name: if @former_name is some(name) { spelling.as_name(name) } else { none },
+    address: if @address is some(address) { spelling.as_address(address) } else { none },
+  }
+}
+
+pub spec fn all_under(documents: [Document], spelling: Spelling) -> [Document] {
+  documents.map(document => document.under(spelling))
+}
+
 // Gives each name and address the key that it has under the policy's spelling. The rules compare
 // only keys, so `decide` and `explain` do this first, and pass on the result.
 pub fn Application.respelled(self, spelling: Spelling) -> Application {
+  claim result.customer == @customer.under(spelling)
+  claim result.documents == all_under(@documents, spelling)
+
   customer = Customer {
     ..@customer,
     name: spelling.name(@customer.name),
     address: spelling.address(@customer.address),
   }
 
-  Application { customer, documents: respell_all(@documents, spelling) }
+  Application { customer, documents: @documents.map(document => document.respelled(spelling)) }
 }
 
-pub fn respell_all(documents: [Document], spelling: Spelling) -> List<Document> {
-  documents.map(document => document.respelled(spelling))
-}
+fn Document.respelled(self, spelling: Spelling) -> Document {
+  claim result == @under(spelling)
 
-pub fn Document.respelled(self, spelling: Spelling) -> Document {
   Document {
     ..self,
     name: spelling.name(@name),
@@ -145,6 +165,11 @@ pub spec fn has_distinct_ids(documents: [Document]) -> Bool {
   }
 }
 
+pub spec fn is_first_entry(documents: [Document], document: Document) -> Bool {
+  documents.find_where(entry => entry.id.key == document.id.key) is some(at)
+    and documents[at] == document
+}
+
 // Returns the valid documents, each of them once.
 pub fn usable_documents(policy: Policy, documents: [Document], today: Date) -> List<Document> {
   claim result == first_valid_entries(policy, documents, today)
@@ -153,6 +178,7 @@ pub fn usable_documents(policy: Policy, documents: [Document], today: Date) -> L
     documents.has(document) and is_valid(policy, document, today)
   }
 
+  claim every document in result { is_first_entry(documents, document) }
   claim every at, document in documents {
     if is_valid(policy, document, today) and not is_repeat(documents, at) { result.has(document) }
   }
@@ -160,6 +186,7 @@ pub fn usable_documents(policy: Policy, documents: [Document], today: Date) -> L
   var usable = List<Document>()
   for at, document in documents {
     invariant every kept in usable { documents[..at].has(kept) and is_valid(policy, kept, today) }
+    invariant every kept in usable { is_first_entry(documents, kept) }
 
     if not is_repeat(documents, at) and document.flaw(policy, today) is none {
       usable.push(document)

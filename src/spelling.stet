@@ -49,6 +49,19 @@ fn has_distinct_words(groups: [List<Word>]) -> Bool {
   Set.of(keys).size == keys.size
 }
 
+// The proofs take the answers of `name` and `address` as given.
+pub spec fn Spelling.as_name(self, name: Phrase) -> Phrase {
+  opaque
+
+  if @name(name) returns _ { @name(name) } else { name }
+}
+
+pub spec fn Spelling.as_address(self, address: Phrase) -> Phrase {
+  opaque
+
+  if @address(address) returns _ { @address(address) } else { address }
+}
+
 // Returns the name as it was written, with the key that it has under this spelling.
 pub fn Spelling.name(self, name: Phrase) -> Phrase {
   parts = name.written.replace("\u{ff0c}", ",").split(',').map(part => copy part)

@@ -37,3 +37,23 @@ proof fn no_selection_is_enough(
     }
   }
 }
+
+// Handing back the caller's own entries changes nothing but their keys.
+proof fn entries_are_the_same_papers(policy: Policy, documents: [Document], entries: [Document]) {
+  spec typed = first_entries(documents, entries)
+
+  require has_distinct_ids(documents)
+  require every document in documents {
+    is_first_entry(all_under(entries, policy.spelling), document)
+  }
+
+  claim all_under(typed, policy.spelling) == documents
+  claim typed.all(entry => entries.has(entry)) and has_distinct_ids(typed)
+  claim typed.sum(entry => face_value(policy, entry))
+    == documents.sum(document => face_value(policy, document))
+
+  prove every document in documents {
+    first_entry(document, entries).under(policy.spelling) == document
+      and entries.has(first_entry(document, entries))
+  }
+}
