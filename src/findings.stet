@@ -5,7 +5,9 @@ import ./checklist { Decision }
 import ./documents { Application, Customer, Document, Flaw, is_repeat, is_valid, usable_documents }
 import ./evidence { attests, face_value, linked_documents }
 import ./policy { DocumentType, Fact, Policy }
-import ./short_forms { bearers_count, bearers_of, bears_one_of, counts_for, is_short_form }
+import ./short_forms {
+  bearers_count, bearers_of, bears_one_of, counts_for, is_short_form, shortens,
+}
 
 pub data Finding {
   document: Document,
@@ -72,6 +74,15 @@ spec fn is_truthful(
     }
 }
 
+// Whether the entry failed for lack of a chain, under a policy that takes short forms, and the
+// customer's name is a short form of the one on it.
+spec fn is_fuller(finding: Finding, policy: Policy, application: Application, at: Int) -> Bool {
+  finding.status is :name_not_linked
+    and policy.document_types.any(kind => kind.short_names)
+    and application.documents.get(at) is some(document)
+    and shortens(application.customer.name.key, document.name.key)
+}
+
 // Returns one finding for each entry, in the same order. The decision is what `decide` gave for
 // them.
 pub fn explain(
@@ -94,6 +105,11 @@ pub fn explain(
     )
   }
 
+  // Staff are told to check the customer's full name just when it may be why a paper failed.
+  claim every at, finding in result {
+    finding.has_fuller_name == is_fuller(finding, policy, respelled, at)
+  }
+
   application = typed.respelled(policy.spelling)
   customer = application.customer
   usable = usable_documents(policy, application.documents, today)
@@ -112,6 +128,7 @@ pub fn explain(
     invariant every i, done in findings {
       done.document == typed.documents[i]
         and is_truthful(done, policy, application, today, usable, i)
+        and done.has_fuller_name == is_fuller(done, policy, application, i)
     }
 
     status: Status = if is_repeat(application.documents, at) {

@@ -27,6 +27,21 @@ pub spec fn counts_for(
     })
 }
 
+// A type has to ask for short forms. Without that, a chain of records is the only way to count.
+pub proof fn short_forms_are_opt_in(
+  policy: Policy,
+  documents: [Document],
+  document: Document,
+  target: Str,
+) {
+  require every kind in policy.document_types {
+    if kind.name.key == document.kind.key { not kind.short_names }
+  }
+
+  claim counts_for(policy, documents, document, target)
+    == leads_to(policy, documents, document.name.key, target)
+}
+
 // Whether the document is in one of these names, or in a short form that its type allows.
 pub spec fn is_borne(policy: Policy, document: Document, names: Set<Text>) -> Bool {
   opaque
