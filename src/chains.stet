@@ -47,7 +47,6 @@ pub fn names_leading_to(policy: Policy, documents: [Document], target: Str) -> S
 
   var names = Set<Text>()
   names.add(target)
-  proof chain_leads(policy, documents, target, target, Length { records: 0 })
   while next_link(policy, documents, names) is some(at) {
     invariant names.has(target)
     invariant every name in names { leads_to(policy, documents, name, target) }

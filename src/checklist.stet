@@ -286,9 +286,4 @@ pub proof fn empty_record_never_helps(
 
   invalid_entry_is_ignored(policy, presented, today, at)
   prove all_under(without.documents, policy.spelling) == presented.without(at)
-  prove every document in usable_documents(policy, presented, today) {
-    first_entry(document, with_record.documents) == first_entry(document, without.documents)
-  } by {
-    prove document.id.key != with_record.documents[at].id.key
-  }
 }

@@ -186,7 +186,6 @@ pub fn usable_documents(policy: Policy, documents: [Document], today: Date) -> L
   var usable = List<Document>()
   for at, document in documents {
     invariant every kept in usable { documents[..at].has(kept) and is_valid(policy, kept, today) }
-    invariant every kept in usable { is_first_entry(documents, kept) }
 
     if not is_repeat(documents, at) and document.flaw(policy, today) is none {
       usable.push(document)

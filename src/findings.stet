@@ -125,6 +125,8 @@ pub fn explain(
   var findings = List<Finding>()
   for at, document in application.documents {
     invariant findings.size == at
+
+    // Each finding so far is about its own entry, and tells the truth of it.
     invariant every i, done in findings {
       done.document == typed.documents[i]
         and is_truthful(done, policy, application, today, usable, i)

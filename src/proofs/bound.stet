@@ -209,13 +209,10 @@ proof fn greedy_keeps_up(
   claim greedy_reaches(prospects, picks, gains, at, left, budget)
   decreases gains.size - at
 
-  prove at < gains.size by { prove has_offer(gains, more[0]) }
-
   gain = gains[at]
   sum_at_most(prospects, picks, more, gain.points)
   copies = taken(prospects, picks, gains, at, left)
   wanted = left.ceil_div(gain.points)
-  prove wanted <= more.size - lead
   if copies < wanted {
     rivals = more.filter(offer => competes(gain.offer, offer))
     others = more.filter(offer => not competes(gain.offer, offer))

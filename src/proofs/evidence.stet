@@ -51,11 +51,6 @@ pub proof fn more_is_still_enough(
     no_fewer_of_type(kind, few_linked, many_linked)
   }
 
-  sum_le(
-    policy.document_types,
-    kind => type_points(kind, few_linked),
-    kind => type_points(kind, many_linked),
-  )
   prove every fact: Fact {
     if is_proved(policy, customer, few, fact) { is_proved(policy, customer, many, fact) }
   }

@@ -121,16 +121,7 @@ proof fn documents_make_picks(
 
   claim prospects.all_stand_for(customer, picks, extra) and is_askable(picks, prospects.offers)
 
-  prove every document in extra {
-    prospects.stands_for(customer, offer_for(prospects, document), document)
-  }
-
-  prove every gap: Size { picks.count(offer => offer.gap == gap) <= 1 } by {
-    if gap < prospects.gaps.size {
-      prove picks.count(offer => offer.gap == gap)
-        <= extra.count(document => document.former_name?.key == prospects.gaps[gap].name.key)
-    }
-  }
+  prove every gap: Size { picks.count(offer => offer.gap == gap) <= 1 }
 }
 
 proof fn nothing_is_shorter(
@@ -166,8 +157,5 @@ proof fn nothing_is_shorter(
     askable_within(goal.offers, picks, prospects.offers)
     within_counts(goal.offers, picks, 0)
     prove matches_or_beats(found, goal)
-    prove if goal.offers.any(offer => offer.gap is not none) {
-      extra.any(document => document.former_name is not none)
-    }
   }
 }
