@@ -74,8 +74,6 @@
   may not be the smallest there is.
 - A record is asked for only from a name at which the customer's records stop, and is counted as one
   document. Records to any name that's already linked will do.
-- No record is asked for from a name whose papers all count already, or would all count as short
-  forms through a record from another name that could be asked for.
 - A record that's asked for brings in the short forms of each name that it links. A paper that
   counts as a short form counts in full once a record links its own name, and earns nothing more.
 - If every listed set needs such a record, the shortest set that doesn't is listed as well.

@@ -40,7 +40,7 @@ place of 5.
 ## The input
 Both files are JSON, and a field that isn't listed here is refused. Dates are like `2027-01-06`.
 
-**A policy** has `required_points` and `document_types`. Each type has:
+**A policy** has `required_points`, `document_types` and an optional `spelling`. Each type has:
 - `name` and `points`
 - `proves`: any of `name`, `birth_date`, `address` and `name_change`. The last makes the type a
   record of a change of name, whatever else it proves. A record counts only if it has a
@@ -51,6 +51,8 @@ Both files are JSON, and a field that isn't listed here is refused. Dates are li
 - `max_age` (optional): the time since issue, as `{"days": 90}`, `{"months": 3}` or `{"years": 10}`
 - `max_counted` (optional): how many documents of the type earn points. Set it to 1 for what people
   have only one of, or they may be asked for two.
+- `short_names` (optional): if true, a paper counts in a short form of the name, as described below.
+  A record can't have this.
 
 **An application** has a `customer`, with `name`, `birth_date` and `address`, and `documents`. Each
 document has:
@@ -60,6 +62,36 @@ document has:
 - `type`, `name` and `issued`
 - `birth_date`, `address` and `expires`, if it shows them
 - `former_name`, if it records a change of name. Its `name` is then the new one.
+
+## Names and addresses as they're printed
+Case and most punctuation never matter. Beyond that, the policy chooses which differences to accept.
+examples/policy.json accepts none, and examples/policy-as-printed.json uses all of these.
+
+**`spelling`** may have:
+- `surname_first`: if true, a name with exactly one comma is read with the part before it last.
+- `titles`: words that are then dropped from the front of a name, while more than two words remain.
+- `address_words`: groups of words that are the same in an address, such as `["Street", "St"]`.
+- `join_postcodes`: if true, neighbouring words of an address that each have both a letter and a
+  digit are run together, so "LS1 4AB" is "LS14AB".
+
+These apply wherever names or addresses are compared, including both ends of a record and entries
+with one id, but not to the names of types. Reports show everything as typed. Each title or address
+word has to be one word without digits, and no address word may be listed twice.
+
+**A short form** has the same last word as the full name, and the same first word or its first
+letter. Any middle words are some of the full name's, in order, each whole or as its first letter.
+So "A Brown" and "Ann M Brown" are short forms of "Ann Marie Brown", and "Marie Brown" isn't.
+- A paper of a type with `short_names` counts in a short form of the current name, or of a former
+  name that's linked. It earns points and proves birth date and address, but never the name.
+- Records join only by the same name, and two entries with one id, one full and one short, differ.
+- A fuller name isn't a short form. If a paper fails for that reason, and some type has
+  `short_names`, its line ends "check the customer's full name".
+- No record is asked for from a name whose papers all count already, or would all count as short
+  forms through another record that could be asked for.
+
+Short forms have limits. The last word is taken as the surname, so "Ann Brown" is a short form of
+"Ann Smith-Brown". And a short form doesn't tell people apart: a bill for "Mr A Brown" counts for
+Ann Brown, though it may be somebody else's.
 
 ## The library
 It uses no files and no clock. Add it to a project with `stet add DIR acme/identity_checklist`,
@@ -81,13 +113,16 @@ pub fn next_step(policy_json: [u8], application_json: [u8], today: Date) -> Text
 }
 ```
 
-Given the decision, `explain` says what each entry contributed, and `report` writes the text above. A
-record that records no change of name has the status `:invalid(:no_name_change)`.
+Given the decision, `explain` says what each entry contributed, and `report` writes the text above.
+A record that records no change of name has the status `:invalid(:no_name_change)`. For a paper that
+counts, its credit's `name_form` is `:current`, `:former` or `:short`. A finding's `has_fuller_name`
+says that the customer's full name should be checked.
 
 ## What's proved
 These hold for every policy, application, date and limit for which `decide` returns. Most claims are
 at the top of `decide` in src/checklist.stet, and the reasoning is in src/proofs. A paper is valid
-if it's of an accepted type, is in date and, if it's a record, records a change of name.
+if it's of an accepted type, is in date and, if it's a record, records a change of name. Names and
+addresses are compared under the policy's spelling.
 
 **Referring**
 - Conflicting birth dates, between two documents or with the customer's own, always send the case to
@@ -99,7 +134,10 @@ if it's of an accepted type, is in date and, if it's a record, records a change 
   ids.
 - Those documents alone reach the required points and prove name, birth date and address, and none
   of them could be left out. One in a former name counts only if an unbroken chain of accepted
-  records among them leads to the current name.
+  records among them leads to the current name. One in a short form counts only if its type allows
+  that, and the full name is the current one or is linked in the same way.
+- Nobody is accepted on short forms alone. One of those documents is of a type that proves the name,
+  and shows in full the current name or one that the records among them link to it.
 - Each document has one type and counts once, within that type's limit. An accepted set never earns
   more than its papers are worth one by one.
 - A customer whose valid documents are enough, all together or in any selection, is never sent away
@@ -119,21 +157,30 @@ if it's of an accepted type, is in date and, if it's a record, records a change 
 - No listed set has a document that the customer could do without.
 - The sets come shortest first, and nothing shorter than the first would do. Nor would any set
   without a record that's shorter than the first such set. This compares sets in the current name,
-  with at most one record for each name at which the customer's records stop, and no other records.
-- Each valid paper in an unlinked name leads to one of those names, so none is overlooked.
+  with at most one record for each name that may be asked about, and no other records.
+- Those are names at which the customer's records stop. A record from any of them would bring in a
+  paper that doesn't count yet, and that wouldn't count as a short form through another of them.
+- Each valid paper that doesn't count would with a record from one of those names, so none is
+  overlooked.
 
 **Explaining**
-- `explain` says that an entry counts exactly when it's valid, linked and not a repeat. It gives the
-  facts that the entry proves, and its type's points unless it marks the entry as over the limit. It
-  does that only if more papers of the type count than the limit allows.
+- `explain` says that an entry counts exactly when it's valid, isn't a repeat, and is in a linked
+  name or a short form that its type allows. It gives the facts that the entry proves, and its
+  type's points unless it marks the entry as over the limit. It does that only if more papers of the
+  type count than the limit allows.
+- It's right about whether such an entry is in the current name, a former one or a short form.
+- Of the entries that it calls unlinked, it marks as fuller just those of whose name the customer's
+  is a short form, and none unless some type has `short_names`.
 
-The proofs start from values that have been read, and take as given which names, addresses and ids
-are the same. They end at the decision, before it's put into words. They don't show that `decide`
-finishes or never panics, and they say nothing of a later day, when a paper may have run out.
+The proofs start from values that have been read. They take as given which names, addresses and ids
+are the same under a spelling, and which names are short forms of which. They end at the decision,
+before it's put into words. They don't show that `decide` finishes or never panics, and they say
+nothing of a later day, when a paper may have run out.
 
 ## What's checked at run time
 Each policy is checked as it's read or built: its numbers are in range, no type is listed twice, and
-it can be met without records. The last two checks are proved to test just that.
+it can be met without records. The last two checks are proved to test just that. Its titles,
+address words and `short_names` are checked then too.
 
 ## What's only tested
 - Against a slow model, on generated cases with several spellings and age limits: the list has as
@@ -141,6 +188,8 @@ it can be met without records. The last two checks are proved to test just that.
   it's needed. The points of the entries in `explain` add up to the total.
 - On generated cases: which reason a referral gives, and that the papers that are relied on are
   shown with the points that they were accepted with.
+- On generated text: a policy without `spelling` leaves each name and address as it was.
+- Against a slow model, on every name of up to five words from a small set: which are short forms.
 - On every Unicode character: a letter matches its other case, and neither punctuation nor another
   form of a letter or a digit changes an id.
 - By examples: which spellings of a name, an address or an id are the same, why a paper didn't
@@ -148,6 +197,7 @@ it can be met without records. The last two checks are proved to test just that.
   linked does as well as the one that was asked for. So are reading the files, the report, the exit
   codes, and the functions in identity_checklist.stet, which only pass each call on.
 - For size: 2,000 documents, a chain of 500 records and a policy of 300 types each take under a
-  second. The search for the shortest sets is exact, so it has no limit on its time or memory.
-  Papers in very many unlinked names can exhaust the machine: 21 papers in 21 names took over 2 GB
-  under a policy that was made to show it. A chain's time grows with the cube of its length.
+  second, as do 200 short forms on a chain of 200 records. The search for the shortest sets is
+  exact, so it has no limit on its time or memory. Papers in very many unlinked names can exhaust
+  the machine: 21 papers in 21 names took over 2 GB under a policy that was made to show it. A
+  chain's time grows with the cube of its length.
