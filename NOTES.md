@@ -1,12 +1,10 @@
 # Notes
 
 ## Open questions
-- Should a record be asked for from a short form, if that would prove the name? Take a licence for
-  "A Smith" and a bill for "Ann Smith". Only a record from Ann Smith is asked for, as the owner
-  ruled. It leaves the licence a short form, so each set needs another paper to prove the name.
-  "Shortest" means among the sets that may be asked for.
-- Should a record from "Ann Brown" to "Ann Marie Brown" count as a change of name? It does, and
-  earns its points, since a short form is a different name.
+- Does a paper that's been presented still count towards the sets if its type is in `cannot_bring`?
+  It does, so the list means "can't bring another". Working out the sets "as if the policy didn't
+  list those types" could be read to drop it, but she'd then be asked for papers that she could do
+  without, against rule 7.
 
 ## Rules that must always hold
 1. Nobody is accepted unless their documents establish name, birth date and address, and reach the
@@ -17,7 +15,8 @@
 4. Conflicting birth dates always send the case to a person, whatever the total.
 5. A document that has expired, is too old or is of a type that isn't accepted never counts.
 6. A customer who comes back with any one of the listed sets has enough.
-7. Nobody is asked for a document that they could do without, and the shortest set comes first.
+7. Nobody is asked for a document that they could do without, and the shortest set that may be asked
+   for comes first.
 8. A record that records no change of name never helps anybody to be accepted. Unless it shares an
    id with another entry or contradicts something, the decision, the points and the documents asked
    for are the same as without it.
@@ -25,6 +24,10 @@
    in full the current name or one that the relied-on records link to it.
 10. Under a policy without `spelling` or `short_names`, no name is reordered, no word is dropped,
     replaced or joined, and no short form counts or is remarked on.
+11. A customer is asked for a type that she can't bring only if no set would do without one, and
+    then the report says so.
+12. An application without `cannot_bring`, or with an empty one, gets exactly the answer that it got
+    before there was such a list.
 
 ## Other rules
 - Names, addresses and type names match if they have the same words, regardless of case and the
@@ -61,6 +64,7 @@
   record and an ordinary document.
 - A record has to be valid like any document, and needs a `former_name` that doesn't match its own
   `name`. It then earns its type's points, even if no other paper is in the former name.
+- A record from "Ann Brown" to "Ann Marie Brown" is a change of name.
 - A record without such a former name earns no points, proves no fact, takes no place under
   `max_counted` and is never relied on. Nobody is asked for a record to link it.
 - The reason given for it is that it records no change of name, even if its name isn't linked. A
@@ -76,7 +80,11 @@
   document. Records to any name that's already linked will do.
 - A record that's asked for brings in the short forms of each name that it links. A paper that
   counts as a short form counts in full once a record links its own name, and earns nothing more.
-- If every listed set needs such a record, the shortest set that doesn't is listed as well.
+- No record is asked for from a short form that's already covered, even if it would prove the name.
+- If every listed set needs a record, the shortest set that doesn't is listed as well, if there's
+  one that the customer can bring.
+- "No set would do" speaks of the sets that may be asked for. A record that wouldn't be asked for,
+  such as one that only earns points, may still get her accepted if she brings it.
 - The search for sets is exact, and never gives up.
 - The sets to bring back are worked out for the day of the check, so a customer who returns after
   one of their papers has run out may be short again.
