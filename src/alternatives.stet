@@ -130,12 +130,14 @@ pub spec fn are_unbeaten(
   }
 }
 
-// Returns up to `limit` alternatives, shortest first. The documents have to be usable ones.
+// Returns up to `limit` alternatives, shortest first, that ask for no type in `cannot_bring`. There
+// may be none. The documents have to be usable ones, and count even if their type is in that list.
 pub fn find_alternatives(
   policy: Policy,
   customer: Customer,
   documents: [Document],
   limit: Count,
+  cannot_bring: [Phrase],
 ) -> List<Alternative> {
   claim every alternative in result { alternative.is_just_enough(policy, customer, documents) }
   claim every alternative in result { alternative.requests.all(request => request.follows(policy)) }
@@ -147,7 +149,8 @@ pub fn find_alternatives(
 
   (prospects, start) = survey(policy, customer, documents)
   proof policy_can_be_met(prospects, policy, customer, documents)
-  found = shortest_sets(prospects, start, limit)
+  offers = prospects.offers_without(cannot_bring)
+  found = shortest_sets(prospects, start, offers, limit)
   alternatives =
     found.map(orders => Alternative { requests: orders.map(order => order.request(prospects)) })
   prove every at, alternative in alternatives {
@@ -166,8 +169,14 @@ pub fn find_alternatives(
   alternatives
 }
 
-// Returns the shortest sets up to the limit, and one that needs no record if they all do.
-fn shortest_sets(prospects: Prospects, start: Tally, limit: Count) -> List<List<Order>> {
+// Returns the shortest sets up to the limit. If they all need a record, it adds the shortest that
+// doesn't, if there is one.
+fn shortest_sets(
+  prospects: Prospects,
+  start: Tally,
+  offers: [Offer],
+  limit: Count,
+) -> List<List<Order>> {
   proved require start.describes(prospects) and start.picks.size == 0
   proved require any goal: Picks { is_goal(prospects, ordinary_offers(prospects), goal) }
   claim every orders in result { is_answer(prospects, prospects.offers, orders) }
@@ -177,13 +186,14 @@ fn shortest_sets(prospects: Prospects, start: Tally, limit: Count) -> List<List<
     if is_goal(prospects, prospects.offers, goal) { matches_or_beats(result, goal) }
   }
 
-  found = search(prospects, start, prospects.offers, limit)
+  found = search(prospects, start, offers, limit)
   proof listed_goals_are_matched(prospects, found)
   if not found.all(orders => orders.any(order => order.offer.gap is not none)) { return found }
 
   // Papers in another name may be somebody else's, and then there's no record to bring.
-  ordinary = prospects.offers.filter(offer => offer.gap is none)
+  ordinary = offers.filter(offer => offer.gap is none)
   without_record = search(prospects, start, ordinary, 1)
+  if without_record.is_empty() { return found }
   proof extra_set_comes_last(prospects, found, without_record[0])
   proof listed_goals_are_matched(prospects, without_record)
   proof extra_set_matches_the_rest(prospects, found, without_record)

@@ -1,8 +1,8 @@
 import ./checklist { decide, default_alternatives }
 import ./documents { Application, usable_documents }
 import ./model {
-  Cast, PaperSketch, Papers, PolicySketch, build_application, model_is_enough, model_is_short_for,
-  model_leads, model_links, name_of,
+  Cast, PaperSketch, Papers, PolicySketch, TypeNames, build_application, build_type_names,
+  model_can_bring, model_is_enough, model_is_short_for, model_leads, model_links, name_of,
 }
 import ./samples { ann, as_printed_policy, marriage, paper, phrase, sample_policy, today }
 
@@ -16,7 +16,17 @@ fn Alternative.summary(self) -> Text {
 }
 
 fn listed_for(documents: [Document], limit: Count, policy: Policy = sample_policy()) -> List<Text> {
-  find_alternatives(policy, ann(), documents, limit).map(each_one => each_one.summary())
+  find_alternatives(policy, ann(), documents, limit, []).map(each_one => each_one.summary())
+}
+
+fn listed_without(cannot_bring: [Str], documents: [Document], limit: Count) -> List<Text> {
+  find_alternatives(
+    sample_policy(),
+    ann(),
+    documents,
+    limit,
+    cannot_bring.map(name => phrase(name)),
+  ).map(each_one => each_one.summary())
 }
 
 test "one document is asked for before two" {
@@ -65,6 +75,21 @@ test "a record that's asked for proves the name only by a paper that it links in
   ]
   expect listed_for(documents, 5, as_printed_policy()).has("1 deed poll from Ann Smith")
     == is_enough
+}
+
+test "a paper that's here still counts, though the customer can't bring another" {
+  expect listed_without(["passport"], [paper("P1", "passport")], 1) == ["1 driving licence"]
+
+  documents = [paper("P1", "passport", "Ann Smith"), paper("U1", "utility bill")]
+  expect listed_without(["passport"], documents, 1)
+    == ["1 marriage certificate from Ann Smith", "1 birth certificate + 1 driving licence"]
+}
+
+test "there may be no way without a record, or no way at all" {
+  documents = [paper("P1", "passport", "Ann Smith"), paper("U1", "utility bill")]
+  expect listed_without(["passport", "birth certificate", "driving licence"], documents, 1)
+    == ["1 marriage certificate from Ann Smith"]
+  expect listed_without(["passport", "birth certificate", "driving licence"], [], 1) == []
 }
 
 // The names that aren't linked, and whose records lead nowhere else.
@@ -173,9 +198,31 @@ test "the alternatives are all the sets that are just enough, shortest first" (
   documents = application.documents
   respelled = application.respelled(policy.spelling)
   usable = usable_documents(policy, respelled.documents, today())
-  sets = find_alternatives(policy, respelled.customer, usable, 1_000_000).map(way => way.brought())
+  sets =
+    find_alternatives(policy, respelled.customer, usable, 1_000_000, []).map(way => way.brought())
   expect_just_enough(policy, documents, sets)
   expect sets.map(extra => extra.size) == model_sets(policy, documents).map(extra => extra.size)
+}
+
+test "leaving types out loses just the sets that have them" (
+  sketch: PolicySketch,
+  papers: FewPapers,
+  cast: Cast,
+  names: TypeNames,
+) {
+  policy = sketch.build()
+  application = build_application(papers, cast, sketch.has_spelling)
+  documents = application.documents
+  cannot_bring = build_type_names(names)
+  respelled = application.respelled(policy.spelling)
+  usable = usable_documents(policy, respelled.documents, today())
+  sets = find_alternatives(policy, respelled.customer, usable, 1_000_000, cannot_bring)
+    .map(way => way.brought())
+  expect_just_enough(policy, documents, sets)
+  expect sets.all(extra => model_can_bring(extra, cannot_bring))
+
+  possible = model_sets(policy, documents).filter(extra => model_can_bring(extra, cannot_bring))
+  expect sets.map(extra => extra.size) == possible.map(extra => extra.size)
 }
 
 fn has_record(extra: [Document]) -> Bool { extra.any(document => document.former_name is not none) }

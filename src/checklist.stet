@@ -167,7 +167,7 @@ pub fn decide(
   claim if result is :incomplete(shortfall) {
     shortfall.standing == weigh(policy, application.customer, in_hand)
       and shortfall.alternatives
-        == find_alternatives(policy, application.customer, in_hand, max_alternatives)
+        == find_alternatives(policy, application.customer, in_hand, max_alternatives, [])
   }
 
   respelled = typed.respelled(policy.spelling)
@@ -179,7 +179,7 @@ pub fn decide(
   standing = weigh(policy, customer, usable)
   if not standing.is_enough(policy) {
     proof no_selection_is_enough(policy, respelled, today, usable)
-    alternatives = find_alternatives(policy, customer, usable, max_alternatives)
+    alternatives = find_alternatives(policy, customer, usable, max_alternatives, [])
     return :incomplete(Shortfall { standing, alternatives })
   }
 

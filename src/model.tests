@@ -173,6 +173,19 @@ pub fn build_application(sketches: [PaperSketch], cast: Cast, has_spelling: Bool
   Application { customer: ann(), documents: documents + repeats.reversed() }
 }
 
+pub data TypeNameSketch { kind: TypeNumber, spelling: Spelling }
+
+// A name may be there twice, or be one that the policy doesn't list.
+pub type TypeNames = List<TypeNameSketch> where it.size <= 4
+
+pub fn build_type_names(sketches: [TypeNameSketch]) -> List<Phrase> {
+  sketches.map(sketch => phrase(sketch.spelling.spell("type {sketch.kind}")))
+}
+
+pub fn model_can_bring(extra: [Document], cannot_bring: [Phrase]) -> Bool {
+  extra.all(document => not cannot_bring.any(name => reads_as(document.kind, "{name}")))
+}
+
 // The model doesn't use the library's keys. This is enough to undo `Spelling.spell`.
 pub fn letters(text: Str) -> List<u8> {
   text.lower_ascii().bytes.filter(byte => byte.is_letter() or byte.is_digit())

@@ -93,6 +93,12 @@ fn list_offers(kinds: [DocumentType], gaps: Size) -> List<Offer> {
   offers
 }
 
+// Returns the offers whose types have none of these names.
+pub fn Prospects.offers_without(self, names: [Phrase]) -> List<Offer> {
+  is_named = @kinds.map(kind => names.any(name => name.matches(kind.name)))
+  @offers.filter(offer => not is_named[offer.kind])
+}
+
 fn Tally.new(prospects: Prospects) -> Tally {
   claim result.describes(prospects) and result.picks.size == 0
 
