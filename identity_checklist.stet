@@ -50,7 +50,8 @@ pub type Flaw = documents.Flaw
 pub const default_alternatives = checklist.default_alternatives
 
 // Accepts the customer, lists sets of documents to bring back, or refers the case to a person. If
-// the shortest `max_alternatives` sets all need a record, one more is listed that doesn't.
+// the shortest `max_alternatives` sets all need a record, one more is listed that doesn't, if the
+// customer can bring one.
 pub fn decide(
   policy: Policy,
   application: Application,

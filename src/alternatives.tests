@@ -231,11 +231,16 @@ test "a decision lists the shortest sets up to its limit, and one that needs no 
   sketch: PolicySketch,
   papers: FewPapers,
   cast: Cast,
+  names: TypeNames,
 ) {
   policy = sketch.build()
-  application = build_application(papers, cast, sketch.has_spelling)
+  var application = build_application(papers, cast, sketch.has_spelling)
+  application.cannot_bring = each([], build_type_names(names))
   documents = application.documents
-  possible = model_sets(policy, documents)
+  with_any_type = model_sets(policy, documents)
+  within_reach = with_any_type.filter(extra => model_can_bring(extra, application.cannot_bring))
+  expect with_any_type.any(extra => not has_record(extra))
+  possible = if within_reach.is_empty() { with_any_type } else { within_reach }
   for limit in 1..=default_alternatives {
     :incomplete(shortfall) = decide(policy, application, today(), limit) else {
       expect model_is_enough(policy, documents)
@@ -244,10 +249,14 @@ test "a decision lists the shortest sets up to its limit, and one that needs no 
 
     sets = shortfall.alternatives.map(way => way.brought())
     expect_just_enough(policy, documents, sets)
+    expect shortfall.needs_unavailable_type == within_reach.is_empty()
+    for extra in sets {
+      expect model_can_bring(extra, application.cannot_bring) == not within_reach.is_empty()
+    }
 
     var sizes = possible.first_items(limit).map(extra => extra.size)
-    if sets.first_items(limit).all(extra => has_record(extra)) {
-      plain = possible.first_where(extra => not has_record(extra)) else panic("it can be met")
+    if sets.first_items(limit).all(extra => has_record(extra))
+        and possible.first_where(extra => not has_record(extra)) is some(plain) {
       sizes.push(plain.size)
       expect sets.last() is some(last) and not has_record(last)
     }

@@ -29,10 +29,17 @@ pub type Decision =
 pub data Selection { documents: List<Document>, points: Int }
 
 // What the documents add up to so far, and the sets that would complete them, shortest first.
-pub data Shortfall { standing: Standing, alternatives: List<Alternative> }
+pub data Shortfall {
+  standing: Standing,
+  alternatives: List<Alternative>,
+  // Whether no set would do without a type that the customer can't bring. The sets are then those
+  // that she'd get without that list.
+  needs_unavailable_type: Bool = false,
+}
 
 // If the shortest `max_alternatives` sets all need a record of a change of name, one more is listed
-// that doesn't. The documents in the decision are the caller's own entries, as they were typed.
+// that doesn't, if the customer can bring one. The documents in the decision are the caller's own
+// entries, as they were typed.
 pub fn decide(
   policy: Policy,
   typed: Application,
@@ -179,8 +186,14 @@ pub fn decide(
   standing = weigh(policy, customer, usable)
   if not standing.is_enough(policy) {
     proof no_selection_is_enough(policy, respelled, today, usable)
-    alternatives = find_alternatives(policy, customer, usable, max_alternatives, [])
-    return :incomplete(Shortfall { standing, alternatives })
+    var alternatives =
+      find_alternatives(policy, customer, usable, max_alternatives, typed.cannot_bring)
+    needs_unavailable_type = alternatives.is_empty()
+    if needs_unavailable_type {
+      alternatives = find_alternatives(policy, customer, usable, max_alternatives, [])
+    }
+
+    return :incomplete(Shortfall { standing, alternatives, needs_unavailable_type })
   }
 
   documents = select(policy, customer, usable)

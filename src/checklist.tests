@@ -1,5 +1,8 @@
 import ./documents { Customer }
-import ./model { Cast, Papers, PolicySketch, build_application, model_is_enough, model_standing }
+import ./model {
+  Cast, Papers, PolicySketch, TypeNames, build_application, build_type_names, model_is_enough,
+  model_standing,
+}
 import ./samples { ann, as_printed_policy, date, paper, phrase, sample_policy, today }
 
 fn decide_on(documents: List<Document>) -> Decision {
@@ -151,4 +154,38 @@ test "the order of the papers changes neither the answer nor the points so far" 
   } else {
     expect other is :accepted(_)
   }
+}
+
+test "what a customer can't bring changes only the sets, and only if some are left" (
+  sketch: PolicySketch,
+  papers: Papers,
+  cast: Cast,
+  names: TypeNames,
+) {
+  policy = sketch.build()
+  plain = build_application(papers, cast, sketch.has_spelling)
+  limited = Application { ..plain, cannot_bring: build_type_names(names) }
+  decision = decide(policy, limited, today())
+  match decide(policy, plain, today()) {
+    :incomplete(usual) => {
+      expect not usual.needs_unavailable_type
+      expect decision is :incomplete(shortfall)
+        and shortfall.standing == usual.standing
+        and (not shortfall.needs_unavailable_type or shortfall.alternatives == usual.alternatives)
+    }
+    usual => expect decision == usual
+  }
+}
+
+test "the names in cannot_bring are types, so the policy's spelling doesn't apply to them" {
+  (name, is_left_out) = each(("DRIVING-LICENCE.", true), ("licence, driving", false))
+  application = Application {
+    customer: ann(),
+    documents: [paper("P1", "passport")],
+    cannot_bring: [phrase(name)],
+  }
+
+  expect decide(as_printed_policy(), application, today()) is :incomplete(shortfall)
+    and (shortfall.alternatives[0].requests[0].kind.name != phrase("driving licence"))
+      == is_left_out
 }

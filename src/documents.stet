@@ -21,7 +21,11 @@ pub data Document {
   expires: Date? = none,  // The last day on which it's valid.
 }
 
-pub data Application { customer: Customer, documents: List<Document> }
+pub data Application {
+  customer: Customer,
+  documents: List<Document>,
+  cannot_bring: List<Phrase> = [],  // The types that the customer can't come back with.
+}
 
 pub Document is Json { kind as "type" }
 pub Application is Json
@@ -57,7 +61,8 @@ pub fn Application.respelled(self, spelling: Spelling) -> Application {
     address: spelling.address(@customer.address),
   }
 
-  Application { customer, documents: @documents.map(document => document.respelled(spelling)) }
+  documents = @documents.map(document => document.respelled(spelling))
+  Application { ..self, customer, documents }
 }
 
 fn Document.respelled(self, spelling: Spelling) -> Document {

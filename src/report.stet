@@ -55,7 +55,15 @@ fn shortfall_lines(
   }
 
   opening: List<Text> = [heading, ""]
-  opening + section("Also bring any one of these sets, in date and with current details:", sets)
+  opening + section("{invitation(shortfall)}, in date and with current details:", sets)
+}
+
+fn invitation(shortfall: Shortfall) -> Str {
+  if shortfall.needs_unavailable_type {
+    "No set would do without a type that the customer can't bring. Any one of these would"
+  } else {
+    "Also bring any one of these sets"
+  }
 }
 
 fn request_text(request: Request, customer: Customer, findings: [Finding]) -> Text {

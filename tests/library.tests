@@ -30,3 +30,21 @@ test "a caller can tell that a paper counted as a short form" {
   expect finding.document == application.documents[2]
   expect finding.status is :counts(credit) and credit.name_form == :short
 }
+
+test "a caller can tell that no set would do without a type that the customer can't bring" {
+  policy = json.decode_strict<Policy>(policy_json)
+  (names, is_needed) = each(
+    (`["passport"]`, false),
+    (
+      `["driving licence", "marriage certificate", "deed poll", "passport", "birth certificate"]`,
+      true,
+    ),
+  )
+  var application = json.decode_strict<Application>(broken_chain)
+  application.cannot_bring = json.decode_strict<List<Phrase>>(names)
+  today = Date.read("2027-01-06") else panic("that's a date")
+
+  decision = decide(policy, application, today)
+  expect decision is :incomplete(shortfall) and shortfall.needs_unavailable_type == is_needed
+  expect report(policy, application, today, decision).contains("No set would do") == is_needed
+}
