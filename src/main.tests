@@ -265,7 +265,7 @@ test "a former name doesn't stop a paper that isn't a record from counting" with
   })
 }
 
-// The rest are about Ann Marie Brown, under the policy that takes names as they're printed.
+// These are about Ann Marie Brown, under the policy that takes names as they're printed.
 fn with_as_printed(scene: fn()) {
   files = [("policy", as_printed_json), ("plain", policy_json)]
   scenarios.run(main, autostart: false, files: files, scene)
@@ -458,5 +458,136 @@ test "a fuller name isn't remarked on if the paper is linked, or has expired" wi
   with_as_printed(() => {
     ran = run_on(application)
     expect ran.exit_code == 1 and not ran.stdout.contains("full name")
+  })
+}
+
+// The rest are about what Ann Marie Brown can't bring, under the first policy.
+const usual_line = "Also bring any one of these sets, in date and with current details:"
+
+const no_set_line = "No set would do without a type that the customer can't bring. "
+  + "Any one of these would, in date and with current details:"
+
+// `list` is the JSON for what she can't bring.
+fn run_without(list: Str, entries: [Text], limit: Count = default_alternatives) -> CommandResult {
+  input = ann_marie_with(entries).replace(`"documents"`, "\"cannot_bring\": {list}, \"documents\"")
+  run_command("policy - --today 2027-01-06 --alternatives {limit}", input: input)
+}
+
+test "a customer who can't get a passport is given other sets" with scenarios {
+  stdout = """
+    NOT ENOUGH with 0 of 100 points. Not yet proved: name, birth date, address.
+
+    Also bring any one of these sets, in date and with current details:
+      1. birth certificate + driving licence + utility bill (at most 3 months old)
+      2. birth certificate + driving licence + bank statement (at most 90 days old)
+      3. birth certificate + 2 x utility bill (at most 3 months old)
+      4. birth certificate + utility bill (at most 3 months old) + 2 x bank statement (at most 90 days old)
+      5. driving licence + 2 x utility bill (at most 3 months old) + bank statement (at most 90 days old)
+
+    """
+  sixth = "  6. driving licence + utility bill (at most 3 months old)"
+    + " + 2 x bank statement (at most 90 days old)\n"
+  with_tool(() => {
+    expect run_without(`["Passport"]`, []) == CommandResult { exit_code: 1, stdout }
+    expect run_without(`["Passport"]`, [], 10).stdout == stdout + sixth
+  })
+}
+
+test "fewer sets than the limit may be left" with scenarios {
+  opening = """
+    NOT ENOUGH with 50 of 100 points. Not yet proved: address.
+
+    Also bring any one of these sets, in date and with current details:
+      1. 2 x utility bill (at most 3 months old)
+      2. utility bill (at most 3 months old) + 2 x bank statement (at most 90 days old)
+
+    Presented:
+    """
+  entries = [entry("B1", "birth certificate", [born], full_name)]
+  with_tool(() => {
+    expect run_without(`["passport", "driving licence"]`, entries).stdout.starts_with(opening)
+  })
+}
+
+test "the extra set without a record is one that she can bring" with scenarios {
+  opening = """
+    NOT ENOUGH with 25 of 100 points. Not yet proved: name, birth date.
+
+    Also bring any one of these sets, in date and with current details:
+      1. marriage certificate that links Ann Marie Smith to Ann Marie Brown
+      2. another passport (at most 10 years old) + birth certificate
+
+    Presented:
+    """
+  entries = [passport("Ann Marie Smith"), bill()]
+  with_tool(() => {
+    expect run_without(`["deed poll", "driving licence"]`, entries, 1).stdout.starts_with(opening)
+  })
+}
+
+test "every set that's left may need a record" with scenarios {
+  entries = [
+    licence(full_name),
+    entry("S1", "bank statement", [living_at(home)], "Ann Marie Smith"),
+    entry("S2", "bank statement", [living_at(home)], "Ann Marie Jones"),
+  ]
+  smith = "that links Ann Marie Smith to Ann Marie Brown"
+  jones = "that links Ann Marie Jones to Ann Marie Brown"
+  opening = """
+    NOT ENOUGH with 40 of 100 points.
+
+    Also bring any one of these sets, in date and with current details:
+      1. marriage certificate {smith} + marriage certificate {jones}
+      2. marriage certificate {smith} + deed poll {jones}
+      3. marriage certificate {jones} + deed poll {smith}
+      4. deed poll {smith} + deed poll {jones}
+
+    Presented:
+    """
+  with_tool(() => {
+    ran = run_without(`["passport", "birth certificate", "utility bill"]`, entries)
+    expect ran.stdout.starts_with(opening)
+  })
+}
+
+test "if no set would do, the report says so and lists the usual ones" with scenarios {
+  list = each(
+    `["passport", "birth certificate", "driving licence"]`,
+    `["passport", "driving licence", "utility bill"]`,
+  )
+  with_tool(() => {
+    usual = run_on(ann_marie_with([])).stdout
+    expect usual.lines()[2] == usual_line
+    expect run_without(list, [])
+      == CommandResult { exit_code: 1, stdout: usual.replace(usual_line, no_set_line) }
+  })
+}
+
+test "a customer who has enough is accepted, whatever she can't bring" with scenarios {
+  list = each(`["utility bill"]`, `["passport", "driving licence"]`)
+  with_tool(() => {
+    ran = run_without(list, [passport(), licence(full_name)])
+    expect ran.stdout.starts_with("ACCEPTED with 110 of 100 points.") and ran.exit_code == 0
+  })
+}
+
+test "a list that names none of the policy's types changes nothing" with scenarios {
+  list = each("[]", `["library card", "library card"]`)
+  with_tool(() => {
+    expect run_without(list, [passport()]) == run_on(ann_marie_with([passport()]))
+  })
+}
+
+test "what she can't bring has to be a list of names" with scenarios {
+  (list, message) = each(
+    (`"passport"`, `"cannot_bring": must be a list`),
+    ("null", `"cannot_bring": is null`),
+    (`[""]`, `"cannot_bring[0]": must not be blank`),
+    (`["passport", " "]`, `"cannot_bring[1]": must not be blank`),
+    ("[7]", `"cannot_bring[0]": must be a string`),
+  )
+  stderr = "identity-checklist: the application: {message}\n"
+  with_tool(() => {
+    expect run_without(list, []) == CommandResult { exit_code: 2, stderr }
   })
 }
