@@ -23,6 +23,9 @@ application() {
     "documents": [%s]}' "$(paste -sd, -)"
 }
 
+# Adds the given names, in JSON, to the application on standard input.
+cannot_bring() { sed "s/\"documents\"/\"cannot_bring\": [$1], &/"; }
+
 # Prints a document with this id, type, name and date of issue, and any further fields.
 document() {
   printf '{"id": "%s", "type": "%s", "name": "%s", "issued": "%s"%s, %s}\n' "$1" "$2" "$3" "$4" \
@@ -75,6 +78,14 @@ for n in $(seq 300); do
   echo "{\"name\": \"T$n\", \"points\": $n, \"proves\": [\"name\", \"birth_date\", \"address\"], \"max_counted\": 1}"
 done | policy 1490 > many-types
 check 1 '  1. T300 + T299 + T298 + T297 + T296' many-types in
+
+echo "Half of those types may be left out, or so many that no set would do."
+types_from() { seq -f '"T%g"' "$1" 300 | paste -sd, -; }
+application < /dev/null | cannot_bring "$(types_from 151)" > in
+check 1 "  1. $(seq -f 'T%g' -s ' + ' 150 -1 140)" many-types in
+application < /dev/null | cannot_bring "$(types_from 55)" > in
+check 1 "No set would do without a type that the customer can't bring. Any one of these would, \
+in date and with current details:" many-types in
 
 if [ -w /dev/full ]; then
   echo "A report that can't be written is an error, even for a customer who is accepted."
