@@ -71,6 +71,11 @@ pub spec fn Alternative.needs_record(self) -> Bool {
   @requests.any(request => request.former_name is not none)
 }
 
+// Whether it asks for none of these types.
+pub spec fn Alternative.avoids(self, names: [Phrase]) -> Bool {
+  every request in @requests { not request.kind.name.is_one_of(names) }
+}
+
 // Whether each record that it asks for would record a change of name.
 pub spec fn Alternative.asks_for_real_changes(self, customer: Customer) -> Bool {
   every request in @requests { request.former_name?.key != customer.name.key }
@@ -114,16 +119,19 @@ pub spec fn has_one_as_good(alternatives: [Alternative], extra: [Document]) -> B
   }
 }
 
-// Whether no documents that would complete these ones beat all of the alternatives.
+// Whether no documents that the customer can bring, and that would complete these ones, beat all of
+// the alternatives. If there are no alternatives, that means that no such documents would do.
 pub spec fn are_unbeaten(
   alternatives: [Alternative],
   policy: Policy,
   customer: Customer,
   documents: [Document],
   gaps: [Gap],
+  cannot_bring: [Phrase],
 ) -> Bool {
   every extra: List<Document> {
     if could_be_asked_for(policy, customer, gaps, extra)
+        and extra.all(document => not document.kind.is_one_of(cannot_bring))
         and establishes_identity(policy, customer, documents + extra) {
       has_one_as_good(alternatives, extra)
     }
@@ -142,14 +150,30 @@ pub fn find_alternatives(
   claim every alternative in result { alternative.is_just_enough(policy, customer, documents) }
   claim every alternative in result { alternative.requests.all(request => request.follows(policy)) }
   claim every alternative in result { alternative.asks_for_real_changes(customer) }
+  claim every alternative in result { alternative.avoids(cannot_bring) }
 
-  claim result.any(alternative => not alternative.needs_record())
+  claim if policy.document_types.all(kind => not kind.name.is_one_of(cannot_bring)) {
+    result.any(alternative => not alternative.needs_record())
+  }
+
   claim are_shortest_first(result) and result.size <= limit + 1
-  claim are_unbeaten(result, policy, customer, documents, find_gaps(policy, customer, documents))
+  claim are_unbeaten(
+    result,
+    policy,
+    customer,
+    documents,
+    find_gaps(policy, customer, documents),
+    cannot_bring,
+  )
 
   (prospects, start) = survey(policy, customer, documents)
-  proof policy_can_be_met(prospects, policy, customer, documents)
   offers = prospects.offers_without(cannot_bring)
+  prove if policy.document_types.all(kind => not kind.name.is_one_of(cannot_bring)) {
+    any goal: Picks { is_goal(prospects, ordinary_offers(offers), goal) }
+  } by {
+    policy_can_be_met(prospects, policy, customer, documents, offers)
+  }
+
   found = shortest_sets(prospects, start, offers, limit)
   alternatives =
     found.map(orders => Alternative { requests: orders.map(order => order.request(prospects)) })
@@ -157,15 +181,20 @@ pub fn find_alternatives(
     alternative.is_just_enough(policy, customer, documents)
       and alternative.requests.all(request => request.follows(policy))
       and alternative.asks_for_real_changes(customer)
+      and alternative.avoids(cannot_bring)
       and alternative.length() == picks_of(found[at]).size
       and alternative.needs_record() == has_record(found[at])
   } by {
+    prove is_answer(prospects, prospects.offers, found[at])
+    answer_avoids(prospects, cannot_bring, offers, found[at], alternative)
     answer_is_just_enough(prospects, policy, customer, documents, found[at], alternative)
     answer_follows_policy(prospects, policy, found[at], alternative)
     same_length_and_records(prospects, found[at], alternative)
   }
 
-  proof nothing_is_shorter(prospects, policy, customer, documents, found, alternatives)
+  proof nothing_is_shorter(
+    prospects, policy, customer, documents, cannot_bring, offers, found, alternatives,
+  )
   alternatives
 }
 
@@ -178,12 +207,14 @@ fn shortest_sets(
   limit: Count,
 ) -> List<List<Order>> {
   proved require start.describes(prospects) and start.picks.size == 0
-  proved require any goal: Picks { is_goal(prospects, ordinary_offers(prospects), goal) }
-  claim every orders in result { is_answer(prospects, prospects.offers, orders) }
-  claim result.any(orders => not has_record(orders))
+  claim every orders in result { is_answer(prospects, offers, orders) }
+  claim if any goal: Picks { is_goal(prospects, ordinary_offers(offers), goal) } {
+    result.any(orders => not has_record(orders))
+  }
+
   claim is_shortest_first(result) and result.size <= limit + 1
   claim every goal: Picks {
-    if is_goal(prospects, prospects.offers, goal) { matches_or_beats(result, goal) }
+    if is_goal(prospects, offers, goal) { matches_or_beats(result, goal) }
   }
 
   found = search(prospects, start, offers, limit)
@@ -193,10 +224,9 @@ fn shortest_sets(
   // Papers in another name may be somebody else's, and then there's no record to bring.
   ordinary = offers.filter(offer => offer.gap is none)
   without_record = search(prospects, start, ordinary, 1)
-  if without_record.is_empty() { return found }
-  proof extra_set_comes_last(prospects, found, without_record[0])
+  proof extra_set_comes_last(prospects, offers, found, without_record)
   proof listed_goals_are_matched(prospects, without_record)
-  proof extra_set_matches_the_rest(prospects, found, without_record)
+  proof extra_set_matches_the_rest(prospects, offers, found, without_record)
   found + without_record
 }
 

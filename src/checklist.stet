@@ -1,7 +1,8 @@
 // Makes the decision. It uses no files and no clock.
 import time { Date }
 import ./alternatives {
-  Alternative, are_shortest_first, are_unbeaten, find_alternatives, no_empty_record_is_brought,
+  Alternative, are_shortest_first, are_unbeaten, could_be_asked_for, find_alternatives,
+  no_empty_record_is_brought,
 }
 import ./chains { leads_to }
 import ./contradictions { Contradiction, find_contradictions, is_consistent }
@@ -15,6 +16,7 @@ import ./evidence {
 }
 import ./gaps { find_gaps }
 import ./policy { Count, Policy }
+import ./spelling { Phrase }
 
 part proofs/checklist
 
@@ -35,6 +37,11 @@ pub data Shortfall {
   // Whether no set would do without a type that the customer can't bring. The sets are then those
   // that she'd get without that list.
   needs_unavailable_type: Bool = false,
+}
+
+// The types that the sets were chosen to do without.
+spec fn Shortfall.left_out(self, application: Application) -> [Phrase] {
+  if @needs_unavailable_type { [] } else { application.cannot_bring }
 }
 
 // If the shortest `max_alternatives` sets all need a record of a change of name, one more is listed
@@ -145,15 +152,41 @@ pub fn decide(
     }
   }
 
-  // There's always a set, and one that needs no record, in case those papers are somebody else's.
-  claim if result is :incomplete(shortfall) {
-    shortfall.alternatives.any(alternative => not alternative.needs_record())
-      and are_shortest_first(shortfall.alternatives)
-      and shortfall.alternatives.size <= max_alternatives + 1
+  // Nobody is asked for a type that they can't bring, unless the decision says so.
+  claim if result is :incomplete(shortfall) and not shortfall.needs_unavailable_type {
+    every alternative in shortfall.alternatives { alternative.avoids(typed.cannot_bring) }
   }
 
-  // No set that could be asked for is shorter than the first, and none without a record is shorter
-  // than the first of those.
+  // It says so only if every set that could be asked for, and would do, has such a type.
+  claim if result is :incomplete(shortfall) and shortfall.needs_unavailable_type {
+    gaps = find_gaps(policy, application.customer, in_hand)
+    every extra: List<Document> {
+      if could_be_asked_for(policy, application.customer, gaps, extra)
+          and establishes_identity(policy, application.customer, in_hand + extra) {
+        extra.any(document => document.kind.is_one_of(typed.cannot_bring))
+      }
+    }
+  }
+
+  // It never says so if the list names none of the policy's types.
+  claim if result is :incomplete(shortfall) and shortfall.needs_unavailable_type {
+    policy.document_types.any(kind => kind.name.is_one_of(typed.cannot_bring))
+  }
+
+  // There's always a set.
+  claim if result is :incomplete(shortfall) {
+    1 <= shortfall.alternatives.size <= max_alternatives + 1
+      and are_shortest_first(shortfall.alternatives)
+  }
+
+  // Unless a type was left out, one needs no record, in case those papers are somebody else's.
+  claim if result is :incomplete(shortfall)
+      and policy.document_types.all(kind => not kind.name.is_one_of(shortfall.left_out(typed))) {
+    shortfall.alternatives.any(alternative => not alternative.needs_record())
+  }
+
+  // No set that could be asked for is shorter than the first. If any of them needs no record, one
+  // that's as short and needs none is listed.
   claim if result is :incomplete(shortfall) {
     are_unbeaten(
       shortfall.alternatives,
@@ -161,6 +194,7 @@ pub fn decide(
       application.customer,
       in_hand,
       find_gaps(policy, application.customer, in_hand),
+      shortfall.left_out(typed),
     )
   }
 
@@ -173,8 +207,17 @@ pub fn decide(
 
   claim if result is :incomplete(shortfall) {
     shortfall.standing == weigh(policy, application.customer, in_hand)
-      and shortfall.alternatives
-        == find_alternatives(policy, application.customer, in_hand, max_alternatives, [])
+      and shortfall.needs_unavailable_type
+        == find_alternatives(
+          policy, application.customer, in_hand, max_alternatives, typed.cannot_bring,
+        ).is_empty()
+      and shortfall.alternatives == find_alternatives(
+        policy,
+        application.customer,
+        in_hand,
+        max_alternatives,
+        shortfall.left_out(typed),
+      )
   }
 
   respelled = typed.respelled(policy.spelling)
@@ -284,7 +327,7 @@ pub proof fn empty_record_never_helps(
   spec presented = all_under(with_record.documents, policy.spelling)
 
   require at < with_record.documents.size and is_empty_record(policy, presented[at])
-  require without.customer == with_record.customer
+  require without.customer == with_record.customer, without.cannot_bring == with_record.cannot_bring
   require without.documents == with_record.documents.without(at)
   require is_consistent(with_record.respelled(policy.spelling), today)
 
@@ -299,4 +342,28 @@ pub proof fn empty_record_never_helps(
 
   invalid_entry_is_ignored(policy, presented, today, at)
   prove all_under(without.documents, policy.spelling) == presented.without(at)
+}
+
+// What a customer can't bring changes nothing but the sets. If no set would do without it, even
+// those are the same as without the list.
+pub proof fn cannot_bring_changes_only_the_sets(
+  policy: Policy,
+  with_list: Application,
+  without: Application,
+  today: Date,
+  max_alternatives: Count,
+) {
+  require without == Application { ..with_list, cannot_bring: [] }
+
+  claim if decide(policy, with_list, today, max_alternatives) returns decision {
+    if decide(policy, without, today, max_alternatives) returns other {
+      match decision {
+        :accepted(_) => decision == other
+        :referred(_) => other is :referred(_)
+        :incomplete(shortfall) => other is :incomplete(usual)
+          and usual.standing == shortfall.standing
+          and (if shortfall.needs_unavailable_type { usual.alternatives == shortfall.alternatives })
+      }
+    }
+  }
 }

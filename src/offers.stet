@@ -95,6 +95,8 @@ fn list_offers(kinds: [DocumentType], gaps: Size) -> List<Offer> {
 
 // Returns the offers whose types have none of these names.
 pub fn Prospects.offers_without(self, names: [Phrase]) -> List<Offer> {
+  claim @leaves(names, result)
+
   is_named = @kinds.map(kind => names.any(name => name.matches(kind.name)))
   @offers.filter(offer => not is_named[offer.kind])
 }

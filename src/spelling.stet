@@ -21,6 +21,10 @@ pub Phrase is Shown, FromText {
 
 pub fn Phrase.matches(self, other: Phrase) -> Bool { @key == other.key }
 
+pub spec fn Phrase.is_one_of(self, others: [Phrase]) -> Bool {
+  any other in others { other.key == @key }
+}
+
 // A title, or a word of an address, as a policy lists it.
 pub type Word { written: Text, key: Text }
 

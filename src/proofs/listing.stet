@@ -1,11 +1,9 @@
-// There's always a set that needs no record, and it has its place in the list.
+// There's a set that needs no record unless types are left out, and it has its place in the list.
 part of alternatives
 
 spec fn has_record(orders: [Order]) -> Bool { orders.any(order => order.offer.gap is not none) }
 
-spec fn ordinary_offers(prospects: Prospects) -> [Offer] {
-  prospects.offers.filter(offer => offer.gap is none)
-}
+spec fn ordinary_offers(offers: [Offer]) -> [Offer] { offers.filter(offer => offer.gap is none) }
 
 // Leaves out spare picks until there are none.
 spec fn trimmed(prospects: Prospects, picks: [Offer]) -> [Offer] {
@@ -55,12 +53,14 @@ proof fn policy_can_be_met(
   policy: Policy,
   customer: Customer,
   documents: [Document],
+  offers: [Offer],
 ) {
   require prospects.is_survey_of(policy, customer, documents)
-  claim any goal: Picks { is_goal(prospects, ordinary_offers(prospects), goal) }
+  require every offer in prospects.offers { offers.has(offer) }
+  claim any goal: Picks { is_goal(prospects, ordinary_offers(offers), goal) }
 
   kinds = prospects.kinds
-  ordinary = ordinary_offers(prospects)
+  ordinary = ordinary_offers(offers)
   picks = plenty_of_each(prospects, kinds.size)
   plenty_is_counted(prospects, kinds.size)
   prove ordinary_types_suffice(policy.required_points, kinds)
@@ -83,25 +83,30 @@ proof fn policy_can_be_met(
   askable_within(trimmed(prospects, picks), picks, ordinary)
 }
 
-proof fn extra_set_comes_last(prospects: Prospects, found: [List<Order>], extra: [Order]) {
-  spec goal = Picks { offers: picks_of(extra) }
-
+proof fn extra_set_comes_last(
+  prospects: Prospects,
+  offers: [Offer],
+  found: [List<Order>],
+  extra: [List<Order>],
+) {
   require every orders in found { is_tidy(orders) and has_record(orders) }
   require every other: Picks {
-    if is_goal(prospects, prospects.offers, other) {
-      is_listed(found, other) or is_no_shorter(other, found)
-    }
+    if is_goal(prospects, offers, other) { is_listed(found, other) or is_no_shorter(other, found) }
   }
 
-  require is_answer(prospects, ordinary_offers(prospects), extra)
+  require every last in extra { is_answer(prospects, ordinary_offers(offers), last) }
 
-  claim is_answer(prospects, prospects.offers, extra)
-    and not has_record(extra)
-    and is_no_shorter(goal, found)
-
-  prove every offer in goal.offers { offer.gap is none }
-  prove every orders in found { not is_same_picks(picks_of(orders), goal.offers) } by {
-    record_is_picked(orders, goal.offers)
+  claim every last in extra {
+    is_answer(prospects, offers, last)
+      and not has_record(last)
+      and is_no_shorter(Picks { offers: picks_of(last) }, found)
+  } by {
+    goal = Picks { offers: picks_of(last) }
+    prove every offer in goal.offers { offer.gap is none }
+    prove is_goal(prospects, offers, goal)
+    prove every orders in found { not is_same_picks(picks_of(orders), goal.offers) } by {
+      record_is_picked(orders, goal.offers)
+    }
   }
 }
 
@@ -144,28 +149,31 @@ proof fn listed_goals_are_matched(prospects: Prospects, found: [List<Order>]) {
 // The sets that were found first match any goal with a record, and the extra one matches the rest.
 proof fn extra_set_matches_the_rest(
   prospects: Prospects,
+  offers: [Offer],
   found: [List<Order>],
   extra: [List<Order>],
 ) {
-  require found.size >= 1, extra.size == 1, not has_record(extra[0])
+  require every orders in extra { not has_record(orders) }
   require every goal: Picks {
-    if is_goal(prospects, prospects.offers, goal) {
-      matches_or_beats(found, goal) or is_no_shorter(goal, found)
+    if is_goal(prospects, offers, goal) {
+      matches_or_beats(found, goal) or (found.size >= 1 and is_no_shorter(goal, found))
     }
   }
 
   require every goal: Picks {
-    if is_goal(prospects, ordinary_offers(prospects), goal) {
-      matches_or_beats(extra, goal) or is_no_shorter(goal, extra)
+    if is_goal(prospects, ordinary_offers(offers), goal) {
+      matches_or_beats(extra, goal) or (extra.size >= 1 and is_no_shorter(goal, extra))
     }
   }
 
   claim every goal: Picks {
-    if is_goal(prospects, prospects.offers, goal) { matches_or_beats(found + extra, goal) }
+    if is_goal(prospects, offers, goal) { matches_or_beats(found + extra, goal) }
   } by {
     if goal.offers.any(offer => offer.gap is not none) {
       prove matches_or_beats(found, goal) by {
-        prove if is_no_shorter(goal, found) { picks_of(found[0]).size <= goal.offers.size }
+        prove if found.size >= 1 and is_no_shorter(goal, found) {
+          picks_of(found[0]).size <= goal.offers.size
+        }
       }
     }
   }

@@ -86,6 +86,21 @@ proof fn answer_follows_policy(
   prove every order in orders { prospects.is_on_offer(order.offer) }
 }
 
+proof fn answer_avoids(
+  prospects: Prospects,
+  names: [Phrase],
+  offers: [Offer],
+  orders: [Order],
+  alternative: Alternative,
+) {
+  require prospects.leaves(names, offers)
+  require is_answer(prospects, offers, orders), alternative.words(prospects, orders)
+  claim alternative.avoids(names)
+
+  tidy_picks(orders)
+  prove every order in orders { offers.has(order.offer) }
+}
+
 pub proof fn no_empty_record_is_brought(
   policy: Policy,
   customer: Customer,
@@ -129,23 +144,27 @@ proof fn nothing_is_shorter(
   policy: Policy,
   customer: Customer,
   documents: [Document],
+  cannot_bring: [Phrase],
+  offers: [Offer],
   found: [List<Order>],
   alternatives: [Alternative],
 ) {
   require prospects.is_survey_of(policy, customer, documents), alternatives.size == found.size
+  require prospects.leaves(cannot_bring, offers)
   require every at, alternative in alternatives {
     alternative.length() == picks_of(found[at]).size
       and alternative.needs_record() == has_record(found[at])
   }
 
   require every goal: Picks {
-    if is_goal(prospects, prospects.offers, goal) { matches_or_beats(found, goal) }
+    if is_goal(prospects, offers, goal) { matches_or_beats(found, goal) }
   }
 
-  claim are_unbeaten(alternatives, policy, customer, documents, prospects.gaps)
+  claim are_unbeaten(alternatives, policy, customer, documents, prospects.gaps, cannot_bring)
 
   prove every extra: List<Document> {
     if could_be_asked_for(policy, customer, prospects.gaps, extra)
+        and extra.all(document => not document.kind.is_one_of(cannot_bring))
         and establishes_identity(policy, customer, documents + extra) {
       has_one_as_good(alternatives, extra)
     }
@@ -154,7 +173,8 @@ proof fn nothing_is_shorter(
     documents_make_picks(prospects, policy, customer, documents, extra)
     picks_match_documents(prospects, policy, customer, documents, picks, extra)
     goal = Picks { offers: trimmed(prospects, picks) }
-    askable_within(goal.offers, picks, prospects.offers)
+    prove every at, offer in picks { offers.has(offer) }
+    askable_within(goal.offers, picks, offers)
     within_counts(goal.offers, picks, 0)
     prove matches_or_beats(found, goal)
   }

@@ -27,6 +27,16 @@ pub spec fn Prospects.is_on_offer(self, offer: Offer) -> Bool {
   is_offered(@kinds, @gaps.size, offer)
 }
 
+// Whether these offers are the ones that are left without the named types.
+pub spec fn Prospects.leaves(self, names: [Phrase], offers: [Offer]) -> Bool {
+  every offer: Offer {
+    offers.has(offer)
+      == (@offers.has(offer)
+        and offer.kind < @kinds.size
+        and not @kinds[offer.kind].name.is_one_of(names))
+  }
+}
+
 pub spec fn Prospects.former_name(self, offer: Offer) -> Phrase? {
   if offer.gap is some(gap) and gap < @gaps.size { @gaps[gap].name } else { none }
 }
