@@ -185,7 +185,6 @@ pub fn find_alternatives(
       and alternative.length() == picks_of(found[at]).size
       and alternative.needs_record() == has_record(found[at])
   } by {
-    prove is_answer(prospects, prospects.offers, found[at])
     answer_avoids(prospects, cannot_bring, offers, found[at], alternative)
     answer_is_just_enough(prospects, policy, customer, documents, found[at], alternative)
     answer_follows_policy(prospects, policy, found[at], alternative)

@@ -98,7 +98,6 @@ proof fn answer_avoids(
   claim alternative.avoids(names)
 
   tidy_picks(orders)
-  prove every order in orders { offers.has(order.offer) }
 }
 
 pub proof fn no_empty_record_is_brought(
@@ -135,8 +134,6 @@ proof fn documents_make_picks(
   require could_be_asked_for(policy, customer, prospects.gaps, extra)
 
   claim prospects.all_stand_for(customer, picks, extra) and is_askable(picks, prospects.offers)
-
-  prove every gap: Size { picks.count(offer => offer.gap == gap) <= 1 }
 }
 
 proof fn nothing_is_shorter(
@@ -173,7 +170,6 @@ proof fn nothing_is_shorter(
     documents_make_picks(prospects, policy, customer, documents, extra)
     picks_match_documents(prospects, policy, customer, documents, picks, extra)
     goal = Picks { offers: trimmed(prospects, picks) }
-    prove every at, offer in picks { offers.has(offer) }
     askable_within(goal.offers, picks, offers)
     within_counts(goal.offers, picks, 0)
     prove matches_or_beats(found, goal)
