@@ -54,14 +54,23 @@ Both files are JSON, and a field that isn't listed here is refused. Dates are li
 - `short_names` (optional): if true, a paper counts in a short form of the name, as described below.
   A record can't have this.
 
-**An application** has a `customer`, with `name`, `birth_date` and `address`, and `documents`. Each
-document has:
+**An application** has a `customer`, with `name`, `birth_date` and `address`, its `documents`, and
+an optional `cannot_bring`. Each document has:
 - `id`: what tells this paper from any other, such as its serial number. Only its letters and digits
   count. Don't use an account number that several bills share. Entries whose ids differ are two
   papers, even by O for 0, so a paper that's entered again with a mistyped id can count twice.
 - `type`, `name` and `issued`
 - `birth_date`, `address` and `expires`, if it shows them
 - `former_name`, if it records a change of name. Its `name` is then the new one.
+
+## What a customer can't bring
+`cannot_bring` is a list of type names, such as `["passport"]`. No set then asks for those types,
+and `--alternatives` counts the sets that are left. A paper of such a type that's been presented
+still counts. A name that the policy doesn't list is ignored, and a blank one is refused.
+
+If no set is left, the sets are those that she'd get without the list, under this line:
+
+    No set would do without a type that the customer can't bring. Any one of these would, in date and with current details:
 
 ## Names and addresses as they're printed
 Case and most punctuation never matter. Beyond that, the policy chooses which differences to accept.
@@ -116,7 +125,8 @@ pub fn next_step(policy_json: [u8], application_json: [u8], today: Date) -> Text
 Given the decision, `explain` says what each entry contributed, and `report` writes the text above.
 A record that records no change of name has the status `:invalid(:no_name_change)`. For a paper that
 counts, its credit's `name_form` is `:current`, `:former` or `:short`. A finding's `has_fuller_name`
-says that the customer's full name should be checked.
+says that the customer's full name should be checked. A shortfall's `needs_unavailable_type` says
+that no set would do without a type in `cannot_bring`.
 
 ## What's proved
 These hold for every policy, application, date and limit for which `decide` returns. Most claims are
@@ -147,7 +157,8 @@ addresses are compared under the policy's spelling.
   decision, the points and the documents relied on or asked for are the same as without it.
 
 **Asking for more**
-- At least one set is listed, and at least one needs no record of a change of name.
+- At least one set is listed. One needs no record of a change of name, unless every such set that
+  would do has a type that the customer can't bring.
 - A customer who comes back that day with the same papers and any one listed set is accepted. The
   new papers have to be as asked: in date, in the current name, with ids of their own, and showing
   the birth date or address that their type proves. They mustn't be older than the customer, or
@@ -157,11 +168,20 @@ addresses are compared under the policy's spelling.
 - No listed set has a document that the customer could do without.
 - The sets come shortest first, and nothing shorter than the first would do. Nor would any set
   without a record that's shorter than the first such set. This compares sets in the current name,
-  with at most one record for each name that may be asked about, and no other records.
+  with at most one record for each name that may be asked about, and no other records. It leaves out
+  those with a type that she can't bring, unless `needs_unavailable_type` is set.
 - Those are names at which the customer's records stop. A record from any of them would bring in a
   paper that doesn't count yet, and that wouldn't count as a short form through another of them.
 - Each valid paper that doesn't count would with a record from one of those names, so none is
   overlooked.
+
+**What a customer can't bring**
+- No listed set has a type that she can't bring, unless `needs_unavailable_type` is set. It's set
+  only if none of the sets that are compared above would do without such a type, and never if the
+  list names none of the policy's types. That the report then says so is only tested.
+- When it's set, the sets are those that she'd get without the list.
+- The list never changes which of the three answers she gets, her points, the facts that are missing
+  or the documents that she's accepted on.
 
 **Explaining**
 - `explain` says that an entry counts exactly when it's valid, isn't a repeat, and is in a linked
@@ -183,9 +203,10 @@ it can be met without records. The last two checks are proved to test just that.
 address words and `short_names` are checked then too.
 
 ## What's only tested
-- Against a slow model, on generated cases with several spellings and age limits: the list has as
-  many sets as its limit allows, with none repeated or skipped, and the extra set is added only when
-  it's needed. The points of the entries in `explain` add up to the total.
+- Against a slow model, on generated cases with several spellings, age limits and types that can't
+  be brought: the list has as many sets as its limit allows, with none repeated or skipped, and the
+  extra set is added only when it's needed. The points of the entries in `explain` add up to the
+  total.
 - On generated cases: which reason a referral gives, and that the papers that are relied on are
   shown with the points that they were accepted with.
 - On generated text: a policy without `spelling` leaves each name and address as it was.
@@ -195,9 +216,11 @@ address words and `short_names` are checked then too.
 - By examples: which spellings of a name, an address or an id are the same, why a paper didn't
   count, that the weakest documents are left out first, and that a record to a name that's already
   linked does as well as the one that was asked for. So are reading the files, the report, the exit
-  codes, and the functions in identity_checklist.stet, which only pass each call on.
+  codes, and the functions in identity_checklist.stet, which only pass each call on. So is that an
+  empty `cannot_bring`, or one of unlisted names, gives the same report as none.
 - For size: 2,000 documents, a chain of 500 records and a policy of 300 types each take under a
   second, as do 200 short forms on a chain of 200 records. The search for the shortest sets is
   exact, so it has no limit on its time or memory. Papers in very many unlinked names can exhaust
-  the machine: 21 papers in 21 names took over 2 GB under a policy that was made to show it. A
-  chain's time grows with the cube of its length.
+  the machine: 21 papers in 21 names took over 2 GB under a policy that was made to show it.
+  `cannot_bring` can bring this about too, by leaving out the short sets that would end the search.
+  A chain's time grows with the cube of its length.
