@@ -130,24 +130,28 @@ that no set would do without a type in `cannot_bring`.
 
 ## What's proved
 These hold for every policy, application, date and limit for which `decide` returns. Most claims are
-at the top of `decide` in src/checklist.stet, and the reasoning is in src/proofs. A paper is valid
-if it's of an accepted type, is in date and, if it's a record, records a change of name. Names and
-addresses are compared under the policy's spelling.
+at the top of `decide` in src/checklist.stet, and the reasoning is in src/proofs.
+
+A paper is *valid* if its type is accepted, it's in date and within its type's age limit and, if
+it's a record, it records a change of name. A name is *linked* if an unbroken chain of valid records
+leads from it to the current name. Names and addresses are compared under the policy's spelling.
 
 **Referring**
 - Conflicting birth dates, between two documents or with the customer's own, always send the case to
-  a person. So do impossible dates, and two entries with one id that differ in any detail. Nothing
-  else does.
+  a person.
+- So do two entries with one id that differ in any detail, and impossible dates: a birth or an issue
+  in the future, an issue before the birth, or an expiry before the issue. Nothing else does.
 
 **Accepting**
 - The documents that a customer is accepted on were all presented, are valid, and have different
   ids.
 - Those documents alone reach the required points and prove name, birth date and address, and none
-  of them could be left out. One in a former name counts only if an unbroken chain of accepted
-  records among them leads to the current name. One in a short form counts only if its type allows
-  that, and the full name is the current one or is linked in the same way.
+  of them could be left out.
+- One in a former name counts only if the records among those documents link that name. One in a
+  short form counts only if its type allows that, and the full name is the current one or is linked
+  in the same way.
 - Nobody is accepted on short forms alone. One of those documents is of a type that proves the name,
-  and shows in full the current name or one that the records among them link to it.
+  and shows in full the current name or one that's linked in that way.
 - Each document has one type and counts once, within that type's limit. An accepted set never earns
   more than its papers are worth one by one.
 - A customer whose valid documents are enough, all together or in any selection, is never sent away
@@ -157,45 +161,56 @@ addresses are compared under the policy's spelling.
   decision, the points and the documents relied on or asked for are the same as without it.
 
 **Asking for more**
-- At least one set is listed. One needs no record of a change of name, unless every such set that
-  would do has a type that the customer can't bring.
+- At least one set is listed. If a set without a record would do, and the customer can bring it, a
+  set without a record is listed.
 - A customer who comes back that day with the same papers and any one listed set is accepted. The
   new papers have to be as asked: in date, in the current name, with ids of their own, and showing
   the birth date or address that their type proves. They mustn't be older than the customer, or
   show another birth date.
-- Only the policy's own types are asked for, and a record always comes with the name that it has to
+- Only the policy's own types are asked for. A record always comes with the name that it has to
   link, which is never the current one.
 - No listed set has a document that the customer could do without.
-- The sets come shortest first, and nothing shorter than the first would do. Nor would any set
-  without a record that's shorter than the first such set. This compares sets in the current name,
-  with at most one record for each name that may be asked about, and no other records. It leaves out
-  those with a type that she can't bring, unless `needs_unavailable_type` is set.
-- Those are names at which the customer's records stop. A record from any of them would bring in a
-  paper that doesn't count yet, and that wouldn't count as a short form through another of them.
-- Each valid paper that doesn't count would with a record from one of those names, so none is
-  overlooked.
+- The sets come shortest first, and nothing shorter that she can bring would do. Likewise, no set
+  without a record that she can bring would do with fewer papers than the first such set listed.
 
 **What a customer can't bring**
-- No listed set has a type that she can't bring, unless `needs_unavailable_type` is set. It's set
-  only if none of the sets that are compared above would do without such a type, and never if the
-  list names none of the policy's types. That the report then says so is only tested.
-- When it's set, the sets are those that she'd get without the list.
+- She's asked for a type that she can't bring only if no set would do without one, and then
+  `needs_unavailable_type` is set. That the report says so is only tested.
+- When it's set, the sets are those that she'd get without the list. It's never set if the list
+  names none of the policy's types.
 - The list never changes which of the three answers she gets, her points, the facts that are missing
   or the documents that she's accepted on.
 
-**Explaining**
-- `explain` says that an entry counts exactly when it's valid, isn't a repeat, and is in a linked
-  name or a short form that its type allows. It gives the facts that the entry proves, and its
-  type's points unless it marks the entry as over the limit. It does that only if more papers of the
-  type count than the limit allows.
-- It's right about whether such an entry is in the current name, a former one or a short form.
-- Of the entries that it calls unlinked, it marks as fuller just those of whose name the customer's
-  is a short form, and none unless some type has `short_names`.
+**Which sets are considered**
 
-The proofs start from values that have been read. They take as given which names, addresses and ids
-are the same under a spelling, and which names are short forms of which. They end at the decision,
-before it's put into words. They don't show that `decide` finishes or never panics, and they say
-nothing of a later day, when a paper may have run out.
+"Shortest" and "no set would do" speak only of sets of papers in the current name, with at most one
+record from each *gap* and no other record. A gap is an unlinked name at which her records stop.
+- A record from a gap would make a paper count that doesn't yet. A name isn't a gap if all such
+  papers would count as short forms through another gap.
+- Each valid paper that doesn't count would with a record from some gap. But it may then count only
+  as a short form, which doesn't prove the name.
+
+So a record that isn't considered may finish the case with fewer papers, or even after "No set would
+do". It may be one that only earns points. Or it may be one from "Ann Smith", the name on her
+licence, when a bill for "Ann Marie Smith" has made that the gap.
+
+**Explaining**
+- `explain` says that an entry counts exactly when it's valid, isn't a repeat, and is in the current
+  name, a linked one, or a short form of either that its type allows. It's right about which of
+  those it is, and about the facts that the entry proves.
+- Such an entry is shown with its type's points, or with none if it's marked as over the limit. It's
+  marked only if more papers of the type count than the limit allows. That the right number are
+  marked is only tested.
+- An unlinked entry has `has_fuller_name` exactly when the customer's name is a short form of the
+  one on it, and some type has `short_names`.
+
+**Where the proofs stop**
+
+They start from values that have been read, and end at the decision, before it's put into words.
+They take as given which names, addresses, ids and type names match, and which names are short forms
+of which. They tell papers apart only by id, so a paper that's entered under two ids can count
+twice. They don't show that `decide` finishes or never panics, and they say nothing of a later day,
+when a paper may have run out.
 
 ## What's checked at run time
 Each policy is checked as it's read or built: its numbers are in range, no type is listed twice, and
