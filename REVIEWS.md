@@ -47,3 +47,51 @@ examples/policy-as-printed.json, and otherwise the policy is examples/policy.jso
    points. It has a passport worth N, a letter worth 1 with `max_counted` N - 1, and two record
    types worth 0. She has N letters in N unlinked names. N = 12 took 0.3 s, 14 took 3 s and 15 took
    9 s.
+
+## 2027-01-07, at 0a45806 (a second look, where the review above didn't)
+**No bug found.**
+
+### What was tried
+- 10,000 random cases as printed, with records that also prove facts, each run again with one thing
+  changed. Shuffling the papers and types, respelling the names and addresses, and entering every
+  paper twice changed no answer, points or sets, apart from which name a record is asked from, which
+  wasn't compared. One more paper with another birth date always sent the case to a person.
+- In those cases, each of the first sets was read back from the report's own words and brought. It
+  was always accepted, and never with one paper fewer. The points on the lines added up.
+- Files through a link, a pipe, or a standard input that stalled for 40 s. The two files swapped, a
+  folder, closed input and output, the report piped back in, and odd options.
+- 22 odd forms of `max_age` and `proves`, a field repeated by an escape, a million nested brackets,
+  and terminal escapes and direction marks in names, ids and field names.
+- The library: values built in code, policies and applications written as JSON and read back, a
+  request handed back as a record, another case's decision given to `report`, and generated names.
+- Time: 12,000 cases with one person's name printed in up to 14 ways and up to six record types took
+  0.02 s at most. A search for slower ones led to case 2 below. 300 types that each prove at most
+  one fact took 0.2 s, and 1,000 took 8 s. Listing 207,942 sets took 0.6 s, with none repeated.
+
+### For the owner to decide
+These follow README.md, NOTES.md or a ticket too. The terms and the day are as above.
+
+1. **`surname_first` takes the comma in "Robert Smith, Jr." for a reversed name,** and reads it as
+   "Jr Robert Smith". As printed, that customer is accepted with 100 points on his birth certificate
+   and two bills for "Mrs J Smith", which count as short forms. His own bills, for "R Smith Jr" or
+   "Robert Smith", don't count. With a passport and a driving licence for "Robert Smith Jr" he has 0
+   points, and is asked first for a marriage certificate, though examples/policy.json accepts him
+   with 110. README.md doesn't warn of this. Should a policy be able to list suffixes?
+2. **With `cannot_bring`, the search is slow on fewer papers than README.md suggests, and under a
+   plainer policy.** Take the sample policy's five ordinary types, a letter worth 10 with
+   `max_counted` 5, a club card worth 5 with `max_counted` 1, and six record types worth 0. She has
+   a driving licence, and can't bring any ordinary type. She also has two club cards and some
+   letters, each in a different unlinked name, so she can reach only 95 points. With 8 such papers
+   the answer took 0.7 s, with 10 it took 7 s, and with 12 it took 33 s and 1.4 GB. Those 12 took
+   0.05 s with two record types, and under 0.01 s without the list. It isn't called a bug, since few
+   customers have so many names. It would matter if the public could send in applications.
+3. **A customer can be accepted in a name that her papers show she has given up.** A passport, a
+   driving licence and a later deed poll from Ann Marie Brown to Ann Marie Green are accepted for
+   Ann Marie Brown. The deed poll's line says only that "no chain of records leads from Ann Marie
+   Green to Ann Marie Brown". It's been ruled no contradiction, but should the line say what it is?
+4. **Leading zeros make one paper two.** A birth certificate and one bill, entered as 00912 and again
+   as 912, are accepted with 100 points. This is case 4 above without any mistyping, and a
+   spreadsheet would do it unasked.
+5. **A relative's paper sends the case to a person.** With a passport and a driving licence she's
+   accepted, but not if her son's birth certificate is entered too. The report says that it gives
+   another birth date, and doesn't say that it's in another name. Should it?
