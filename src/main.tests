@@ -591,3 +591,55 @@ test "what she can't bring has to be a list of names" with scenarios {
     expect run_without(list, []) == CommandResult { exit_code: 2, stderr }
   })
 }
+
+// These are about a junior, under the policy that takes names as they're printed.
+const junior = "Robert Smith, Jr."
+
+fn birth_certificate(name: Str = full_name) -> Text {
+  entry("B1", "birth certificate", [born], name)
+}
+
+fn junior_with_bills(first: Str, second: Str) -> Text {
+  ann_marie_with([birth_certificate(junior), bill(first), bill(second, id: "U2")], junior)
+}
+
+test "a junior isn't accepted on somebody else's bills" with scenarios {
+  name = each("Mrs J Smith", "Robert Smith", "R Smith Sr")
+  with_as_printed(() => {
+    expect run_on(junior_with_bills(name, name)).stdout
+      .starts_with("NOT ENOUGH with 50 of 100 points. Not yet proved: address.\n")
+  })
+}
+
+test "a junior's own bills count as short forms" with scenarios {
+  with_as_printed(() => {
+    expect run_on(junior_with_bills("R Smith Jr", "SMITH, Mr R, Jr.")).stdout
+      .starts_with("ACCEPTED with 100 of 100 points.")
+  })
+}
+
+test "a junior's own papers count in full, wherever the commas are" with scenarios {
+  name = each("Robert Smith Jr", "SMITH, Robert Jr", "Smith, Robert, Jr.", "SMITH JR, Robert")
+  stdout = """
+    ACCEPTED with 110 of 100 points. Rely on:
+      passport P1
+      driving licence L1
+
+    Presented:
+      passport P1: 70 points; proves name, birth date
+      driving licence L1: 40 points; proves name, birth date, address
+
+    """
+  with_as_printed(() => {
+    expect run_on(ann_marie_with([passport(name), licence(name)], junior))
+      == CommandResult { stdout }
+  })
+}
+
+test "a suffix isn't taken for the surname" with scenarios {
+  name = "Robert Lee Smith Jr"
+  with_as_printed(() => {
+    expect run_on(ann_marie_with([passport(name), bill("Robert Lee Jr")], name)).stdout
+      .starts_with("NOT ENOUGH with 70 of 100 points. Not yet proved: address.\n")
+  })
+}
