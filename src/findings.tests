@@ -1,6 +1,9 @@
 import ./checklist { decide }
-import ./model { Cast, EmptyRecordSketch, Papers, PolicySketch, build_application, model_standing }
-import ./samples { ann, date, paper, phrase, sample_policy, today }
+import ./model {
+  Cast, EmptyRecordSketch, Papers, PolicySketch, build_application, model_short_forms,
+  model_standing,
+}
+import ./samples { ann, as_printed_policy, date, paper, phrase, sample_policy, today }
 
 fn findings_for(policy: Policy, application: Application) -> List<Finding> {
   explain(policy, application, today(), decide(policy, application, today()))
@@ -98,4 +101,62 @@ test "a record of no change of name alters neither the decision nor any other en
   var findings = findings_for(policy, with_record)
   expect findings.remove(at).status == :invalid(:no_name_change)
   expect findings == findings_for(policy, without)
+}
+
+// Names that are easily taken for one another: J is the first letter of Jr, and Lee is both a
+// middle name and a surname.
+const forenames: List<Text> = ["Robert Lee", "Robert", "R", "J"]
+const surnames: List<Text> = ["Smith", "Lee"]
+const suffixes: List<Text> = ["", "Jr", "Sr", "II", "III"]
+
+data Person { forenames: Text, surname: Text, suffix: Text }
+
+fn everybody() -> List<Person> {
+  forenames.flat_map(first => surnames.flat_map(surname => suffixes.map(suffix => Person {
+    forenames: first,
+    surname,
+    suffix,
+  })))
+}
+
+type Layout = in_order | comma_before_suffix | reversed | two_commas | suffix_with_surname
+
+data Printing { layout: Layout, has_title: Bool }
+
+fn Person.printed(self, printing: Printing) -> Text {
+  first = if printing.has_title { "Mr {@forenames}" } else { @forenames }
+  ending = if @suffix.is_empty() { "" } else { ", {@suffix}." }
+  match printing.layout {
+    :in_order => "{first} {@surname} {@suffix}"
+    :comma_before_suffix => "{first} {@surname}{ending}"
+    :reversed => "{@surname}, {first} {@suffix}"
+    :two_commas => "{@surname}, {first}{ending}"
+    :suffix_with_surname => "{@surname} {@suffix}, {first}"
+  }
+}
+
+// How a bill in this person's name should count for the customer, if at all.
+fn Person.form_for(self, customer: Person) -> NameForm? {
+  if self == customer { return :current }
+  is_short =
+    model_short_forms("{customer.forenames} {customer.surname}").has("{@forenames} {@surname}")
+  if is_short and @suffix == customer.suffix { :short } else { none }
+}
+
+test "whose bill it is doesn't depend on how the names are printed" (
+  who: u8,
+  stated: Printing,
+  shown: Printing,
+) {
+  policy = as_printed_policy()
+  people = everybody()
+  customer = people[who % people.size]
+  var application = Application { customer: ann(), documents: [] }
+  application.customer.name = phrase(customer.printed(stated))
+  for holder in people {
+    application.documents = [paper("U1", "utility bill", holder.printed(shown))]
+    status = findings_for(policy, application)[0].status
+    form = if status is :counts(credit) { credit.name_form } else { none }
+    expect (holder, form) == (holder, holder.form_for(customer))
+  }
 }
