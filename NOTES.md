@@ -5,6 +5,8 @@
   It does, so the list means "can't bring another". Working out the sets "as if the policy didn't
   list those types" could be read to drop it, but she'd then be asked for papers that she could do
   without, against rule 7.
+- Can a name have two suffixes, as in "Robert Smith, Jr., III"? Only the last word is taken as one,
+  as the rule is written. So the "Jr" there is misread as an unlisted suffix would be.
 
 ## Rules that must always hold
 1. Nobody is accepted unless their documents establish name, birth date and address, and reach the
@@ -28,6 +30,7 @@
     then the report says so.
 12. An application without `cannot_bring`, or with an empty one, gets exactly the answer that it got
     before there was such a list.
+13. Names that differ in their listed suffix, or in having one, never match, in full or short.
 
 ## Other rules
 - Names, addresses and type names match if they have the same words, regardless of case and the
@@ -35,8 +38,10 @@
   Accents, initials, abbreviations, word order and where a word ends all matter. So "P.O. Box" isn't
   "PO Box", "LS1 4AB" isn't "LS14AB", and a name isn't the same in full-width letters. A policy's
   `spelling` and `short_names` relax this as README.md says, and work on these same words.
-- A title may be listed twice, and a group of address words may be empty. An address word is refused
-  even if it's listed twice in one group.
+- A title or a suffix may be listed twice, and a group of address words may be empty. An address
+  word is refused even if it's listed twice in one group.
+- A listed last word is a suffix even without `surname_first`, and even if it's really the surname,
+  as in "Naomi Ii".
 - Under `join_postcodes`, a run of any length becomes one word, anywhere in the address. Letters and
   digits of any script count.
 - A word's first letter keeps its accents, so Émile's is É and not E. Anything before it that isn't

@@ -79,13 +79,21 @@ examples/policy.json accepts none, and examples/policy-as-printed.json uses all 
 **`spelling`** may have:
 - `surname_first`: if true, a name with exactly one comma is read with the part before it last.
 - `titles`: words that are then dropped from the front of a name, while more than two words remain.
+- `suffixes`: words such as "Jr". If a name's last word is listed, it stays last when the name is
+  reordered, and a comma just before it is ignored. After any reordering, a listed last word is one
+  word with the surname before it, for titles and short forms. So it's never dropped: "Robert Smith"
+  may be the father of "Robert Smith Jr", and the two don't match, in full or short.
 - `address_words`: groups of words that are the same in an address, such as `["Street", "St"]`.
 - `join_postcodes`: if true, neighbouring words of an address that each have both a letter and a
   digit are run together, so "LS1 4AB" is "LS14AB".
 
 These apply wherever names or addresses are compared, including both ends of a record and entries
-with one id, but not to the names of types. Reports show everything as typed. Each title or address
-word has to be one word without digits, and no address word may be listed twice.
+with one id, but not to the names of types. Reports show everything as typed. Each title, suffix or
+address word has to be one word without digits, and no address word may be listed twice.
+
+`surname_first` misreads a comma before a suffix that isn't listed. "Robert Smith, Esq." becomes
+"Esq Robert Smith", so his own papers may not count, and a bill for "Mrs E Smith" does. List every
+suffix that you expect. A name has only one, so the first of two is misread in the same way.
 
 **A short form** has the same last word as the full name, and the same first word or its first
 letter. Any middle words are some of the full name's, in order, each whole or as its first letter.
@@ -215,7 +223,7 @@ when a paper may have run out.
 ## What's checked at run time
 Each policy is checked as it's read or built: its numbers are in range, no type is listed twice, and
 it can be met without records. The last two checks are proved to test just that. Its titles,
-address words and `short_names` are checked then too.
+suffixes, address words and `short_names` are checked then too.
 
 ## What's only tested
 - Against a slow model, on generated cases with several spellings, age limits and types that can't
@@ -226,6 +234,8 @@ address words and `short_names` are checked then too.
   shown with the points that they were accepted with.
 - On generated text: a policy without `spelling` leaves each name and address as it was.
 - Against a slow model, on every name of up to five words from a small set: which are short forms.
+- On 40 names, printed in drawn ways with titles, commas and suffixes: whose bill counts for whom.
+  Names that differ in their listed suffix, or in having one, never match, in full or short.
 - On every Unicode character: a letter matches its other case, and neither punctuation nor another
   form of a letter or a digit changes an id.
 - By examples: which spellings of a name, an address or an id are the same, why a paper didn't

@@ -3,6 +3,7 @@
   "spelling": {
     "surname_first": true,
     "titles": ["Mr", "Mrs", "Ms", "Miss", "Dr"],
+    "suffixes": ["Jr", "Sr", "II", "III"],
     "address_words": [["Street", "St"], ["Road", "Rd"]],
     "join_postcodes": true
   },

@@ -328,6 +328,7 @@ test "a policy that's refused says what's wrong with it" with scenarios {
     (`"Rd"]`, `"Rd"], ["Saint", "ST."]`, `"spelling": lists an address word twice`),
     (`"Rd"`, `"Rd", "RD"`, `"spelling": lists an address word twice`),
     (`"Dr"`, `"Rt Hon"`, `"spelling.titles[4]": must be one word without digits`),
+    (`"III"`, `"3rd"`, `"spelling.suffixes[3]": must be one word without digits`),
     (`"Rd"`, `"1st"`, `"spelling.address_words[1][1]": must be one word without digits`),
   )
   policy = as_printed_json.replace(original, changed)
@@ -461,7 +462,7 @@ test "a fuller name isn't remarked on if the paper is linked, or has expired" wi
   })
 }
 
-// The rest are about what Ann Marie Brown can't bring, under the first policy.
+// These are about what Ann Marie Brown can't bring, under the first policy.
 const usual_line = "Also bring any one of these sets, in date and with current details:"
 
 const no_set_line = "No set would do without a type that the customer can't bring. "

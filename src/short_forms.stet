@@ -73,7 +73,7 @@ pub fn bearers_of(policy: Policy, documents: [Document], names: Set<Text>) -> Li
 }
 
 // Whether the first name is the second with some middle names left out, or some forenames cut to
-// their first letters. The last word is taken as the surname.
+// their first letters. The last word is taken as the surname, and has any listed suffix in it.
 pub fn is_short_form(short: Str, full: Str) -> Bool {
   (forenames, surname) = short.cut_last(' ')
   (full_forenames, full_surname) = full.cut_last(' ')

@@ -25,7 +25,7 @@ pub spec fn Phrase.is_one_of(self, others: [Phrase]) -> Bool {
   any other in others { other.key == @key }
 }
 
-// A title, or a word of an address, as a policy lists it.
+// A title, a suffix or a word of an address, as a policy lists it.
 pub type Word { written: Text, key: Text }
 
 pub Word is Shown, FromText {
@@ -44,6 +44,7 @@ pub Word is Shown, FromText {
 pub data Spelling {
   surname_first: Bool = false,
   titles: List<Word> = [],
+  suffixes: List<Word> = [],
   address_words: List<List<Word>> = [],  // The words of each group are the same word.
   join_postcodes: Bool = false,
 } where has_distinct_words(address_words), "lists an address word twice"
@@ -68,16 +69,35 @@ pub spec fn Spelling.as_address(self, address: Phrase) -> Phrase {
 
 // Returns the name as it was written, with the key that it has under this spelling.
 pub fn Spelling.name(self, name: Phrase) -> Phrase {
-  parts = name.written.replace("\u{ff0c}", ",").split(',').map(part => copy part)
-  words = if @surname_first and parts is [surname, rest] {
-    plain_words(rest) + plain_words(surname)
-  } else {
-    plain_words(name.written)
+  var words = if @surname_first { @reordered(name.written) } else { plain_words(name.written) }
+
+  // A suffix is one word with its surname. No other word has a comma, so none can match that one.
+  if words.size >= 2 and @pop_suffix(edit words) is some(suffix) {
+    words[words.size - 1].add(",{suffix}")
   }
 
   var first = 0
   while words.size - first > 2 and is_listed(words[first], @titles) { first += 1 }
   Phrase { written: name.written, key: words[first..].join(" ") }
+}
+
+// Returns the words of a name, with those before its only comma moved after the rest. A suffix
+// stays last, and a comma just before it doesn't count.
+fn Spelling.reordered(self, name: Str) -> List<Text> {
+  var parts = name.replace("\u{ff0c}", ",").split(',').map(part => plain_words(part))
+  var ending = List<Text>()
+  if parts.find_last_where(part => not part.is_empty()) is some(last)
+      and @pop_suffix(edit parts[last]) is some(suffix) {
+    ending.push(suffix)
+    if parts[last].is_empty() { _ = parts.remove(last) }
+  }
+
+  if parts is [surname, rest] { rest + surname + ending } else { plain_words(name) }
+}
+
+// Removes and returns the last word, if it's a listed suffix.
+fn Spelling.pop_suffix(self, edit words: List<Text>) -> Text? {
+  if words.last() is some(word) and is_listed(word, @suffixes) { words.pop() } else { none }
 }
 
 // Returns the address as it was written, with the key that it has under this spelling.

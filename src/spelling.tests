@@ -102,6 +102,7 @@ fn lenient() -> Spelling {
   Spelling {
     surname_first: true,
     titles: listed(["Mrs", "Dr."]),
+    suffixes: listed(["Jr.", "III"]),
     address_words: [listed(["Street", "St"]), [], listed(["Road", "Rd"])],
     join_postcodes: true,
   }
@@ -124,6 +125,39 @@ test "a name is reordered at its only comma, and then loses its titles down to t
     ("Ann St John", "ann st john"),
   )
   expect lenient().name(typed(written)) == Phrase { written, key }
+}
+
+test "a listed last word stays last, and is one word with the surname" {
+  (written, key) = each(
+    ("Robert Smith, Jr.", "robert smith,jr"),
+    ("Robert Smith\u{ff0c}JR", "robert smith,jr"),
+    ("Robert Smith Jr,", "robert smith,jr"),
+    ("Robert Smith, Jr.,", "robert smith,jr"),
+    ("Smith, Robert, Jr.,", "smith robert,jr"),  // Two commas are left, so it isn't reordered.
+    ("Smith-Lee, Dr Robert III", "robert smith lee,iii"),
+    ("Smith, Robert, Lee, Jr", "smith robert lee,jr"),
+    ("Dr Smith Jr", "dr smith,jr"),
+    ("Smith, Jr", "smith,jr"),
+    ("Jr", "jr"),
+    (", Jr,", "jr"),
+    ("Jr Robert Smith", "jr robert smith"),
+  )
+  expect lenient().name(typed(written)) == Phrase { written, key }
+}
+
+test "a suffix that isn't listed, or isn't the last word, is like any other word" {
+  (written, key) = each(
+    ("Robert Smith, Esq.", "esq robert smith"),
+    ("Smith, Jr., Robert", "smith jr robert"),
+    ("Robert Smith Jr III", "robert smith jr,iii"),
+  )
+  expect lenient().name(typed(written)) == Phrase { written, key }
+}
+
+test "a suffix is one word with the surname even if names aren't reordered" {
+  in_order = Spelling { ..lenient(), surname_first: false }
+  expect in_order.name(typed("Dr Smith, Jr")).key == "dr smith,jr"
+  expect in_order.name(typed("Smith, Robert Jr")).key == "smith robert,jr"
 }
 
 test "an address has one word for each group, and its postcode run together" {
