@@ -644,3 +644,48 @@ test "a suffix isn't taken for the surname" with scenarios {
       .starts_with("NOT ENOUGH with 70 of 100 points. Not yet proved: address.\n")
   })
 }
+
+// These are about a licence in a short form of another paper's name, as printed.
+const name_papers = `["passport", "birth certificate", "driving licence"]`
+
+fn statement(name: Str) -> Text { entry("S1", "bank statement", [living_at(home)], name) }
+
+test "a paper in a fuller name doesn't hide the record that would prove the name" with scenarios {
+  opening = """
+    NOT ENOUGH with 50 of 100 points. Not yet proved: name, birth date.
+
+    Also bring any one of these sets, in date and with current details:
+      1. marriage certificate that links Ann Smith to Ann Marie Brown
+      2. deed poll that links Ann Smith to Ann Marie Brown
+
+    """
+  others = """
+      3. passport (at most 10 years old)
+      4. birth certificate
+
+    """
+  entries = [licence("Ann Smith"), bill(), bill(id: "U2"), statement("Ann Marie Smith")]
+  with_as_printed(() => {
+    expect run_without(name_papers, entries).stdout.starts_with(opening + "\nPresented:")
+    expect run_on(ann_marie_with(entries)).stdout.starts_with(opening + others)
+  })
+}
+
+test "a short form stays covered if the name is proved, or would be by the fuller one"
+    with scenarios {
+  by_fuller: List<Text> = [passport("Ann Marie Smith")]
+  already: List<Text> = [statement("Ann Marie Smith"), birth_certificate()]
+  entries = each(by_fuller, already) + [licence("Ann Smith")]
+  with_as_printed(() => {
+    stdout = run_without("[]", entries, 100).stdout
+    expect stdout.contains("links Ann Marie Smith") and not stdout.contains("links Ann Smith")
+  })
+}
+
+test "no record is asked for from a short form that counts already" with scenarios {
+  with_as_printed(() => {
+    stdout = run_without(name_papers, [licence("Ann Brown"), bill(), bill(id: "U2")]).stdout
+    expect stdout.starts_with("NOT ENOUGH with 90 of 100 points. Not yet proved: name.\n")
+    expect stdout.lines()[2] == no_set_line
+  })
+}
