@@ -1,7 +1,7 @@
 import ./checklist { decide, default_alternatives }
 import ./documents { Application, usable_documents }
 import ./model {
-  Cast, PaperSketch, Papers, PolicySketch, TypeNames, build_application, build_type_names,
+  Cast, Name, PaperSketch, Papers, PolicySketch, TypeNames, build_application, build_type_names,
   model_can_bring, model_is_enough, model_is_short_for, model_leads, model_links, name_of,
 }
 import ./samples { ann, as_printed_policy, marriage, paper, phrase, sample_policy, today }
@@ -107,15 +107,31 @@ fn model_ends(links: [(Text, Text)], usable: [Document]) -> List<Text> {
   ends
 }
 
+// Whether a paper in hand would prove the customer's name, once this name is linked to hers.
+fn model_proves_name(policy: Policy, usable: [Document], name: Str) -> Bool {
+  var links = model_links(policy, usable)
+  links.push((name, "ann brown"))
+  usable.any(
+    document => policy.find_type(document.kind) is some(kind)
+      and kind.proves.has(:name)
+      and model_leads(links, name_of(document.name), "ann brown")
+  )
+}
+
 // No record is asked for from a name whose papers all count already, or would all count as short
-// forms through a record from another name that could be asked for.
+// forms through a record from another name that could be asked for. But that name doesn't cover it
+// if a record from it would make a paper prove her name, none does yet, and none would with a
+// record from the other.
 fn model_asks_from(policy: Policy, usable: [Document], name: Str) -> Bool {
   links = model_links(policy, usable)
   papers = usable.filter(document => name_of(document.name) == name)
+  would_prove_name =
+    model_proves_name(policy, usable, name) and not model_proves_name(policy, usable, "ann brown")
   not papers.all(document => model_is_short_for(policy, links, document, "ann brown"))
     and not model_ends(links, usable).any(
       other => other != name
         and papers.all(document => model_is_short_for(policy, links, document, other))
+        and not (would_prove_name and not model_proves_name(policy, usable, other))
         and model_asks_from(policy, usable, other)
     )
 }
@@ -123,6 +139,24 @@ fn model_asks_from(policy: Policy, usable: [Document], name: Str) -> Bool {
 fn model_gaps(policy: Policy, usable: [Document]) -> List<Text> {
   model_ends(model_links(policy, usable), usable)
     .filter(name => model_asks_from(policy, usable, name))
+}
+
+type Kind = passport | driving_licence | utility_bill
+type FewPairs = List<(Kind, Name)> where it.size <= 5
+
+// The other generated cases seldom have papers that shorten one another's names.
+test "records are asked for from just the names that the model gives" (papers: FewPairs) {
+  cast = each(Cast.all)
+  printed = as_printed_policy()
+  ageless = printed.document_types.map(kind => DocumentType { ..kind, max_age: none })
+  policy = Policy { ..printed, document_types: ageless }
+  var documents = List<Document>()
+  for at, (kind, name) in papers {
+    documents.push(paper("{at}", kind.name.replace("_", " "), cast.written(name)))
+  }
+
+  expect Set.of(find_gaps(policy, ann(), documents).map(gap => gap.name.key))
+    == Set.of(model_gaps(policy, documents))
 }
 
 fn brought(kind: Str, copy_number: Int, former_name: Phrase?) -> Document {

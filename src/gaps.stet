@@ -1,7 +1,7 @@
 // Finds where a record of a change of name is missing.
 import ./chains { chains_join, leads_to, leads_to_itself, names_leading_to }
 import ./documents { Customer, Document }
-import ./evidence { shows }
+import ./evidence { is_proved, shows }
 import ./policy { Policy }
 import ./short_forms { bearers_count, bears_one_of, counts_for }
 import ./spelling { Phrase }
@@ -85,6 +85,16 @@ pub fn find_gaps(policy: Policy, customer: Customer, documents: [Document]) -> L
   claim every at, document in documents {
     counts_for(policy, documents, document, customer.name.key)
       or result.any(gap => gap.waiting.has(at))
+  }
+
+  // Nor is a way to prove the name. While no paper proves it, each one that could, and doesn't
+  // count yet, comes in with a record that gets it proved.
+  claim every at, document in documents {
+    if not is_proved(policy, customer, documents, :name)
+        and shows(policy, customer, document, :name)
+        and not counts_for(policy, documents, document, customer.name.key) {
+      result.any(gap => gap.waiting.has(at) and gap.proves_name)
+    }
   }
 
   ends = find_chain_ends(policy, customer, documents)

@@ -68,7 +68,7 @@ pub table Cast | second: Str   | first: Str        | other: Str {
   two_short    | "A Brown"     | "Ann Smith"       | "A Smith"
 }
 
-fn Cast.written(self, name: Name) -> Str {
+pub fn Cast.written(self, name: Name) -> Str {
   match name {
     :current => "Ann Brown"
     :second => @second
