@@ -1,10 +1,9 @@
 # Notes
 
 ## Open questions
-- Does a paper that's been presented still count towards the sets if its type is in `cannot_bring`?
-  It does, so the list means "can't bring another". Working out the sets "as if the policy didn't
-  list those types" could be read to drop it, but she'd then be asked for papers that she could do
-  without, against rule 7.
+- Does "no record is asked for only to earn points" speak of names, or of each set? It's taken to
+  say which names a record may be asked from. A record from such a name can then be in any set that
+  needs it, even one in which it adds only its own points.
 - Can a name have two suffixes, as in "Robert Smith, Jr., III"? Only the last word is taken as one,
   as the rule is written. So the "Jr" there is misread as an unlisted suffix would be.
 
@@ -28,8 +27,7 @@
     replaced or joined, and no short form counts or is remarked on.
 11. A customer is asked for a type that she can't bring only if no set would do without one, and
     then the report says so.
-12. An application without `cannot_bring`, or with an empty one, gets exactly the answer that it got
-    before there was such a list.
+12. An application with an empty `cannot_bring` gets exactly the answer that it would without one.
 13. Names that differ in their listed suffix, or in having one, never match, in full or short.
 
 ## Other rules
@@ -85,7 +83,10 @@
   document. Records to any name that's already linked will do.
 - A record that's asked for brings in the short forms of each name that it links. A paper that
   counts as a short form counts in full once a record links its own name, and earns nothing more.
-- No record is asked for from a short form that's already covered, even if it would prove the name.
+- No record is asked for from a short form whose papers all count already, even if it would prove
+  the name.
+- One fuller name is enough to cover a short form, even if another wouldn't. In deciding that, only
+  the papers in hand are taken to prove the name, and not a new record whose type proves it too.
 - If every listed set needs a record, the shortest set that doesn't is listed as well, if there's
   one that the customer can bring.
 - "No set would do" speaks of the sets that may be asked for. A record that wouldn't be asked for,

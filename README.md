@@ -104,7 +104,9 @@ So "A Brown" and "Ann M Brown" are short forms of "Ann Marie Brown", and "Marie 
 - A fuller name isn't a short form. If a paper fails for that reason, and some type has
   `short_names`, its line ends "check the customer's full name".
 - No record is asked for from a name whose papers all count already, or would all count as short
-  forms through another record that could be asked for.
+  forms through a record from a fuller name that could be asked for. But the fuller name doesn't
+  cover it if its own record would make a paper in hand prove the name, no paper proves that yet,
+  and none would with the fuller name's record.
 
 Short forms have limits. The last word is taken as the surname, so "Ann Brown" is a short form of
 "Ann Smith-Brown". And a short form doesn't tell people apart: a bill for "Mr A Brown" counts for
@@ -194,13 +196,15 @@ leads from it to the current name. Names and addresses are compared under the po
 "Shortest" and "no set would do" speak only of sets of papers in the current name, with at most one
 record from each *gap* and no other record. A gap is an unlinked name at which her records stop.
 - A record from a gap would make a paper count that doesn't yet. A name isn't a gap if all such
-  papers would count as short forms through another gap.
-- Each valid paper that doesn't count would with a record from some gap. But it may then count only
-  as a short form, which doesn't prove the name.
+  papers would count as short forms through another gap, unless no paper proves the name yet, one
+  would with this gap's record, and none would with the other's.
+- Each valid paper that doesn't count would with a record from some gap, if only as a short form.
+- If no paper proves the name yet, and one that doesn't count is of a type that does, then a record
+  from some gap would both make it count and get the name proved.
 
 So a record that isn't considered may finish the case with fewer papers, or even after "No set would
-do". It may be one that only earns points. Or it may be one from "Ann Smith", the name on her
-licence, when a bill for "Ann Marie Smith" has made that the gap.
+do". It may be one that only earns points. Or it may be one from "Ann Brown", the name on a
+licence that counts already as a short form.
 
 **Explaining**
 - `explain` says that an entry counts exactly when it's valid, isn't a repeat, and is in the current
@@ -230,6 +234,7 @@ suffixes, address words and `short_names` are checked then too.
   be brought: the list has as many sets as its limit allows, with none repeated or skipped, and the
   extra set is added only when it's needed. The points of the entries in `explain` add up to the
   total.
+- Against that model, on generated papers whose names shorten one another: just which names are gaps.
 - On generated cases: which reason a referral gives, and that the papers that are relied on are
   shown with the points that they were accepted with.
 - On generated text: a policy without `spelling` leaves each name and address as it was.

@@ -1,7 +1,7 @@
 // Finds where a record of a change of name is missing.
 import ./chains { chains_join, leads_to, leads_to_itself, names_leading_to }
 import ./documents { Customer, Document }
-import ./evidence { is_proved, shows }
+import ./evidence { is_proved, shows, weigh }
 import ./policy { Policy }
 import ./short_forms { bearers_count, bears_one_of, counts_for }
 import ./spelling { Phrase }
@@ -66,12 +66,23 @@ spec fn are_chain_ends(
 }
 
 // Whether a record from this name would bring in a paper that wouldn't count as a short form
-// through a record for another of the gaps.
-spec fn is_worth_asking(policy: Policy, documents: [Document], gaps: [Gap], gap: Gap) -> Bool {
+// through a record for another of the gaps. If the name is still needed and this record would get
+// it proved, the other has to as well.
+spec fn is_worth_asking(
+  policy: Policy,
+  documents: [Document],
+  gaps: [Gap],
+  gap: Gap,
+  needs_name: Bool,
+) -> Bool {
   any at, document in documents {
     gap.waiting.has(at)
       and (if policy.takes_short_names(document.kind) {
-        every other in gaps { other.name.key == gap.name.key or not other.waiting.has(at) }
+        every other in gaps {
+          other.name.key == gap.name.key
+            or not other.waiting.has(at)
+            or (needs_name and gap.proves_name and not other.proves_name)
+        }
       })
   }
 }
@@ -79,7 +90,15 @@ spec fn is_worth_asking(policy: Policy, documents: [Document], gaps: [Gap], gap:
 // Returns the names from which a record may be asked for. The documents have to be valid ones.
 pub fn find_gaps(policy: Policy, customer: Customer, documents: [Document]) -> List<Gap> {
   claim are_chain_ends(policy, customer, documents, result)
-  claim every gap in result { is_worth_asking(policy, documents, result, gap) }
+  claim every gap in result {
+    is_worth_asking(
+      policy,
+      documents,
+      result,
+      gap,
+      not is_proved(policy, customer, documents, :name),
+    )
+  }
 
   // No paper is overlooked.
   claim every at, document in documents {
@@ -98,21 +117,28 @@ pub fn find_gaps(policy: Policy, customer: Customer, documents: [Document]) -> L
   }
 
   ends = find_chain_ends(policy, customer, documents)
+  needs_name = weigh(policy, customer, documents).missing_facts.has(:name)
   var gaps = copy ends
   for done, end in ends {
     invariant gaps.all(gap => ends.has(gap)) and gaps.all_distinct(gap => gap.name.key)
     invariant every gap in gaps {
-      if ends[..done].has(gap) { is_worth_asking(policy, documents, gaps, gap) }
+      if ends[..done].has(gap) { is_worth_asking(policy, documents, gaps, gap, needs_name) }
     }
 
     invariant every at in 0..documents.size {
       if ends.any(gap => gap.waiting.has(at)) { gaps.any(gap => gap.waiting.has(at)) }
     }
 
-    if is_covered(policy, documents, gaps, end) {
+    invariant every at in 0..documents.size {
+      if needs_name and ends.any(gap => gap.waiting.has(at) and gap.proves_name) {
+        gaps.any(gap => gap.waiting.has(at) and gap.proves_name)
+      }
+    }
+
+    if is_covered(policy, documents, gaps, end, needs_name) {
       spec before = gaps
       gaps.retain(gap => not gap.name.matches(end.name))
-      proof still_worth_asking(policy, documents, gaps, before)
+      proof still_worth_asking(policy, documents, gaps, before, needs_name)
     }
   }
 
@@ -120,14 +146,25 @@ pub fn find_gaps(policy: Policy, customer: Customer, documents: [Document]) -> L
 }
 
 // Whether all that waits on this gap, if anything does, would come in through the others as short
-// forms. A short form of a short form is one too, so it's the papers in the gap's own name that
-// settle this.
-fn is_covered(policy: Policy, documents: [Document], gaps: [Gap], gap: Gap) -> Bool {
-  claim result == not is_worth_asking(policy, documents, gaps, gap)
+// forms, with no way to prove the name lost. A short form of a short form is one too, so it's the
+// papers in the gap's own name that settle this.
+fn is_covered(
+  policy: Policy,
+  documents: [Document],
+  gaps: [Gap],
+  gap: Gap,
+  needs_name: Bool,
+) -> Bool {
+  claim result == not is_worth_asking(policy, documents, gaps, gap, needs_name)
 
+  supplies_name = needs_name and gap.proves_name
   gap.waiting.all(at => policy.takes_short_names(documents[at].kind))
     and gap.waiting.all(
-      at => gaps.any(other => other.waiting.has(at) and not other.name.matches(gap.name))
+      at => gaps.any(
+        other => other.waiting.has(at)
+          and not other.name.matches(gap.name)
+          and (other.proves_name or not supplies_name)
+      )
     )
 }
 

@@ -58,3 +58,19 @@ test "a paper that has to be in full keeps its own gap" {
   documents = [paper("P1", "passport", "A Smith"), paper("D1", "driving licence", "Ann Smith")]
   expect gaps_as_printed(documents) == [gap("A Smith", [0]), gap("Ann Smith", [1])]
 }
+
+test "a short form that would prove the name is a gap, unless a fuller one would prove it too" {
+  documents: List<Document> = [
+    paper("D1", "driving licence", "A Smith"),
+    paper("U1", "utility bill", "Ann M Smith"),
+  ]
+  fullest = gap("Ann M Smith", [0, 1], proves_name: false)
+  expect gaps_as_printed(documents) == [gap("A Smith", [0]), fullest]
+
+  // It's enough that one of two fuller names would, and it doesn't help that an unrelated one
+  // would.
+  expect gaps_as_printed(documents + [paper("D2", "driving licence", "Amy Smith")])
+    == [fullest, gap("Amy Smith", [0, 2])]
+  expect gaps_as_printed(documents + [paper("P1", "passport", "Ann Jones")])
+    == [gap("A Smith", [0]), fullest, gap("Ann Jones", [2])]
+}

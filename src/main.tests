@@ -651,23 +651,29 @@ const name_papers = `["passport", "birth certificate", "driving licence"]`
 fn statement(name: Str) -> Text { entry("S1", "bank statement", [living_at(home)], name) }
 
 test "a paper in a fuller name doesn't hide the record that would prove the name" with scenarios {
-  opening = """
+  with_list = """
     NOT ENOUGH with 50 of 100 points. Not yet proved: name, birth date.
 
     Also bring any one of these sets, in date and with current details:
       1. marriage certificate that links Ann Smith to Ann Marie Brown
       2. deed poll that links Ann Smith to Ann Marie Brown
 
+    Presented:
     """
-  others = """
-      3. passport (at most 10 years old)
-      4. birth certificate
+  without_list = """
+    NOT ENOUGH with 50 of 100 points. Not yet proved: name, birth date.
+
+    Also bring any one of these sets, in date and with current details:
+      1. passport (at most 10 years old)
+      2. birth certificate
+      3. marriage certificate that links Ann Smith to Ann Marie Brown
+      4. deed poll that links Ann Smith to Ann Marie Brown
 
     """
   entries = [licence("Ann Smith"), bill(), bill(id: "U2"), statement("Ann Marie Smith")]
   with_as_printed(() => {
-    expect run_without(name_papers, entries).stdout.starts_with(opening + "\nPresented:")
-    expect run_on(ann_marie_with(entries)).stdout.starts_with(opening + others)
+    expect run_without(name_papers, entries).stdout.starts_with(with_list)
+    expect run_on(ann_marie_with(entries)).stdout.starts_with(without_list)
   })
 }
 
