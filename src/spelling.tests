@@ -74,6 +74,38 @@ test "papers whose ids differ in a letter or a digit are different" {
   expect Set.of(marks.map(mark => id_with("{mark}")) + [id_with("")]).size == marks.size + 1
 }
 
+type Zeros = Int where 0 <= it <= 2
+
+// Two numbers with a letter between them, and perhaps more at either end.
+data Serial { numbers: [u8; 2], has_prefix: Bool, has_ending: Bool }
+
+// How each number is padded, and what's typed after the padding.
+data Typing { zeros: [Zeros; 2], is_arabic: Bool, has_hyphen: Bool }
+
+fn Serial.id(self, typing: Typing) -> Text? {
+  zero = if typing.is_arabic { "\u{660}" } else { "0" }
+  hyphen = if typing.has_hyphen { "-" } else { "" }
+  [first, second] = [0, 1].map(at => "{zero.repeat(typing.zeros[at])}{hyphen}{@numbers[at]}")
+    else panic("there are two")
+  prefix = if @has_prefix { "GAS" } else { "" }
+  ending = if @has_ending { "X" } else { "" }
+  DocumentId.read("{prefix}{first}O{second}{ending}")?.key
+}
+
+test "ids are one paper just if they have the same letters and numbers, however those are padded" (
+  serial: Serial,
+  at: Bool,
+  one_way: Typing,
+  other_way: Typing,
+) {
+  id = serial.id(one_way)
+  for number in 0..=255 {
+    var other = serial
+    other.numbers[Int(at)] = u8(number)
+    expect (other, other.id(other_way) == id) == (other, other == serial)
+  }
+}
+
 test "every shape of hyphen, comma and full stop is ignored, so that one paper isn't two" {
   mark = each("\u{2212}", "\u{fe63}", "\u{ff0d}", "\u{ff0c}", "\u{ff0e}", "\u{2010}", "\u{2015}")
   expect DocumentId.read("PA{mark}1234")?.key == "pa1234"
