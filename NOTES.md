@@ -29,6 +29,7 @@
     then the report says so.
 12. An application with an empty `cannot_bring` gets exactly the answer that it would without one.
 13. Names that differ in their listed suffix, or in having one, never match, in full or short.
+14. Ids with the same letters and digits are one paper. Dropping zeros never makes them two.
 
 ## Other rules
 - Names, addresses and type names match if they have the same words, regardless of case and the
@@ -50,7 +51,7 @@
   lone acute accent or a prime counts as an apostrophe.
 - Only the letters and digits of an id count, whatever their case, width or accents, and a digit is
   the same in any script. An id that has neither is refused. Entries with one id are one paper, even
-  if their types differ, so two certificates that are both number 77 go to a person.
+  if their types differ, so two certificates that are number 77 and 077 go to a person.
 - Entries whose ids differ are two papers, even if one has O for 0 and all else is the same.
 - A case also goes to a person if two entries for one paper differ, if the customer's birth is in
   the future, or if a document was issued in the future or before that birth, or expires before its

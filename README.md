@@ -57,8 +57,10 @@ Both files are JSON, and a field that isn't listed here is refused. Dates are li
 **An application** has a `customer`, with `name`, `birth_date` and `address`, its `documents`, and
 an optional `cannot_bring`. Each document has:
 - `id`: what tells this paper from any other, such as its serial number. Only its letters and digits
-  count. Don't use an account number that several bills share. Entries whose ids differ are two
-  papers, even by O for 0, so a paper that's entered again with a mistyped id can count twice.
+  count. Of those, zeros at the start of a run of digits don't, though a run of only zeros keeps one.
+  So GAS-0912 is gas912, but 12-034 is 12034 and not 12-34. Don't use an account number that several
+  bills share. Entries whose ids differ are two papers, even by O for 0, so a paper that's entered
+  again with a mistyped id can count twice.
 - `type`, `name` and `issued`
 - `birth_date`, `address` and `expires`, if it shows them
 - `former_name`, if it records a change of name. Its `name` is then the new one.
@@ -241,6 +243,7 @@ suffixes, address words and `short_names` are checked then too.
 - Against a slow model, on every name of up to five words from a small set: which are short forms.
 - On 40 names, printed in drawn ways with titles, commas and suffixes: whose bill counts for whom.
   Names that differ in their listed suffix, or in having one, never match, in full or short.
+- On generated ids: padding a number with zeros changes no id, and another number does.
 - On every Unicode character: a letter matches its other case, and neither punctuation nor another
   form of a letter or a digit changes an id.
 - By examples: which spellings of a name, an address or an id are the same, why a paper didn't

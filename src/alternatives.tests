@@ -161,7 +161,7 @@ test "records are asked for from just the names that the model gives" (papers: F
 
 fn brought(kind: Str, copy_number: Int, former_name: Phrase?) -> Document {
   from = former_name?.key else ""
-  Document { ..paper("new {kind} {copy_number} {from}", kind), former_name }
+  Document { ..paper("new {kind} copy {copy_number} {from}", kind), former_name }
 }
 
 // Every set that could be just enough.

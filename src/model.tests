@@ -126,7 +126,8 @@ fn PaperSketch.build(
   has_spelling: Bool,
 ) -> Document {
   name = spelling.spell_name(cast.written(@name), has_spelling)
-  var document = paper(spelling.spell("id {number}"), spelling.spell("type {@kind}"), name)
+  id = if spelling == :formal { "id 00{number}" } else { "id {number}" }
+  var document = paper(spelling.spell(id), spelling.spell("type {@kind}"), name)
   document.former_name =
     @former_name.map(former => phrase(spelling.spell_name(cast.written(former), has_spelling)))
   address = if spelling == :formal and has_spelling { "1 High Street" } else { "1 High St" }
@@ -189,6 +190,20 @@ pub fn model_can_bring(extra: [Document], cannot_bring: [Phrase]) -> Bool {
 // The model doesn't use the library's keys. This is enough to undo `Spelling.spell`.
 pub fn letters(text: Str) -> List<u8> {
   text.lower_ascii().bytes.filter(byte => byte.is_letter() or byte.is_digit())
+}
+
+// Drops each zero that starts a run of digits, unless it's all that's left of the run.
+fn id_of(document: Document) -> List<u8> {
+  var id = letters("{document.id}"), at = 0
+  while at + 1 < id.size {
+    if id[at] == '0' and id[at + 1].is_digit() and (at == 0 or id[at - 1].is_letter()) {
+      _ = id.remove(at)
+    } else {
+      at += 1
+    }
+  }
+
+  id
 }
 
 fn reads_as(written: Phrase?, text: Str) -> Bool {
@@ -267,7 +282,7 @@ pub fn model_standing(policy: Policy, documents: [Document]) -> (Int, List<Fact>
   var ids = List<List<u8>>(), counted = List<Phrase>()
   for document in documents {
     kind = valid_type(policy, document) else continue
-    id = letters("{document.id}")
+    id = id_of(document)
     if ids.has(id) { continue }
     is_in_full = model_leads(links, name_of(document.name), "ann brown")
     if not is_in_full and not model_is_short_for(policy, links, document, "ann brown") { continue }

@@ -126,8 +126,9 @@ fn is_code(word: Str) -> Bool {
 }
 
 // What tells one paper from another, such as its serial number. Only its letters and digits count,
-// so "PA 12/34" is the same as "pa1234". This errs the other way from a Phrase: two papers that are
-// taken for one go to a person or count once, but one that's taken for two earns its points twice.
+// and not the zeros before a number, so "PA 012/34" is the same as "pa1234". This errs the other
+// way from a Phrase: two papers that are taken for one go to a person or count once, but one that's
+// taken for two earns its points twice.
 pub type DocumentId { written: Text, pub readonly key: Text }
 
 pub DocumentId is Shown, FromText {
@@ -136,7 +137,7 @@ pub DocumentId is Shown, FromText {
   fn text(self) -> Text { @written }
 
   fn read(text: Str) -> DocumentId? {
-    key = letters_and_digits(text)
+    key = without_leading_zeros(letters_and_digits(text))
     if key.is_empty() { return none }
     DocumentId { written: unicode.trim(text), key }
   }
@@ -151,6 +152,18 @@ fn letters_and_digits(text: Str) -> Text {
     } else if is_letter_or_numeral(char) and not unicode.is_default_ignorable(char) {
       kept.push_char(char)
     }
+  }
+
+  kept
+}
+
+// Drops the zeros at the start of each run of digits. A run of only zeros keeps one.
+fn without_leading_zeros(id: Str) -> Text {
+  var kept = "", is_lone_zero = false
+  for char in id.chars {
+    if is_lone_zero and char.is_digit() { _ = kept.pop() }
+    is_lone_zero = char == '0' and not (kept.bytes.last() is some(byte) and byte.is_digit())
+    kept.push_char(char)
   }
 
   kept

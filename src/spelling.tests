@@ -35,7 +35,8 @@ fn every_char() -> List<Char> {
   chars
 }
 
-fn id_with(middle: Str) -> Text? { DocumentId.read("PA{middle}34")?.key }
+// The mark is at the end too, since a zero doesn't count before the 34.
+fn id_with(mark: Str) -> Text? { DocumentId.read("PA{mark}34{mark}")?.key }
 
 test "no punctuation, space or control character makes one paper into two" {
   for char in every_char() {
@@ -72,6 +73,17 @@ test "every letter matches itself in the other case, in a name and in an id" {
 test "papers whose ids differ in a letter or a digit are different" {
   marks = "0123456789abcdefghijklmnopqrstuvwxyzβж中あ".char_list()
   expect Set.of(marks.map(mark => id_with("{mark}")) + [id_with("")]).size == marks.size + 1
+}
+
+test "zeros are dropped only after an id is cut down to its letters and digits" {
+  (id, key) = each(
+    ("12-034", "12034"),
+    ("00-09/12", "912"),
+    ("A-00-B 007", "a0b7"),
+    ("000", "0"),
+    ("１００ж０５", "100ж5"),
+  )
+  expect DocumentId.read(id)?.key == key
 }
 
 type Zeros = Int where 0 <= it <= 2
