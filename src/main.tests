@@ -729,3 +729,42 @@ test "other zeros, and the letter O, tell two bills apart" with scenarios {
       .starts_with("ACCEPTED with 100 of 100 points.")
   })
 }
+
+// These are about many records, under either sample policy.
+fn run_under_either(entries: [Text]) -> Text {
+  policy = each("policy", "plain")
+  run_command("{policy} - --today 2027-01-06", input: ann_marie_with(entries)).stdout
+}
+
+test "deed polls alone don't make up the points" with scenarios {
+  var entries: List<Text> = [licence(full_name)]
+  for number in 1..=6 {
+    entries.push(entry("DP{number}", "deed poll", [formerly("Ann Smith")], full_name))
+  }
+
+  with_as_printed(() => {
+    stdout = run_under_either(entries)
+    expect stdout.starts_with("NOT ENOUGH with 60 of 100 points.\n")
+    expect stdout.count("0 points; over the limit for its type") == 4
+  })
+}
+
+test "a record that's over the limit still links names" with scenarios {
+  opening = """
+    ACCEPTED with 115 of 100 points. Rely on:
+      passport P1
+      utility bill U1
+      marriage certificate M1
+      marriage certificate M2
+      marriage certificate M3
+
+    """
+  entries = [
+    passport("Ann Marie Smith"),
+    bill(),
+    entry("M1", "marriage certificate", [formerly("Ann Marie Smith")], "Ann Marie Jones"),
+    entry("M2", "marriage certificate", [formerly("Ann Marie Jones")], "Ann Marie Green"),
+    entry("M3", "marriage certificate", [formerly("Ann Marie Green")], full_name),
+  ]
+  with_as_printed(() => { expect run_under_either(entries).starts_with(opening) })
+}
