@@ -1,4 +1,4 @@
-import ./samples { ann, marriage, paper, sample_policy }
+import ./samples { ann, as_printed_policy, marriage, paper, phrase, sample_policy }
 
 fn standing_of(documents: [Document]) -> Standing { weigh(sample_policy(), ann(), documents) }
 
@@ -17,6 +17,20 @@ test "points and facts are both needed" {
 
 test "a type adds no points past its limit" {
   expect standing_of(["U1", "U2", "U3"].map(id => paper(id, "utility bill"))).points == 50
+}
+
+// Organizations copy the samples, and anybody can draw up some kinds of record.
+test "under either sample, at most two records of each type earn points" (picks: List<u8>) {
+  policy = each(sample_policy(), as_printed_policy())
+  kinds = policy.document_types.filter(kind => kind.is_record())
+  var records = List<Document>()
+  for at, pick in picks {
+    record = paper("R{at}", "{kinds[pick % kinds.size].name}")
+    records.push(Document { ..record, former_name: phrase("Ann Smith") })
+  }
+
+  expect weigh(policy, ann(), records).points
+    == kinds.sum(kind => kind.points * min(records.count(record => record.kind == kind.name), 2))
 }
 
 test "a former name counts only with the whole chain" {
