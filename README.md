@@ -50,7 +50,9 @@ Both files are JSON, and a field that isn't listed here is refused. Dates are li
   so a customer with one of each earns the points of both.
 - `max_age` (optional): the time since issue, as `{"days": 90}`, `{"months": 3}` or `{"years": 10}`
 - `max_counted` (optional): how many documents of the type earn points. Set it to 1 for what people
-  have only one of, or they may be asked for two.
+  have only one of, or they may be asked for two. Set it on every record too, as the samples do:
+  anybody can draw up a deed poll, and without a limit enough of them make up the points. A record
+  that's over the limit still links names.
 - `short_names` (optional): if true, a paper counts in a short form of the name, as described below.
   A record can't have this.
 

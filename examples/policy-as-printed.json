@@ -13,7 +13,7 @@
     {"name": "driving licence", "points": 40, "proves": ["name", "birth_date", "address"], "max_counted": 1, "short_names": true},
     {"name": "utility bill", "points": 25, "proves": ["address"], "max_age": {"months": 3}, "max_counted": 2, "short_names": true},
     {"name": "bank statement", "points": 20, "proves": ["address"], "max_age": {"days": 90}, "max_counted": 2, "short_names": true},
-    {"name": "marriage certificate", "points": 10, "proves": ["name_change"]},
-    {"name": "deed poll", "points": 10, "proves": ["name_change"]}
+    {"name": "marriage certificate", "points": 10, "proves": ["name_change"], "max_counted": 2},
+    {"name": "deed poll", "points": 10, "proves": ["name_change"], "max_counted": 2}
   ]
 }

@@ -11,7 +11,10 @@ test "records are on offer only where there's a gap" {
 }
 
 test "a document that waits on two gaps counts once" {
-  policy = sample_policy()
+  // A limit on marriage certificates would hide one that counted twice.
+  sample = sample_policy()
+  unlimited = sample.document_types.map(kind => DocumentType { ..kind, max_counted: none })
+  policy = Policy { ..sample, document_types: unlimited }
   documents = [
     paper("M0", "marriage certificate", "Smith"),
     marriage("M1", "Smith", "Jones"),
