@@ -768,3 +768,27 @@ test "a record that's over the limit still links names" with scenarios {
   ]
   with_as_printed(() => { expect run_under_either(entries).starts_with(opening) })
 }
+
+// These are about which words of an address are run together, as printed.
+fn billed_at(address: Str, lives_at: Str) -> Text {
+  entries = [birth_certificate(), bill(address: address), bill(address: address, id: "U2")]
+  ann_marie_with(entries, address: lives_at)
+}
+
+test "another flat's bills don't prove the address" with scenarios {
+  with_as_printed(() => {
+    expect run_on(billed_at("Apt B12, 3rd St", lives_at: "Apt B1, 23rd St")).stdout
+      .starts_with("NOT ENOUGH with 100 of 100 points. Not yet proved: address.\n")
+  })
+}
+
+test "her own flat's bills do, and a postcode needn't come last" with scenarios {
+  (address, lives_at) = each(
+    ("Apt B1 23rd Street", "Apt B1, 23rd St"),
+    ("1 High St, Leeds LS14AB, UK", "1 High St, Leeds LS1 4AB, UK"),
+  )
+  with_as_printed(() => {
+    expect run_on(billed_at(address, lives_at)).stdout
+      .starts_with("ACCEPTED with 100 of 100 points.")
+  })
+}
