@@ -216,6 +216,34 @@ test "an address has one word for each group, and its postcode run together" {
   expect lenient().address(typed(written)) == Phrase { written, key }
 }
 
+type Mark = letter | accented | digit
+type Marks = List<Mark> where it.size <= 8
+
+fn spelled(marks: [Mark]) -> Text {
+  marks
+    .map(mark => match mark {
+      :letter => "B"
+      :accented => "E\u{301}"
+      :digit => "2"
+    })
+    .join("")
+}
+
+fn is_mixed(marks: [Mark]) -> Bool { marks.has(:digit) and marks.any(mark => mark != :digit) }
+
+test "a space in an address matters, except before what could end a postcode" (marks: Marks) {
+  whole = lenient().address(typed("Apt {spelled(marks)} St")).key
+  var keys = Set<Text>()
+  for at in 1..marks.size {
+    key = lenient().address(typed("Apt {spelled(marks[..at])} {spelled(marks[at..])} St")).key
+
+    // Moving the space always makes another address.
+    expect keys.add(key)
+    expect (key == whole)
+      == (is_mixed(marks[..at]) and is_mixed(marks[at..]) and marks.size - at == 3)
+  }
+}
+
 test "each difference is accepted only if it's asked for" {
   expect Spelling { ..lenient(), surname_first: false }.name(typed("Dr Brown, Ann")).key
     == "brown ann"
