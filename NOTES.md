@@ -41,8 +41,8 @@
   word is refused even if it's listed twice in one group.
 - A listed last word is a suffix even without `surname_first`, and even if it's really the surname,
   as in "Naomi Ii".
-- Under `join_postcodes`, a run of any length becomes one word, anywhere in the address. Letters and
-  digits of any script count.
+- Under `join_postcodes`, words are joined anywhere in the address, and several may be joined in a
+  row. Letters and digits of any script count, and a letter with its accents is one character.
 - A word's first letter keeps its accents, so Émile's is É and not E. Anything before it that isn't
   a letter, such as an apostrophe or a bracket, is passed over.
 - A short form of a former name that's linked counts even if only a record shows that name.

@@ -88,8 +88,10 @@ examples/policy.json accepts none, and examples/policy-as-printed.json uses all 
   word with the surname before it, for titles and short forms. So it's never dropped: "Robert Smith"
   may be the father of "Robert Smith Jr", and the two don't match, in full or short.
 - `address_words`: groups of words that are the same in an address, such as `["Street", "St"]`.
-- `join_postcodes`: if true, neighbouring words of an address that each have both a letter and a
-  digit are run together, so "LS1 4AB" is "LS14AB".
+- `join_postcodes`: if true, a word of an address is joined to the one before if each has both a
+  letter and a digit, and it has exactly three characters, as the second half of a British or
+  Canadian postcode does. So "LS1 4AB" is "LS14AB". Other postcodes aren't joined, and other words of
+  that shape are: "Apt B12, 3rd St" is "Apt B123rd St".
 
 These apply wherever names or addresses are compared, including both ends of a record and entries
 with one id, but not to the names of types. Reports show everything as typed. Each title, suffix or
@@ -246,6 +248,8 @@ suffixes, address words and `short_names` are checked then too.
 - On 40 names, printed in drawn ways with titles, commas and suffixes: whose bill counts for whom.
   Names that differ in their listed suffix, or in having one, never match, in full or short.
 - On generated ids: padding a number with zeros changes no id, and another number does.
+- On generated addresses: a space between letters and digits is ignored only where `join_postcodes`
+  says, and moving it makes another address.
 - On every Unicode character: a letter matches its other case, and neither punctuation nor another
   form of a letter or a digit changes an id.
 - By examples: which spellings of a name, an address or an id are the same, why a paper didn't

@@ -105,9 +105,7 @@ pub fn Spelling.address(self, address: Phrase) -> Phrase {
   words = plain_words(address.written)
   var key = ""
   for at, word in words {
-    if at > 0 and not (@join_postcodes and is_code(words[at - 1]) and is_code(word)) {
-      key.push(' ')
-    }
+    if at > 0 and not (@join_postcodes and could_be_postcode(words[at - 1], word)) { key.push(' ') }
 
     group = @address_words.first_where(group => is_listed(word, group))
     key.add(if group is some(same) { same[0].key } else { word })
@@ -119,6 +117,11 @@ pub fn Spelling.address(self, address: Phrase) -> Phrase {
 fn is_listed(key: Str, words: [Word]) -> Bool { words.any(word => word.key == key) }
 
 fn has_digit(word: Str) -> Bool { word.chars.any(char => unicode.is_digit(char)) }
+
+// The second half of a British or Canadian postcode has exactly three characters.
+fn could_be_postcode(first: Str, second: Str) -> Bool {
+  is_code(first) and is_code(second) and unicode.grapheme_count(second) == 3
+}
 
 // Whether the word could be part of a postcode.
 fn is_code(word: Str) -> Bool {

@@ -210,7 +210,9 @@ test "an address has one word for each group, and its postcode run together" {
     ("1 Stone Rd", "1 stone road"),
     ("Flat 1, 12 High St", "flat 1 12 high street"),
     ("Flat 1A, 2 High St", "flat 1a 2 high street"),
-    ("A1 B2-C3 D", "a1b2c3 d"),
+    ("A1 B2-C3 D", "a1 b2 c3 d"),
+    ("A1 B2C-3D4 E", "a1b2c3d4 e"),
+    ("Ottawa K1A 0B1", "ottawa k1a0b1"),
     ("Dr Johnson House, Leeds", "dr johnson house leeds"),
   )
   expect lenient().address(typed(written)) == Phrase { written, key }
