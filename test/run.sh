@@ -70,6 +70,15 @@ document R0 record N0 2020-01-01 ', "former_name": "Ann N1"' >> chain
 application < chain > in
 check 0 'ACCEPTED with 201 of 201 points. Rely on:' short-names in
 
+echo "Of 2,000 papers, half could prove the name, and each of those shortens another's name."
+short_card=$(echo "$card" | sed 's/}$/, "short_names": true}/')
+printf '%s\n' "$short_card" "$record" "$bill" | policy 1 > short-cards
+for n in $(seq 1000); do
+  document "C$n" card "A N$n" 2020-01-01
+  document "B$n" bill "Ann N$n" 2020-01-01
+done | application | cannot_bring '"card"' > in
+check 1 '  1. record that links A N1 to N0' short-cards in
+
 echo "A policy may ask for the most points, or have 300 types."
 application < /dev/null > in
 echo "$card" | policy 1000000 > most-points
