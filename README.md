@@ -59,10 +59,10 @@ Both files are JSON, and a field that isn't listed here is refused. Dates are li
 **An application** has a `customer`, with `name`, `birth_date` and `address`, its `documents`, and
 an optional `cannot_bring`. Each document has:
 - `id`: what tells this paper from any other, such as its serial number. Only its letters and digits
-  count. Of those, zeros at the start of a run of digits don't, though a run of only zeros keeps one.
-  So GAS-0912 is gas912, but 12-034 is 12034 and not 12-34. Don't use an account number that several
-  bills share. Entries whose ids differ are two papers, even by O for 0, so a paper that's entered
-  again with a mistyped id can count twice.
+  count. Of those, zeros at the start of a run of digits don't, though a run of only zeros keeps
+  one. So GAS-0912 is gas912, but 12-034 is 12034 and not 12-34. Don't use an account number that
+  several bills share. Entries whose ids differ are two papers, even by O for 0, so a paper that's
+  entered again with a mistyped id can count twice.
 - `type`, `name` and `issued`
 - `birth_date`, `address` and `expires`, if it shows them
 - `former_name`, if it records a change of name. Its `name` is then the new one.
@@ -90,8 +90,8 @@ examples/policy.json accepts none, and examples/policy-as-printed.json uses all 
 - `address_words`: groups of words that are the same in an address, such as `["Street", "St"]`.
 - `join_postcodes`: if true, a word of an address is joined to the one before if each has both a
   letter and a digit, and it has exactly three characters, as the second half of a British or
-  Canadian postcode does. So "LS1 4AB" is "LS14AB". Other postcodes aren't joined, and other words of
-  that shape are: "Apt B12, 3rd St" is "Apt B123rd St".
+  Canadian postcode does. So "LS1 4AB" is "LS14AB". Other postcodes aren't joined, and other words
+  of that shape are: "Apt B12, 3rd St" is "Apt B123rd St".
 
 These apply wherever names or addresses are compared, including both ends of a record and entries
 with one id, but not to the names of types. Reports show everything as typed. Each title, suffix or
@@ -110,9 +110,9 @@ So "A Brown" and "Ann M Brown" are short forms of "Ann Marie Brown", and "Marie 
 - A fuller name isn't a short form. If a paper fails for that reason, and some type has
   `short_names`, its line ends "check the customer's full name".
 - No record is asked for from a name whose papers all count already, or would all count as short
-  forms through a record from a fuller name that could be asked for. But the fuller name doesn't
-  cover it if its own record would make a paper in hand prove the name, no paper proves that yet,
-  and none would with the fuller name's record.
+  forms through a record from a fuller name that could be asked for. But a fuller name doesn't cover
+  a shorter one if a record from the shorter would make a paper in hand prove the customer's name,
+  no paper proves it yet, and none would with a record from the fuller name.
 
 Short forms have limits. The last word is taken as the surname, so "Ann Brown" is a short form of
 "Ann Smith-Brown". And a short form doesn't tell people apart: a bill for "Mr A Brown" counts for
@@ -240,7 +240,7 @@ suffixes, address words and `short_names` are checked then too.
   be brought: the list has as many sets as its limit allows, with none repeated or skipped, and the
   extra set is added only when it's needed. The points of the entries in `explain` add up to the
   total.
-- Against that model, on generated papers whose names shorten one another: just which names are gaps.
+- Against that model, on generated papers whose names shorten one another: which names are gaps.
 - On generated cases: which reason a referral gives, and that the papers that are relied on are
   shown with the points that they were accepted with.
 - On generated text: a policy without `spelling` leaves each name and address as it was.
@@ -262,4 +262,5 @@ suffixes, address words and `short_names` are checked then too.
   exact, so it has no limit on its time or memory. Papers in very many unlinked names can exhaust
   the machine: 21 papers in 21 names took over 2 GB under a policy that was made to show it.
   `cannot_bring` can bring this about too, by leaving out the short sets that would end the search.
-  A chain's time grows with the cube of its length.
+  Under the samples' limit on records, 50 licences in 50 names then took over 3 s, and 20 took
+  0.03 s. A chain's time grows with the cube of its length.
