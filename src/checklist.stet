@@ -268,9 +268,9 @@ fn as_typed(documents: [Document], entries: [Document]) -> List<Document> {
   )
 }
 
-// Rule 6 from the customer's side. Whoever comes back that day with the same papers and any listed
-// set is accepted, provided that the new papers are in date, have ids of their own, weren't
-// issued before the customer's birth, and show no other birth date.
+// Whoever comes back that day with the same papers and any listed set is accepted, provided that
+// the new papers are in date, have ids of their own, weren't issued before the customer's birth,
+// and show no other birth date.
 pub proof fn second_visit_is_accepted(
   policy: Policy,
   first: Application,
@@ -314,8 +314,8 @@ pub proof fn second_visit_is_accepted(
   prove few.all(document => presented.has(document) and is_valid(policy, document, today))
 }
 
-// Rule 8. A record of no change of name never gets anybody accepted. Unless the case goes to a
-// person, the whole decision is the same as without it.
+// A record of no change of name never gets anybody accepted. Unless the case goes to a person, the
+// whole decision is the same as without it.
 pub proof fn empty_record_never_helps(
   policy: Policy,
   with_record: Application,
