@@ -1,16 +1,27 @@
 // These tests run the real main on a simulated machine.
 import server/scenarios { CommandResult, run_command }
-import ./samples { as_printed_json, policy_json }
+import ./command/inputs {
+  application, as_printed, bill, birth_certificate, born, deed_poll, entry, expiring, formerly,
+  full_name, licence, marriage_certificate, passport, plain, recently, statement,
+}
 
 const accepted: [u8] = embed "../examples/accepted.json"
 const broken_chain: [u8] = embed "../examples/broken-chain.json"
 
-fn with_tool(scene: fn()) {
-  scenarios.run(main, autostart: false, files: [("policy", policy_json)], scene)
+// Runs the command on a new machine, whose only file is this policy.
+fn run_with_policy(policy: [u8], arguments: Str, input: [u8] = []) -> CommandResult {
+  var ran = CommandResult {}
+  scenarios.run(main, autostart: false, files: [("policy.json", policy)], () => {
+    ran = run_command(arguments, input)
+  })
+
+  ran
 }
 
-fn run_on(application: [u8]) -> CommandResult {
-  run_command("policy - --today 2027-01-06", input: application)
+// Checks an application under a policy, on 2027-01-06.
+pub fn run_on(policy: [u8], input: [u8], alternatives: Count? = none) -> CommandResult {
+  option = alternatives.map(limit => "--alternatives {limit}") else ""
+  run_with_policy(policy, "policy.json - --today 2027-01-06 {option}", input)
 }
 
 test "an accepted customer" with scenarios {
@@ -29,7 +40,7 @@ test "an accepted customer" with scenarios {
       bank statement ST-58: 20 points; shows another address
 
     """
-  with_tool(() => { expect run_on(accepted) == CommandResult { stdout } })
+  expect run_on(plain, accepted) == CommandResult { stdout }
 }
 
 test "a customer whose chain of names is broken" with scenarios {
@@ -50,9 +61,7 @@ test "a customer whose chain of names is broken" with scenarios {
       bank statement ST-58: not counted, since it's too old
 
     """
-  with_tool(() => {
-    expect run_on(broken_chain) == CommandResult { exit_code: 1, stdout }
-  })
+  expect run_on(plain, broken_chain) == CommandResult { exit_code: 1, stdout }
 }
 
 test "a customer who has brought nothing" with scenarios {
@@ -66,10 +75,7 @@ test "a customer who has brought nothing" with scenarios {
 
     """
   input = `{"customer": {"name": "A", "birth_date": "1980-05-17", "address": "B"}, "documents": []}`
-  with_tool(() => {
-    expect run_command("policy - --today 2027-01-06 --alternatives 3", input: input)
-      == CommandResult { exit_code: 1, stdout }
-  })
+  expect run_on(plain, input, alternatives: 3) == CommandResult { exit_code: 1, stdout }
 }
 
 test "a conflicting birth date" with scenarios {
@@ -78,17 +84,13 @@ test "a conflicting birth date" with scenarios {
       bank statement ST-58 gives the birth date 1980-07-15, but the customer gave 1980-05-17
 
     """
-  application = accepted.replace(`"ST-58",`, `"ST-58", "birth_date": "1980-07-15",`)
-  with_tool(() => {
-    expect run_on(application) == CommandResult { exit_code: 3, stdout }
-  })
+  input = accepted.replace(`"ST-58",`, `"ST-58", "birth_date": "1980-07-15",`)
+  expect run_on(plain, input) == CommandResult { exit_code: 3, stdout }
 }
 
 test "typed text can't add a line to the report" with scenarios {
-  application = broken_chain.replace("ST-58", `1\nACCEPTED`)
-  with_tool(() => {
-    expect run_on(application).stdout.contains("statement 1\u{fffd}ACCEPTED")
-  })
+  input = broken_chain.replace("ST-58", `1\nACCEPTED`)
+  expect run_on(plain, input).stdout.contains("statement 1\u{fffd}ACCEPTED")
 }
 
 test "bad input is an error, and never a decision" with scenarios {
@@ -98,16 +100,13 @@ test "bad input is an error, and never a decision" with scenarios {
     ("ANN SMITH", " ", `"documents[0].name": must not be blank`),
   )
   stderr = "identity-checklist: the application: {message}\n"
-  with_tool(() => {
-    expect run_on(accepted.replace(original, changed)) == CommandResult { exit_code: 2, stderr }
-  })
+  expect run_on(plain, accepted.replace(original, changed))
+    == CommandResult { exit_code: 2, stderr }
 }
 
 test "a missing file is an error" with scenarios {
   stderr = "identity-checklist: the policy: \"gone\": no such file or folder\n"
-  with_tool(() => {
-    expect run_command("gone -") == CommandResult { exit_code: 2, stderr }
-  })
+  expect run_with_policy(plain, "gone -") == CommandResult { exit_code: 2, stderr }
 }
 
 test "a bad option is an error, and never a decision" with scenarios {
@@ -116,42 +115,18 @@ test "a bad option is an error, and never a decision" with scenarios {
     ("--today 2027-02-30", "--today must be a date, such as 2026-01-02"),
   )
   stderr = "identity-checklist: {message} (see --help)\n"
-  with_tool(() => {
-    expect run_command("policy - {option}", input: accepted)
-      == CommandResult { exit_code: 2, stderr }
-  })
-}
-
-const born = `"birth_date": "1980-05-17"`
-const lives = `"address": "1 High St, Leeds"`
-
-fn formerly(name: Str) -> Text { "\"former_name\": \"{name}\"" }
-
-// A recent document as JSON, with any further fields.
-fn entry(id: Str, kind: Str, fields: List<Text> = [], name: Str = "Ann Brown") -> Text {
-  more = fields.map(field => ", {field}").join("")
-  "\{\"id\": \"{id}\", \"type\": \"{kind}\", \"name\": \"{name}\", \"issued\": \"2026-12-01\"{more}}"
-}
-
-fn ann_with(entries: [Text]) -> Text {
-  customer = "\{\"name\": \"Ann Brown\", {born}, {lives}}"
-  "\{\"customer\": {customer}, \"documents\": [{entries.join(", ")}]}"
+  expect run_with_policy(plain, "policy.json - {option}", accepted)
+    == CommandResult { exit_code: 2, stderr }
 }
 
 // The passport and the bill prove every fact, and are 5 points short.
-fn passport_bill_and(record: Str) -> Text {
-  ann_with([entry("P1", "passport", [born]), entry("U1", "utility bill", [lives]), record])
-}
+fn passport_bill_and(record: Str) -> Text { application([passport(), bill(), record]) }
 
 test "a deed poll that records no change of name earns no points" with scenarios {
-  record = each(entry("DP1", "deed poll"), entry("DP1", "deed poll", [formerly("ANN-BROWN")]))
-  with_tool(() => {
-    ran = run_on(passport_bill_and(record))
-    expect ran.stdout.starts_with("NOT ENOUGH with 95 of 100 points.\n") and ran.exit_code == 1
-    expect ran.stdout.ends_with(
-      "  deed poll DP1: not counted, since it records no change of name\n"
-    )
-  })
+  record = each(entry("DP1", "deed poll"), deed_poll("ANN-MARIE-BROWN"))
+  ran = run_on(plain, passport_bill_and(record))
+  expect ran.stdout.starts_with("NOT ENOUGH with 95 of 100 points.\n") and ran.exit_code == 1
+  expect ran.stdout.ends_with("  deed poll DP1: not counted, since it records no change of name\n")
 }
 
 test "a real record earns its points, though no other paper is in the former name" with scenarios {
@@ -162,23 +137,17 @@ test "a real record earns its points, though no other paper is in the former nam
       deed poll DP1
 
     """
-  with_tool(() => {
-    ran = run_on(passport_bill_and(entry("DP1", "deed poll", [formerly("Ann Smith")])))
-    expect ran.stdout.starts_with(opening) and ran.exit_code == 0
-  })
+  ran = run_on(plain, passport_bill_and(deed_poll("Ann Smith")))
+  expect ran.stdout.starts_with(opening) and ran.exit_code == 0
 }
 
 test "six deed polls from a name to itself add nothing to a licence" with scenarios {
-  var entries: List<Text> = [entry("D1", "driving licence", [born, lives])]
-  for number in 1..=6 {
-    entries.push(entry("DP{number}", "deed poll", [formerly("Ann Brown")]))
-  }
+  var entries: List<Text> = [licence()]
+  for number in 1..=6 { entries.push(deed_poll(full_name, id: "DP{number}")) }
 
-  with_tool(() => {
-    ran = run_on(ann_with(entries))
-    expect ran.stdout.starts_with("NOT ENOUGH with 40 of 100 points.\n") and ran.exit_code == 1
-    expect ran.stdout.contains("  1. passport (at most 10 years old)\n")
-  })
+  ran = run_on(plain, application(entries))
+  expect ran.stdout.starts_with("NOT ENOUGH with 40 of 100 points.\n") and ran.exit_code == 1
+  expect ran.stdout.contains("  1. passport (at most 10 years old)\n")
 }
 
 test "nobody is asked to link a record of no change of name" with scenarios {
@@ -197,10 +166,8 @@ test "nobody is asked to link a record of no change of name" with scenarios {
       deed poll DP1: not counted, since it records no change of name
 
     """
-  application = passport_bill_and(entry("DP1", "deed poll", [formerly("Ann Jones")], "Ann Jones"))
-  with_tool(() => {
-    expect run_on(application) == CommandResult { exit_code: 1, stdout }
-  })
+  input = passport_bill_and(deed_poll("Ann Jones", "Ann Jones"))
+  expect run_on(plain, input) == CommandResult { exit_code: 1, stdout }
 }
 
 test "a record of no change of name is still searched for contradictions" with scenarios {
@@ -209,28 +176,22 @@ test "a record of no change of name is still searched for contradictions" with s
       deed poll DP1 gives the birth date 1980-05-18, but the customer gave 1980-05-17
 
     """
-  application = passport_bill_and(entry("DP1", "deed poll", [`"birth_date": "1980-05-18"`]))
-  with_tool(() => {
-    expect run_on(application) == CommandResult { exit_code: 3, stdout }
-  })
+  input = passport_bill_and(entry("DP1", "deed poll", [`"birth_date": "1980-05-18"`]))
+  expect run_on(plain, input) == CommandResult { exit_code: 3, stdout }
 }
 
 test "an expired record of no change of name is reported as expired" with scenarios {
-  application = passport_bill_and(entry("DP1", "deed poll", [`"expires": "2026-12-31"`]))
-  with_tool(() => {
-    expect run_on(application).stdout
-      .ends_with("deed poll DP1: not counted, since it has expired\n")
-  })
+  input = passport_bill_and(entry("DP1", "deed poll", [expiring("2026-12-31")]))
+  expect run_on(plain, input).stdout.ends_with("deed poll DP1: not counted, since it has expired\n")
 }
 
 test "a record of no change proves no other fact, and takes no place under a limit" with scenarios {
   amended = `"name": "amended birth certificate", "points": 50, "max_counted": 1`
   proves = `"proves": ["name", "birth_date", "name_change"]`
-  policy =
-    policy_json.replace(`"document_types": [`, "\"document_types\": [\{{amended}, {proves}},")
+  policy = plain.replace(`"document_types": [`, "\"document_types\": [\{{amended}, {proves}},")
   entries = [
-    entry("U1", "utility bill", [lives]),
-    entry("U2", "utility bill", [lives]),
+    bill(),
+    bill(id: "U2"),
     entry("AB1", "amended birth certificate", [born]),
     entry("AB2", "amended birth certificate", [born, formerly("Ann Smith")]),
   ]
@@ -247,75 +208,41 @@ test "a record of no change proves no other fact, and takes no place under a lim
       amended birth certificate AB2: 50 points; proves name, birth date; records the change from Ann Smith
 
     """
-  scenarios.run(main, autostart: false, files: [("policy", policy)], () => {
-    expect run_on(ann_with(entries[..3])).stdout
-      .starts_with("NOT ENOUGH with 50 of 100 points. Not yet proved: name, birth date.\n")
-    expect run_on(ann_with(entries)) == CommandResult { stdout }
-  })
+  expect run_on(policy, application(entries[..3])).stdout
+    .starts_with("NOT ENOUGH with 50 of 100 points. Not yet proved: name, birth date.\n")
+  expect run_on(policy, application(entries)) == CommandResult { stdout }
 }
 
 test "a former name doesn't stop a paper that isn't a record from counting" with scenarios {
-  application = ann_with([
-    entry("D1", "driving licence", [born, lives]),
-    entry("P1", "passport", [born, formerly("Ann Brown")]),
-  ])
-  with_tool(() => {
-    ran = run_on(application)
-    expect ran.stdout.starts_with("ACCEPTED with 110 of 100 points.") and ran.exit_code == 0
-  })
-}
-
-// These are about Ann Marie Brown, under the policy that takes names as they're printed.
-fn with_as_printed(scene: fn()) {
-  files = [("policy", as_printed_json), ("plain", policy_json)]
-  scenarios.run(main, autostart: false, files: files, scene)
-}
-
-const full_name = "Ann Marie Brown"
-const home = "1 High St, Leeds LS1 4AB"
-
-fn living_at(address: Str) -> Text { "\"address\": \"{address}\"" }
-
-fn ann_marie_with(entries: [Text], name: Str = full_name, address: Str = home) -> Text {
-  customer = "\{\"name\": \"{name}\", {born}, {living_at(address)}}"
-  "\{\"customer\": {customer}, \"documents\": [{entries.join(", ")}]}"
-}
-
-fn passport(name: Str = full_name) -> Text { entry("P1", "passport", [born], name) }
-
-fn bill(name: Str = full_name, address: Str = home, id: Str = "U1") -> Text {
-  entry(id, "utility bill", [living_at(address)], name)
+  input = application([licence(), entry("P1", "passport", [born, formerly(full_name)])])
+  ran = run_on(plain, input)
+  expect ran.stdout.starts_with("ACCEPTED with 110 of 100 points.") and ran.exit_code == 0
 }
 
 test "the spelling applies to both ends of a record, and to entries with one id" with scenarios {
-  record = entry("DP1", "deed poll", [formerly("Miss Ann Marie Brown")], "BROWN, Ann Marie")
+  record = deed_poll("Miss Ann Marie Brown", "BROWN, Ann Marie")
   entries: List<Text> = [passport(), bill(), record]
-  with_as_printed(() => {
-    once = run_on(ann_marie_with(entries)).stdout
-    expect once.starts_with("NOT ENOUGH with 95 of 100 points.\n")
-    expect once.ends_with("  deed poll DP1: not counted, since it records no change of name\n")
+  once = run_on(as_printed, application(entries)).stdout
+  expect once.starts_with("NOT ENOUGH with 95 of 100 points.\n")
+  expect once.ends_with("  deed poll DP1: not counted, since it records no change of name\n")
 
-    repeat = bill(address: "1 High Street, Leeds LS14AB")
-    expect run_on(ann_marie_with(entries + [repeat])).stdout
-      == once + "  utility bill U1: not counted, since it was entered earlier\n"
-    expect run_on(ann_marie_with(entries + [bill("A Brown")])).exit_code == 3
-  })
+  repeat = bill(address: "1 High Street, Leeds LS14AB")
+  expect run_on(as_printed, application(entries + [repeat])).stdout
+    == once + "  utility bill U1: not counted, since it was entered earlier\n"
+  expect run_on(as_printed, application(entries + [bill("A Brown")])).exit_code == 3
 }
 
 test "plain numbers in an address aren't run together" with scenarios {
   entries = [passport(), bill(address: "Flat 11, 2 High St")]
-  with_as_printed(() => {
-    stdout = run_on(ann_marie_with(entries, address: "Flat 1, 12 High St")).stdout
-    expect stdout.starts_with("NOT ENOUGH with 95 of 100 points. Not yet proved: address.\n")
-    expect stdout.ends_with("  utility bill U1: 25 points; shows another address\n")
-  })
+  stdout = run_on(as_printed, application(entries, address: "Flat 1, 12 High St")).stdout
+  expect stdout.starts_with("NOT ENOUGH with 95 of 100 points. Not yet proved: address.\n")
+  expect stdout.ends_with("  utility bill U1: 25 points; shows another address\n")
 }
 
 test "another spelling of the customer's own name isn't a former name" with scenarios {
-  application = ann_marie_with([passport("BROWN, Ann Marie")], "Dr Ann Marie Brown")
-  with_as_printed(() => {
-    expect run_on(application).stdout.ends_with("passport P1: 70 points; proves name, birth date\n")
-  })
+  input = application([passport("BROWN, Ann Marie")], "Dr Ann Marie Brown")
+  expect run_on(as_printed, input).stdout
+    .ends_with("passport P1: 70 points; proves name, birth date\n")
 }
 
 test "a policy that's refused says what's wrong with it" with scenarios {
@@ -331,15 +258,9 @@ test "a policy that's refused says what's wrong with it" with scenarios {
     (`"III"`, `"3rd"`, `"spelling.suffixes[3]": must be one word without digits`),
     (`"Rd"`, `"1st"`, `"spelling.address_words[1][1]": must be one word without digits`),
   )
-  policy = as_printed_json.replace(original, changed)
+  policy = as_printed.replace(original, changed)
   stderr = "identity-checklist: the policy: {message}\n"
-  scenarios.run(main, autostart: false, files: [("policy", policy)], () => {
-    expect run_on(accepted) == CommandResult { exit_code: 2, stderr }
-  })
-}
-
-fn licence(name: Str, address: Str = home) -> Text {
-  entry("L1", "driving licence", [born, living_at(address)], name)
+  expect run_on(policy, accepted) == CommandResult { exit_code: 2, stderr }
 }
 
 test "papers count as they're printed, if the policy allows it" with scenarios {
@@ -353,30 +274,24 @@ test "papers count as they're printed, if the policy allows it" with scenarios {
       driving licence L1: 40 points; in the short form Mrs Ann M. Brown; proves birth date, address
 
     """
-  application = ann_marie_with([
+  input = application([
     passport("BROWN, Ann Marie"),
     licence("Mrs Ann M. Brown", "1 High Street, Leeds, LS14AB"),
   ])
-  with_as_printed(() => {
-    expect run_on(application) == CommandResult { stdout }
-    expect run_command("plain - --today 2027-01-06", input: application).stdout
-      .starts_with("NOT ENOUGH with 0 of 100 points.")
-  })
+  expect run_on(as_printed, input) == CommandResult { stdout }
+  expect run_on(plain, input).stdout.starts_with("NOT ENOUGH with 0 of 100 points.")
 }
 
 test "a bill in a name that isn't a short form doesn't count" with scenarios {
   name = each("Marie Brown", "M Brown", "Mrs Brown", "AM Brown", "Ann L Brown", "Anne Brown")
-  with_as_printed(() => {
-    expect run_on(ann_marie_with([passport(), bill(name)])).stdout
-      .starts_with("NOT ENOUGH with 70 of 100 points. Not yet proved: address.\n")
-  })
+  expect run_on(as_printed, application([passport(), bill(name)])).stdout
+    .starts_with("NOT ENOUGH with 70 of 100 points. Not yet proved: address.\n")
 }
 
 fn smith_papers() -> List<Text> { [passport("Ann Marie Smith"), bill("Miss A Smith")] }
 
 fn married_from(name: Str) -> Text {
-  record = entry("M1", "marriage certificate", [formerly(name)], "Mrs Ann Marie Brown")
-  ann_marie_with(smith_papers() + [record])
+  application(smith_papers() + [marriage_certificate(name, "Mrs Ann Marie Brown")])
 }
 
 test "a short form of a former name counts, but a record joins only the same name" with scenarios {
@@ -392,11 +307,9 @@ test "a short form of a former name counts, but a record joins only the same nam
       marriage certificate M1: 10 points; records the change from SMITH, Ann Marie
 
     """
-  with_as_printed(() => {
-    expect run_on(married_from("SMITH, Ann Marie")) == CommandResult { stdout }
-    expect run_on(married_from("Ann Smith")).stdout
-      .starts_with("NOT ENOUGH with 35 of 100 points. Not yet proved: name, birth date.\n")
-  })
+  expect run_on(as_printed, married_from("SMITH, Ann Marie")) == CommandResult { stdout }
+  expect run_on(as_printed, married_from("Ann Smith")).stdout
+    .starts_with("NOT ENOUGH with 35 of 100 points. Not yet proved: name, birth date.\n")
 }
 
 test "short forms alone aren't enough" with scenarios {
@@ -410,13 +323,13 @@ test "short forms alone aren't enough" with scenarios {
 
     Presented:
     """
-  application = ann_marie_with([
+  input = application([
     licence("Ann Brown"),
     bill("A Brown"),
     bill("A.M. Brown", id: "U2"),
-    entry("S1", "bank statement", [living_at(home)], "BROWN, Dr Ann M"),
+    statement("BROWN, Dr Ann M"),
   ])
-  with_as_printed(() => { expect run_on(application).stdout.starts_with(opening) })
+  expect run_on(as_printed, input).stdout.starts_with(opening)
 }
 
 test "one record is asked for, from the full former name" with scenarios {
@@ -428,51 +341,38 @@ test "one record is asked for, from the full former name" with scenarios {
       2. deed poll that links Ann Marie Smith to Ann Marie Brown
 
     """
-  input = ann_marie_with(smith_papers())
-  with_as_printed(() => {
-    ran = run_command("policy - --today 2027-01-06 --alternatives 1000", input: input)
-    (sets, _) = ran.stdout.cut_text("Presented:")
-    expect sets.starts_with(opening) and not sets.contains("A Smith")
-  })
+  input = application(smith_papers())
+  ran = run_on(as_printed, input, alternatives: 1000)
+  (sets, _) = ran.stdout.cut_text("Presented:")
+  expect sets.starts_with(opening) and not sets.contains("A Smith")
 }
 
 test "staff are told to check a name that a paper shows more fully" with scenarios {
   (policy, stated, printed, advice) = each(
-    ("policy", "Ann Brown", full_name, "; check the customer's full name"),
-    ("policy", "Mrs Ann Brown", "BROWN, Ann M", "; check the customer's full name"),
-    ("policy", full_name, "Ann Brown", ""),
-    ("plain", "Ann Brown", full_name, ""),
+    (as_printed, "Ann Brown", full_name, "; check the customer's full name"),
+    (as_printed, "Mrs Ann Brown", "BROWN, Ann M", "; check the customer's full name"),
+    (as_printed, full_name, "Ann Brown", ""),
+    (plain, "Ann Brown", full_name, ""),
   )
-  input = ann_marie_with([passport(printed)], stated)
+  input = application([passport(printed)], stated)
   reason = "no chain of records leads from {printed} to {stated}"
-  with_as_printed(() => {
-    stdout = run_command("{policy} - --today 2027-01-06", input: input).stdout
-    expect stdout.starts_with("NOT ENOUGH with 0 of 100 points.")
-    expect stdout.ends_with("  passport P1: not counted, since {reason}{advice}\n")
-  })
+  stdout = run_on(policy, input).stdout
+  expect stdout.starts_with("NOT ENOUGH with 0 of 100 points.")
+  expect stdout.ends_with("  passport P1: not counted, since {reason}{advice}\n")
 }
 
 test "a fuller name isn't remarked on if the paper is linked, or has expired" with scenarios {
-  linked: List<Text> = [passport(), entry("DP1", "deed poll", [formerly(full_name)])]
-  expired: List<Text> = [entry("P1", "passport", [`"expires": "2026-12-31"`], full_name)]
-  application = ann_marie_with(each(linked, expired), "Ann Brown")
-  with_as_printed(() => {
-    ran = run_on(application)
-    expect ran.exit_code == 1 and not ran.stdout.contains("full name")
-  })
+  linked: List<Text> = [passport(), deed_poll(full_name, "Ann Brown")]
+  expired: List<Text> = [entry("P1", "passport", [expiring("2026-12-31")])]
+  input = application(each(linked, expired), "Ann Brown")
+  ran = run_on(as_printed, input)
+  expect ran.exit_code == 1 and not ran.stdout.contains("full name")
 }
 
-// These are about what Ann Marie Brown can't bring, under the first policy.
 const usual_line = "Also bring any one of these sets, in date and with current details:"
 
 const no_set_line = "No set would do without a type that the customer can't bring. "
   + "Any one of these would, in date and with current details:"
-
-// `list` is the JSON for what she can't bring.
-fn run_without(list: Str, entries: [Text], limit: Count = default_alternatives) -> CommandResult {
-  input = ann_marie_with(entries).replace(`"documents"`, "\"cannot_bring\": {list}, \"documents\"")
-  run_command("policy - --today 2027-01-06 --alternatives {limit}", input: input)
-}
 
 test "a customer who can't get a passport is given other sets" with scenarios {
   stdout = """
@@ -488,10 +388,9 @@ test "a customer who can't get a passport is given other sets" with scenarios {
     """
   sixth = "  6. driving licence + utility bill (at most 3 months old)"
     + " + 2 x bank statement (at most 90 days old)\n"
-  with_tool(() => {
-    expect run_without(`["Passport"]`, []) == CommandResult { exit_code: 1, stdout }
-    expect run_without(`["Passport"]`, [], 10).stdout == stdout + sixth
-  })
+  input = application([], cannot_bring: `["Passport"]`)
+  expect run_on(plain, input) == CommandResult { exit_code: 1, stdout }
+  expect run_on(plain, input, alternatives: 10).stdout == stdout + sixth
 }
 
 test "fewer sets than the limit may be left" with scenarios {
@@ -504,10 +403,8 @@ test "fewer sets than the limit may be left" with scenarios {
 
     Presented:
     """
-  entries = [entry("B1", "birth certificate", [born], full_name)]
-  with_tool(() => {
-    expect run_without(`["passport", "driving licence"]`, entries).stdout.starts_with(opening)
-  })
+  input = application([birth_certificate()], cannot_bring: `["passport", "driving licence"]`)
+  expect run_on(plain, input).stdout.starts_with(opening)
 }
 
 test "the extra set without a record is one that she can bring" with scenarios {
@@ -521,17 +418,12 @@ test "the extra set without a record is one that she can bring" with scenarios {
     Presented:
     """
   entries = [passport("Ann Marie Smith"), bill()]
-  with_tool(() => {
-    expect run_without(`["deed poll", "driving licence"]`, entries, 1).stdout.starts_with(opening)
-  })
+  input = application(entries, cannot_bring: `["deed poll", "driving licence"]`)
+  expect run_on(plain, input, alternatives: 1).stdout.starts_with(opening)
 }
 
 test "every set that's left may need a record" with scenarios {
-  entries = [
-    licence(full_name),
-    entry("S1", "bank statement", [living_at(home)], "Ann Marie Smith"),
-    entry("S2", "bank statement", [living_at(home)], "Ann Marie Jones"),
-  ]
+  entries = [licence(), statement("Ann Marie Smith"), statement("Ann Marie Jones", id: "S2")]
   smith = "that links Ann Marie Smith to Ann Marie Brown"
   jones = "that links Ann Marie Jones to Ann Marie Brown"
   opening = """
@@ -545,10 +437,8 @@ test "every set that's left may need a record" with scenarios {
 
     Presented:
     """
-  with_tool(() => {
-    ran = run_without(`["passport", "birth certificate", "utility bill"]`, entries)
-    expect ran.stdout.starts_with(opening)
-  })
+  input = application(entries, cannot_bring: `["passport", "birth certificate", "utility bill"]`)
+  expect run_on(plain, input).stdout.starts_with(opening)
 }
 
 test "if no set would do, the report says so and lists the usual ones" with scenarios {
@@ -556,27 +446,22 @@ test "if no set would do, the report says so and lists the usual ones" with scen
     `["passport", "birth certificate", "driving licence"]`,
     `["passport", "driving licence", "utility bill"]`,
   )
-  with_tool(() => {
-    usual = run_on(ann_marie_with([])).stdout
-    expect usual.lines()[2] == usual_line
-    expect run_without(list, [])
-      == CommandResult { exit_code: 1, stdout: usual.replace(usual_line, no_set_line) }
-  })
+  usual = run_on(plain, application([])).stdout
+  expect usual.lines()[2] == usual_line
+  expect run_on(plain, application([], cannot_bring: list))
+    == CommandResult { exit_code: 1, stdout: usual.replace(usual_line, no_set_line) }
 }
 
 test "a customer who has enough is accepted, whatever she can't bring" with scenarios {
   list = each(`["utility bill"]`, `["passport", "driving licence"]`)
-  with_tool(() => {
-    ran = run_without(list, [passport(), licence(full_name)])
-    expect ran.stdout.starts_with("ACCEPTED with 110 of 100 points.") and ran.exit_code == 0
-  })
+  ran = run_on(plain, application([passport(), licence()], cannot_bring: list))
+  expect ran.stdout.starts_with("ACCEPTED with 110 of 100 points.") and ran.exit_code == 0
 }
 
 test "a list that names none of the policy's types changes nothing" with scenarios {
   list = each("[]", `["library card", "library card"]`)
-  with_tool(() => {
-    expect run_without(list, [passport()]) == run_on(ann_marie_with([passport()]))
-  })
+  expect run_on(plain, application([passport()], cannot_bring: list))
+    == run_on(plain, application([passport()]))
 }
 
 test "what she can't bring has to be a list of names" with scenarios {
@@ -588,35 +473,25 @@ test "what she can't bring has to be a list of names" with scenarios {
     ("[7]", `"cannot_bring[0]": must be a string`),
   )
   stderr = "identity-checklist: the application: {message}\n"
-  with_tool(() => {
-    expect run_without(list, []) == CommandResult { exit_code: 2, stderr }
-  })
+  expect run_on(plain, application([], cannot_bring: list))
+    == CommandResult { exit_code: 2, stderr }
 }
 
-// These are about a junior, under the policy that takes names as they're printed.
 const junior = "Robert Smith, Jr."
 
-fn birth_certificate(name: Str = full_name) -> Text {
-  entry("B1", "birth certificate", [born], name)
-}
-
 fn junior_with_bills(first: Str, second: Str) -> Text {
-  ann_marie_with([birth_certificate(junior), bill(first), bill(second, id: "U2")], junior)
+  application([birth_certificate(junior), bill(first), bill(second, id: "U2")], junior)
 }
 
 test "a junior isn't accepted on somebody else's bills" with scenarios {
   name = each("Mrs J Smith", "Robert Smith", "R Smith Sr")
-  with_as_printed(() => {
-    expect run_on(junior_with_bills(name, name)).stdout
-      .starts_with("NOT ENOUGH with 50 of 100 points. Not yet proved: address.\n")
-  })
+  expect run_on(as_printed, junior_with_bills(name, name)).stdout
+    .starts_with("NOT ENOUGH with 50 of 100 points. Not yet proved: address.\n")
 }
 
 test "a junior's own bills count as short forms" with scenarios {
-  with_as_printed(() => {
-    expect run_on(junior_with_bills("R Smith Jr", "SMITH, Mr R, Jr.")).stdout
-      .starts_with("ACCEPTED with 100 of 100 points.")
-  })
+  expect run_on(as_printed, junior_with_bills("R Smith Jr", "SMITH, Mr R, Jr.")).stdout
+    .starts_with("ACCEPTED with 100 of 100 points.")
 }
 
 test "a junior's own papers count in full, wherever the commas are" with scenarios {
@@ -631,24 +506,17 @@ test "a junior's own papers count in full, wherever the commas are" with scenari
       driving licence L1: 40 points; proves name, birth date, address
 
     """
-  with_as_printed(() => {
-    expect run_on(ann_marie_with([passport(name), licence(name)], junior))
-      == CommandResult { stdout }
-  })
+  expect run_on(as_printed, application([passport(name), licence(name)], junior))
+    == CommandResult { stdout }
 }
 
 test "a suffix isn't taken for the surname" with scenarios {
   name = "Robert Lee Smith Jr"
-  with_as_printed(() => {
-    expect run_on(ann_marie_with([passport(name), bill("Robert Lee Jr")], name)).stdout
-      .starts_with("NOT ENOUGH with 70 of 100 points. Not yet proved: address.\n")
-  })
+  expect run_on(as_printed, application([passport(name), bill("Robert Lee Jr")], name)).stdout
+    .starts_with("NOT ENOUGH with 70 of 100 points. Not yet proved: address.\n")
 }
 
-// These are about a licence in a short form of another paper's name, as printed.
 const name_papers = `["passport", "birth certificate", "driving licence"]`
-
-fn statement(name: Str) -> Text { entry("S1", "bank statement", [living_at(home)], name) }
 
 test "a paper in a fuller name doesn't hide the record that would prove the name" with scenarios {
   with_list = """
@@ -671,10 +539,9 @@ test "a paper in a fuller name doesn't hide the record that would prove the name
 
     """
   entries = [licence("Ann Smith"), bill(), bill(id: "U2"), statement("Ann Marie Smith")]
-  with_as_printed(() => {
-    expect run_without(name_papers, entries).stdout.starts_with(with_list)
-    expect run_on(ann_marie_with(entries)).stdout.starts_with(without_list)
-  })
+  expect run_on(as_printed, application(entries, cannot_bring: name_papers)).stdout
+    .starts_with(with_list)
+  expect run_on(as_printed, application(entries)).stdout.starts_with(without_list)
 }
 
 test "a short form stays covered if the name is proved, or would be by the fuller one"
@@ -682,32 +549,26 @@ test "a short form stays covered if the name is proved, or would be by the fulle
   by_fuller: List<Text> = [passport("Ann Marie Smith")]
   already: List<Text> = [statement("Ann Marie Smith"), birth_certificate()]
   entries = each(by_fuller, already) + [licence("Ann Smith")]
-  with_as_printed(() => {
-    stdout = run_without("[]", entries, 100).stdout
-    expect stdout.contains("links Ann Marie Smith") and not stdout.contains("links Ann Smith")
-  })
+  stdout = run_on(as_printed, application(entries), alternatives: 100).stdout
+  expect stdout.contains("links Ann Marie Smith") and not stdout.contains("links Ann Smith")
 }
 
 test "no record is asked for from a short form that counts already" with scenarios {
-  with_as_printed(() => {
-    stdout = run_without(name_papers, [licence("Ann Brown"), bill(), bill(id: "U2")]).stdout
-    expect stdout.starts_with("NOT ENOUGH with 90 of 100 points. Not yet proved: name.\n")
-    expect stdout.lines()[2] == no_set_line
-  })
+  input = application([licence("Ann Brown"), bill(), bill(id: "U2")], cannot_bring: name_papers)
+  stdout = run_on(as_printed, input).stdout
+  expect stdout.starts_with("NOT ENOUGH with 90 of 100 points. Not yet proved: name.\n")
+  expect stdout.lines()[2] == no_set_line
 }
 
-// These are about a bill whose id is entered in two ways.
 fn certificate_and_bills(first_id: Str, second: Str) -> Text {
-  ann_marie_with([birth_certificate(), bill(id: first_id), second])
+  application([birth_certificate(), bill(id: first_id), second])
 }
 
 test "a bill counts once, with or without the zeros before its number" with scenarios {
   (first, second) = each(("00912", "912"), ("GAS-0912", "gas912"))
-  with_as_printed(() => {
-    stdout = run_on(certificate_and_bills(first, bill(id: second))).stdout
-    expect stdout.starts_with("NOT ENOUGH with 75 of 100 points.\n")
-    expect stdout.ends_with("  utility bill {second}: not counted, since it was entered earlier\n")
-  })
+  stdout = run_on(as_printed, certificate_and_bills(first, bill(id: second))).stdout
+  expect stdout.starts_with("NOT ENOUGH with 75 of 100 points.\n")
+  expect stdout.ends_with("  utility bill {second}: not counted, since it was entered earlier\n")
 }
 
 test "entries that differ go to a person, with or without those zeros" with scenarios {
@@ -716,37 +577,24 @@ test "entries that differ go to a person, with or without those zeros" with scen
       utility bill 912 was entered earlier with other details
 
     """
-  later = bill(id: "912").replace("2026-12-01", "2026-12-02")
-  with_as_printed(() => {
-    expect run_on(certificate_and_bills("00912", later)) == CommandResult { exit_code: 3, stdout }
-  })
+  later = bill(id: "912").replace(recently, "2026-12-02")
+  expect run_on(as_printed, certificate_and_bills("00912", later))
+    == CommandResult { exit_code: 3, stdout }
 }
 
 test "other zeros, and the letter O, tell two bills apart" with scenarios {
   (first, second) = each(("9012", "912"), ("9120", "912"), ("GAS-0912", "GAS-O912"))
-  with_as_printed(() => {
-    expect run_on(certificate_and_bills(first, bill(id: second))).stdout
-      .starts_with("ACCEPTED with 100 of 100 points.")
-  })
-}
-
-// These are about many records, under either sample policy.
-fn run_under_either(entries: [Text]) -> Text {
-  policy = each("policy", "plain")
-  run_command("{policy} - --today 2027-01-06", input: ann_marie_with(entries)).stdout
+  expect run_on(as_printed, certificate_and_bills(first, bill(id: second))).stdout
+    .starts_with("ACCEPTED with 100 of 100 points.")
 }
 
 test "deed polls alone don't make up the points" with scenarios {
-  var entries: List<Text> = [licence(full_name)]
-  for number in 1..=6 {
-    entries.push(entry("DP{number}", "deed poll", [formerly("Ann Smith")], full_name))
-  }
+  var entries: List<Text> = [licence()]
+  for number in 1..=6 { entries.push(deed_poll("Ann Smith", id: "DP{number}")) }
 
-  with_as_printed(() => {
-    stdout = run_under_either(entries)
-    expect stdout.starts_with("NOT ENOUGH with 60 of 100 points.\n")
-    expect stdout.count("0 points; over the limit for its type") == 4
-  })
+  stdout = run_on(each(plain, as_printed), application(entries)).stdout
+  expect stdout.starts_with("NOT ENOUGH with 60 of 100 points.\n")
+  expect stdout.count("0 points; over the limit for its type") == 4
 }
 
 test "a record that's over the limit still links names" with scenarios {
@@ -762,24 +610,21 @@ test "a record that's over the limit still links names" with scenarios {
   entries = [
     passport("Ann Marie Smith"),
     bill(),
-    entry("M1", "marriage certificate", [formerly("Ann Marie Smith")], "Ann Marie Jones"),
-    entry("M2", "marriage certificate", [formerly("Ann Marie Jones")], "Ann Marie Green"),
-    entry("M3", "marriage certificate", [formerly("Ann Marie Green")], full_name),
+    marriage_certificate("Ann Marie Smith", "Ann Marie Jones"),
+    marriage_certificate("Ann Marie Jones", "Ann Marie Green", id: "M2"),
+    marriage_certificate("Ann Marie Green", id: "M3"),
   ]
-  with_as_printed(() => { expect run_under_either(entries).starts_with(opening) })
+  expect run_on(each(plain, as_printed), application(entries)).stdout.starts_with(opening)
 }
 
-// These are about which words of an address are run together, as printed.
 fn billed_at(address: Str, lives_at: Str) -> Text {
   entries = [birth_certificate(), bill(address: address), bill(address: address, id: "U2")]
-  ann_marie_with(entries, address: lives_at)
+  application(entries, address: lives_at)
 }
 
 test "another flat's bills don't prove the address" with scenarios {
-  with_as_printed(() => {
-    expect run_on(billed_at("Apt B12, 3rd St", lives_at: "Apt B1, 23rd St")).stdout
-      .starts_with("NOT ENOUGH with 100 of 100 points. Not yet proved: address.\n")
-  })
+  expect run_on(as_printed, billed_at("Apt B12, 3rd St", lives_at: "Apt B1, 23rd St")).stdout
+    .starts_with("NOT ENOUGH with 100 of 100 points. Not yet proved: address.\n")
 }
 
 test "her own flat's bills do, and a postcode needn't come last" with scenarios {
@@ -787,8 +632,6 @@ test "her own flat's bills do, and a postcode needn't come last" with scenarios 
     ("Apt B1 23rd Street", "Apt B1, 23rd St"),
     ("1 High St, Leeds LS14AB, UK", "1 High St, Leeds LS1 4AB, UK"),
   )
-  with_as_printed(() => {
-    expect run_on(billed_at(address, lives_at)).stdout
-      .starts_with("ACCEPTED with 100 of 100 points.")
-  })
+  expect run_on(as_printed, billed_at(address, lives_at)).stdout
+    .starts_with("ACCEPTED with 100 of 100 points.")
 }
