@@ -1,7 +1,7 @@
 // When two entries are one paper.
 import server/scenarios { CommandResult }
 import ../main { run_on }
-import ./inputs { application, as_printed, bill, birth_certificate, recently }
+import ./inputs { application, as_printed, bill, birth_certificate, marriage_certificate, recently }
 
 fn certificate_and_bills(first_id: Str, second: Str) -> Text {
   application([birth_certificate(), bill(id: first_id), second])
@@ -29,4 +29,14 @@ test "other zeros, and the letter O, tell two bills apart" with scenarios {
   (first, second) = each(("9012", "912"), ("9120", "912"), ("GAS-0912", "GAS-O912"))
   expect run_on(as_printed, certificate_and_bills(first, bill(id: second))).stdout
     .starts_with("ACCEPTED with 100 of 100 points.")
+}
+
+test "papers of two types with one number go to a person" with scenarios {
+  stdout = """
+    REFER TO A PERSON, whatever the points:
+      marriage certificate 077 was entered earlier with other details
+
+    """
+  entries = [birth_certificate(id: "77"), marriage_certificate("Ann Marie Smith", id: "077")]
+  expect run_on(as_printed, application(entries)) == CommandResult { exit_code: 3, stdout }
 }

@@ -8,12 +8,12 @@ pub const as_printed: [u8] = as_printed_json
 
 pub const full_name = "Ann Marie Brown"
 pub const recently = "2026-12-01"
-const home = "1 High St, Leeds LS1 4AB"
+pub const home = "1 High St, Leeds LS1 4AB"
 
 // These are fields of an entry.
 pub const born = `"birth_date": "1980-05-17"`
 
-fn living_at(address: Str) -> Text { "\"address\": \"{address}\"" }
+pub fn living_at(address: Str) -> Text { "\"address\": \"{address}\"" }
 
 pub fn formerly(name: Str) -> Text { "\"former_name\": \"{name}\"" }
 

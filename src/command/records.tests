@@ -3,7 +3,7 @@ import server/scenarios { CommandResult }
 import ../main { run_on }
 import ./inputs {
   application, as_printed, bill, born, deed_poll, entry, expiring, formerly, full_name, licence,
-  marriage_certificate, passport, plain,
+  marriage_certificate, passport, plain, recently,
 }
 
 // The passport and the bill prove every fact, and are 5 points short.
@@ -25,6 +25,40 @@ test "a former name doesn't stop a paper that isn't a record from counting" with
   input = application([licence(), entry("P1", "passport", [born, formerly(full_name)])])
   ran = run_on(plain, input)
   expect ran.stdout.starts_with("ACCEPTED with 110 of 100 points.") and ran.exit_code == 0
+}
+
+test "the records of a chain needn't be dated in order" with scenarios {
+  entries = [
+    passport("Ann Marie Smith"),
+    bill(),
+    marriage_certificate("Ann Marie Smith", "Ann Marie Jones"),
+    deed_poll("Ann Marie Jones").replace(recently, "2010-06-01"),
+  ]
+  ran = run_on(as_printed, application(entries))
+  expect ran.stdout.starts_with("ACCEPTED with 115 of 100 points.") and ran.exit_code == 0
+}
+
+fn with_certificate_until(last_day: Str) -> Text {
+  record = entry("M1", "marriage certificate", [formerly("Ann Marie Smith"), expiring(last_day)])
+  application([passport("Ann Marie Smith"), bill(), record])
+}
+
+test "a record links names until the end of the day on which it expires" with scenarios {
+  expect run_on(as_printed, with_certificate_until("2027-01-06")).stdout
+    .starts_with("ACCEPTED with 105 of 100 points.")
+
+  stdout = run_on(as_printed, with_certificate_until("2027-01-05")).stdout
+  expect stdout.starts_with("NOT ENOUGH with 25 of 100 points.")
+  expect stdout.lines()[3]
+    == "  1. another marriage certificate that links Ann Marie Smith to Ann Marie Brown"
+}
+
+test "a record that leads away from her name doesn't count, and doesn't stop her" with scenarios {
+  entries = [passport(), licence(), deed_poll(full_name, to: "Ann Marie Green")]
+  reason = "no chain of records leads from Ann Marie Green to Ann Marie Brown"
+  ran = run_on(as_printed, application(entries))
+  expect ran.stdout.starts_with("ACCEPTED with 110 of 100 points.") and ran.exit_code == 0
+  expect ran.stdout.ends_with("  deed poll DP1: not counted, since {reason}\n")
 }
 
 test "deed polls alone don't make up the points" with scenarios {

@@ -38,6 +38,39 @@ test "a short form of a former name counts, but a record joins only the same nam
     .starts_with("NOT ENOUGH with 35 of 100 points. Not yet proved: name, birth date.\n")
 }
 
+test "a short form counts though only a record shows the full former name" with scenarios {
+  stdout = """
+    ACCEPTED with 110 of 100 points. Rely on:
+      birth certificate B1
+      marriage certificate M1
+      utility bill U1
+      utility bill U2
+
+    Presented:
+      birth certificate B1: 50 points; proves name, birth date
+      marriage certificate M1: 10 points; records the change from Ann Marie Smith
+      utility bill U1: 25 points; in the short form A Smith; proves address
+      utility bill U2: 25 points; in the short form A Smith; proves address
+
+    """
+  entries = [
+    birth_certificate(),
+    marriage_certificate("Ann Marie Smith"),
+    bill("A Smith"),
+    bill("A Smith", id: "U2"),
+  ]
+  expect run_on(as_printed, application(entries)) == CommandResult { stdout }
+}
+
+test "a short form counts in full once a record links it" with scenarios {
+  entries = [licence("Ann Brown"), bill(), bill(id: "U2"), deed_poll("Ann Brown")]
+  ran = run_on(as_printed, application(entries))
+  expect ran.stdout.starts_with("ACCEPTED with 100 of 100 points.") and ran.exit_code == 0
+  expect ran.stdout.contains(
+    "licence L1: 40 points; in the former name Ann Brown; proves name, birth date, address\n"
+  )
+}
+
 test "short forms alone aren't enough" with scenarios {
   opening = """
     NOT ENOUGH with 110 of 100 points. Not yet proved: name.
