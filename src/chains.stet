@@ -1,5 +1,6 @@
-// Follows changes of name. Names are given by their keys. The documents that are passed in have to
-// be valid ones, since dates aren't looked at here.
+// Follows changes of name. A name is *linked* to a target if an unbroken chain of records leads
+// from it to the target, and the target is linked to itself. Names are given by their keys. The
+// documents that are passed in have to be valid ones, since dates aren't looked at here.
 import ./documents { Document, is_among }
 import ./policy { Policy }
 

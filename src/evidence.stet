@@ -1,21 +1,13 @@
 // Weighs documents together. Those that are passed in have to be valid, and each there only once.
 import ./chains { chains_are_kept, leads_to, names_leading_to }
+import ./counting { counting_documents, linked_names_decide, those_that_count }
 import ./documents { Customer, Document, has_distinct_ids, is_among, is_same_paper }
 import ./policy { DocumentType, Fact, Policy, required_facts }
-import ./short_forms { bearers_count, bearers_of, counts_for }
 
 part proofs/evidence
 
 // What a set of documents adds up to.
 pub data Standing { points: Int, missing_facts: List<Fact> }
-
-pub spec fn linked_documents(
-  policy: Policy,
-  customer: Customer,
-  documents: [Document],
-) -> [Document] {
-  documents.filter(document => counts_for(policy, documents, document, customer.name.key))
-}
 
 pub spec fn type_points(kind: DocumentType, documents: [Document]) -> Int {
   kind.worth(documents.count(document => document.kind.key == kind.name.key))
@@ -58,12 +50,12 @@ pub spec fn is_proved(
   documents: [Document],
   fact: Fact,
 ) -> Bool {
-  linked_documents(policy, customer, documents)
+  counting_documents(policy, customer, documents)
     .any(document => attests(policy, customer, documents, document, fact))
 }
 
 pub spec fn points_earned(policy: Policy, customer: Customer, documents: [Document]) -> Int {
-  total_points(policy, linked_documents(policy, customer, documents))
+  total_points(policy, counting_documents(policy, customer, documents))
 }
 
 // The rule for acceptance. Only the records among these same documents can link a former name.
@@ -94,23 +86,23 @@ pub fn weigh(policy: Policy, customer: Customer, documents: [Document]) -> Stand
   claim is_standing(result, policy, customer, documents)
   claim result.is_enough(policy) == establishes_identity(policy, customer, documents)
 
-  names = names_leading_to(policy, documents, customer.name.key)
-  proof bearers_count(policy, documents, names, customer.name.key)
-  linked = bearers_of(policy, documents, names)
-  prove linked == linked_documents(policy, customer, documents)
+  linked = names_leading_to(policy, documents, customer.name.key)
+  proof linked_names_decide(policy, documents, linked, customer.name.key)
+  counting = those_that_count(policy, documents, linked)
+  prove counting == counting_documents(policy, customer, documents)
   prove every fact: Fact {
-    every document in linked {
-      document.proves(fact, policy, customer, names.has(document.name.key))
+    every document in counting {
+      document.proves(fact, policy, customer, linked.has(document.name.key))
         == attests(policy, customer, documents, document, fact)
     }
   }
 
   missing_facts = required_facts.filter(
-    fact => not linked.any(
-      document => document.proves(fact, policy, customer, names.has(document.name.key))
+    fact => not counting.any(
+      document => document.proves(fact, policy, customer, linked.has(document.name.key))
     )
   )
-  Standing { points: add_points(policy, linked), missing_facts }
+  Standing { points: add_points(policy, counting), missing_facts }
 }
 
 fn add_points(policy: Policy, documents: [Document]) -> Int {

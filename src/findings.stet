@@ -2,17 +2,16 @@
 import time { Date }
 import ./chains { leads_to, names_leading_to }
 import ./checklist { Decision }
+import ./counting { counting_documents, counts, counts_for, linked_names_decide, those_that_count }
 import ./documents { Application, Customer, Document, Flaw, is_repeat, is_valid, usable_documents }
-import ./evidence { attests, face_value, linked_documents }
+import ./evidence { attests, face_value }
 import ./policy { DocumentType, Fact, Policy }
-import ./short_forms {
-  bearers_count, bearers_of, bears_one_of, counts_for, is_short_form, shortens,
-}
+import ./short_forms { is_short_form, shortens }
 
 pub data Finding {
   document: Document,
   status: Status,
-  // The paper isn't linked, and the customer may have given only a short form of its name.
+  // The paper's name isn't linked, and the customer may have given only a short form of it.
   has_fuller_name: Bool = false,
 }
 
@@ -20,7 +19,7 @@ pub type Status =
   | counts(Credit)
   | repeated  // An earlier entry has the same id.
   | invalid(Flaw)
-  | name_not_linked
+  | name_not_linked  // Nor is it a short form that the paper's type allows.
 
 // How the name on a paper that counts relates to the customer's. A short form may be of the current
 // name or of a former one.
@@ -35,10 +34,10 @@ pub data Credit {
 }
 
 // Whether more of these documents are of this one's type than can earn points.
-spec fn exceeds_limit(policy: Policy, document: Document, counted: [Document]) -> Bool {
+spec fn exceeds_limit(policy: Policy, document: Document, counting: [Document]) -> Bool {
   policy.find_type(document.kind) is some(kind)
     and kind.max_counted is some(most)
-    and counted.count(other => other.kind.key == kind.name.key) > most
+    and counting.count(other => other.kind.key == kind.name.key) > most
 }
 
 // Whether staff are told that the entry at this position counts only if it does, for no more than
@@ -52,17 +51,17 @@ spec fn is_truthful(
   at: Int,
 ) -> Bool {
   document = application.documents.get(at) else return false
-  is_counted = (every before in 0..at {
+  should_count = (every before in 0..at {
     application.documents.get(before)?.id.key != document.id.key
   })
     and is_valid(policy, document, today)
     and counts_for(policy, usable, document, application.customer.name.key)
 
-  :counts(credit) = finding.status else return not is_counted
-  is_counted
+  :counts(credit) = finding.status else return not should_count
+  should_count
     and credit.points == (if credit.is_over_limit { 0 } else { face_value(policy, document) })
     and (if credit.is_over_limit {
-      exceeds_limit(policy, document, linked_documents(policy, application.customer, usable))
+      exceeds_limit(policy, document, counting_documents(policy, application.customer, usable))
     })
     and (credit.name_form == :current) == (document.name.key == application.customer.name.key)
     and (credit.name_form != :short)
@@ -113,14 +112,14 @@ pub fn explain(
   application = typed.respelled(policy.spelling)
   customer = application.customer
   usable = usable_documents(policy, application.documents, today)
-  names = names_leading_to(policy, usable, customer.name.key)
-  proof bearers_count(policy, usable, names, customer.name.key)
-  spec counted = linked_documents(policy, customer, usable)
-  bearers = bearers_of(policy, usable, names)
-  prove bearers == counted
+  linked = names_leading_to(policy, usable, customer.name.key)
+  proof linked_names_decide(policy, usable, linked, customer.name.key)
+  spec counting = counting_documents(policy, customer, usable)
+  var in_turn = those_that_count(policy, usable, linked)
+  prove in_turn == counting
 
   // A type's points go first to the papers that are relied on, and then to the earliest.
-  in_turn = bearers.sorted_by(document => not is_relied_on(document, decision))
+  in_turn.sort_by(document => not is_relied_on(document, decision))
 
   var findings = List<Finding>()
   for at, document in application.documents {
@@ -137,13 +136,13 @@ pub fn explain(
       :repeated
     } else if document.flaw(policy, today) is some(flaw) {
       :invalid(flaw)
-    } else if not bears_one_of(policy, document, names) {
+    } else if not counts(policy, document, linked) {
       :name_not_linked
     } else {
       kind = policy.find_type(document.kind) else panic("a valid document has an accepted type")
       is_over_limit = comes_too_late(kind, document, in_turn)
-      prove if is_over_limit { exceeds_limit(policy, document, counted) }
-      name_form = name_form_of(document, customer, names)
+      prove if is_over_limit { exceeds_limit(policy, document, counting) }
+      name_form = name_form_of(document, customer, linked)
       prove (name_form != :short) == leads_to(policy, usable, document.name.key, customer.name.key)
       :counts(Credit {
         points: if is_over_limit { 0 } else { kind.points },

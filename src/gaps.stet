@@ -1,9 +1,9 @@
 // Finds where a record of a change of name is missing.
 import ./chains { chains_join, leads_to, leads_to_itself, names_leading_to }
+import ./counting { counts, counts_for, linked_names_decide }
 import ./documents { Customer, Document }
 import ./evidence { is_proved, shows, weigh }
 import ./policy { Policy }
-import ./short_forms { bearers_count, bears_one_of, counts_for }
 import ./spelling { Phrase }
 
 part proofs/gaps
@@ -226,15 +226,15 @@ fn find_chain_ends(policy: Policy, customer: Customer, documents: [Document]) ->
     ends.push((name, sources))
   }
 
-  proof bearers_count(policy, documents, linked, customer.name.key)
-  is_counted = documents.map(document => bears_one_of(policy, document, linked))
+  proof linked_names_decide(policy, documents, linked, customer.name.key)
+  counts_already = documents.map(document => counts(policy, document, linked))
   var gaps = List<Gap>()
   for done, (name, sources) in ends {
     invariant gaps.size == done and every i, gap in gaps {
       gap.name == ends[i].0 and lists_its_documents(policy, customer, documents, gap)
     }
 
-    proof bearers_count(policy, documents, sources, name.key)
+    proof linked_names_decide(policy, documents, sources, name.key)
     var waiting = List<Size>()
     for at, document in documents {
       invariant every i in waiting { i < at }
@@ -242,7 +242,7 @@ fn find_chain_ends(policy: Policy, customer: Customer, documents: [Document]) ->
         waiting.has(i) == waits_for(policy, customer, documents, documents[i], name)
       }
 
-      if not is_counted[at] and bears_one_of(policy, document, sources) { waiting.push(at) }
+      if not counts_already[at] and counts(policy, document, sources) { waiting.push(at) }
     }
 
     proves_name = documents.any(

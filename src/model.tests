@@ -279,7 +279,7 @@ pub fn model_is_short_for(
 pub fn model_standing(policy: Policy, documents: [Document]) -> (Int, List<Fact>) {
   links = model_links(policy, documents)
   var points = 0, missing: List<Fact> = [:name, :birth_date, :address]
-  var ids = List<List<u8>>(), counted = List<Phrase>()
+  var ids = List<List<u8>>(), counting = List<Phrase>()
   for document in documents {
     kind = valid_type(policy, document) else continue
     id = id_of(document)
@@ -287,8 +287,8 @@ pub fn model_standing(policy: Policy, documents: [Document]) -> (Int, List<Fact>
     is_in_full = model_leads(links, name_of(document.name), "ann brown")
     if not is_in_full and not model_is_short_for(policy, links, document, "ann brown") { continue }
     ids.push(id)
-    counted.push(kind.name)
-    if counted.count(name => name == kind.name) <= (kind.max_counted else counted.size) {
+    counting.push(kind.name)
+    if counting.count(name => name == kind.name) <= (kind.max_counted else counting.size) {
       points += kind.points
     }
 

@@ -1,13 +1,13 @@
 // The documents that a customer could be asked for, and what each would add. The search for
 // alternatives tries many combinations, so this keeps a running tally and compares no text.
 import ./chains { is_linked_by, leads_to, leads_to_with_more, links, names_leading_to }
-import ./documents { Customer, Document }
-import ./evidence {
-  attests, establishes_identity, is_proved, linked_documents, points_earned, shows,
+import ./counting {
+  brings_in, counting_documents, counts, counts_for, counts_with_more, linked_names_decide,
 }
+import ./documents { Customer, Document }
+import ./evidence { attests, establishes_identity, is_proved, points_earned, shows }
 import ./gaps { Gap, find_gaps, lists_its_documents }
 import ./policy { DocumentType, Fact, Policy, required_facts }
-import ./short_forms { bearers_count, bears_one_of, brings_in, counts_for, counts_with_more }
 import ./spelling { Phrase }
 
 part proofs/gains, proofs/picks, proofs/survey, proofs/tally
@@ -20,7 +20,7 @@ pub data Offer {
 
 // What one document gives once it counts. If it takes a record to make it prove the name, that's
 // left to the record's gap.
-data Worth { kind: Size, facts: List<Fact>, is_linked: Bool }
+data Worth { kind: Size, facts: List<Fact>, counts_already: Bool }
 
 pub type Prospects {
   pub readonly kinds: [DocumentType],
@@ -35,7 +35,7 @@ pub type Tally {
   pub readonly missing_facts: List<Fact>,
   pub readonly picks: ProofOnly<List<Offer>>,  // The offers that were added, one for each copy.
   counts: List<Size>,  // The documents that count, by type.
-  is_counted: List<Bool>,  // By presented document, since one may be waiting on two gaps.
+  is_tallied: List<Bool>,  // By presented document, since one may be waiting on two gaps.
 }
 
 // Returns what could be asked for, and the tally of what's here. The documents have to be usable.
@@ -47,14 +47,14 @@ pub fn survey(policy: Policy, customer: Customer, documents: [Document]) -> (Pro
   gaps = find_gaps(policy, customer, documents)
   offers = list_offers(policy.document_types, gaps.size)
   linked = names_leading_to(policy, documents, customer.name.key)
-  proof bearers_count(policy, documents, linked, customer.name.key)
+  proof linked_names_decide(policy, documents, linked, customer.name.key)
   presented = documents.map(document => Worth {
     kind: policy.document_types.find_where(kind => kind.name.matches(document.kind))
       else panic("a valid document has an accepted type"),
     facts: required_facts.filter(
       fact => document.proves(fact, policy, customer, linked.has(document.name.key))
     ),
-    is_linked: bears_one_of(policy, document, linked),
+    counts_already: counts(policy, document, linked),
   })
 
   prospects = Prospects {
@@ -109,11 +109,11 @@ fn Tally.new(prospects: Prospects) -> Tally {
     missing_facts: required_facts,
     picks: proof_only([]),
     counts: List.filled(prospects.kinds.size, 0),
-    is_counted: List.filled(prospects.presented.size, false),
+    is_tallied: List.filled(prospects.presented.size, false),
   }
 
   for at, worth in prospects.presented {
-    if worth.is_linked { tally.count_presented(prospects, at) }
+    if worth.counts_already { tally.add_presented(prospects, at) }
   }
 
   proof tally_is_right(tally, prospects)
@@ -122,7 +122,7 @@ fn Tally.new(prospects: Prospects) -> Tally {
 
 pub fn Tally.is_enough(self) -> Bool { @points_short <= 0 and @missing_facts.is_empty() }
 
-// Counts some copies of an offer, and the documents that it links.
+// Counts some copies of an offer, and the documents that it brings in.
 pub fn Tally.add(edit self, prospects: Prospects, offer: Offer, copies: Size = 1) {
   proved require @describes(prospects)
   claim @describes(prospects) and @picks == old @picks + repeated(offer, copies)
@@ -140,11 +140,11 @@ pub fn Tally.add(edit self, prospects: Prospects, offer: Offer, copies: Size = 1
     waiting = prospects.gaps[gap].waiting
     for done, at in waiting {
       invariant @agrees(prospects) and @picks == before.picks + repeated(offer, copies)
-      invariant every i, is_counted in @is_counted {
-        is_counted == (before.is_counted[i] or waiting[..done].has(i))
+      invariant every i, is_tallied in @is_tallied {
+        is_tallied == (before.is_tallied[i] or waiting[..done].has(i))
       }
 
-      @count_presented(prospects, at)
+      @add_presented(prospects, at)
     }
   }
 
@@ -156,18 +156,18 @@ pub fn Tally.room_for(self, prospects: Prospects, kind: Size) -> Int? {
   prospects.kinds[kind].max_counted.map(most => max(most - @counts[kind], 0))
 }
 
-fn Tally.count_presented(edit self, prospects: Prospects, at: Size) {
+fn Tally.add_presented(edit self, prospects: Prospects, at: Size) {
   proved require @agrees(prospects)
   claim @agrees(prospects) and @picks == old @picks
-  claim at < @is_counted.size and @is_counted == (old @is_counted).with_item_at(at, true)
+  claim at < @is_tallied.size and @is_tallied == (old @is_tallied).with_item_at(at, true)
 
-  if replace(edit @is_counted[at], true) { return }
+  if replace(edit @is_tallied[at], true) { return }
   @count(prospects, prospects.presented[at].kind, prospects.presented[at].facts, 1)
 }
 
 fn Tally.count(edit self, prospects: Prospects, kind: Size, facts: [Fact], copies: Size) {
   proved require @adds_up(prospects)
-  claim @adds_up(prospects) and @picks == old @picks and @is_counted == old @is_counted
+  claim @adds_up(prospects) and @picks == old @picks and @is_tallied == old @is_tallied
   claim kind < @counts.size
     and @counts == (old @counts).with_item_at(kind, (old @counts)[kind] + copies)
   claim @missing_facts == (old @missing_facts).filter(fact => not facts.has(fact))

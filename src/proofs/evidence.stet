@@ -4,7 +4,7 @@ pub proof fn no_points_count_twice(policy: Policy, customer: Customer, documents
   claim points_earned(policy, customer, documents)
     <= documents.sum(document => face_value(policy, document))
 
-  at_most_face_value(policy, linked_documents(policy, customer, documents))
+  at_most_face_value(policy, counting_documents(policy, customer, documents))
 }
 
 proof fn at_most_face_value(policy: Policy, documents: [Document]) {
@@ -41,14 +41,14 @@ pub proof fn more_is_still_enough(
   claim establishes_identity(policy, customer, many)
 
   chains_are_kept(policy, few, many, customer.name.key)
-  few_linked = linked_documents(policy, customer, few)
-  many_linked = linked_documents(policy, customer, many)
-  prove is_among(few_linked, many_linked)
-  prove has_distinct_ids(few_linked)
+  few_counting = counting_documents(policy, customer, few)
+  many_counting = counting_documents(policy, customer, many)
+  prove is_among(few_counting, many_counting)
+  prove has_distinct_ids(few_counting)
   prove every kind in policy.document_types {
-    type_points(kind, few_linked) <= type_points(kind, many_linked)
+    type_points(kind, few_counting) <= type_points(kind, many_counting)
   } by {
-    no_fewer_of_type(kind, few_linked, many_linked)
+    no_fewer_of_type(kind, few_counting, many_counting)
   }
 
   prove every fact: Fact {

@@ -18,7 +18,7 @@ pub spec fn Prospects.is_useful(self, picks: [Offer], offer: Offer) -> Bool {
 // How many documents of this type the offer would make count.
 spec fn Prospects.added(self, picks: [Offer], offer: Offer, kind: Int) -> Int {
   range_list(0, @presented.size)
-      .count(at => @links(offer, at) and not @is_counted(picks, at) and @is_of_type(at, kind))
+      .count(at => @brings_in(offer, at) and not @would_count(picks, at) and @is_of_type(at, kind))
     + Int(offer.kind == kind)
 }
 
@@ -27,8 +27,8 @@ proof fn counts_grow(prospects: Prospects, picks: [Offer], offer: Offer, kind: I
     == prospects.count_with(picks, kind) + prospects.added(picks, offer, kind)
 
   prove every at in 0..prospects.presented.size {
-    prospects.is_counted(picks + [offer], at)
-      == (prospects.is_counted(picks, at) or prospects.links(offer, at))
+    prospects.would_count(picks + [offer], at)
+      == (prospects.would_count(picks, at) or prospects.brings_in(offer, at))
   }
 }
 
@@ -42,7 +42,7 @@ pub proof fn gains_shrink(prospects: Prospects, few: [Offer], many: [Offer], off
   picks_only_add(prospects, few, many)
   picks_only_add(prospects, many, many + [offer])
   prove every at in 0..prospects.presented.size {
-    if prospects.is_counted(few, at) { prospects.is_counted(many, at) }
+    if prospects.would_count(few, at) { prospects.would_count(many, at) }
   }
 
   prove every kind in 0..prospects.kinds.size {

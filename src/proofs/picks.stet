@@ -9,15 +9,16 @@ pub spec fn repeated<T: Exact>(item: T, copies: Int) -> [T] {
   if copies <= 0 { [] } else { repeated(item, copies - 1) + [item] }
 }
 
-spec fn Prospects.links(self, offer: Offer, at: Int) -> Bool {
+spec fn Prospects.brings_in(self, offer: Offer, at: Int) -> Bool {
   offer.gap is some(gap)
     and gap < @gaps.size
     and any waiting in @gaps[gap].waiting { waiting == at }
 }
 
 // Whether the presented document at this position would count.
-spec fn Prospects.is_counted(self, picks: [Offer], at: Int) -> Bool {
-  0 <= at < @presented.size and (@presented[at].is_linked or picks.any(offer => @links(offer, at)))
+spec fn Prospects.would_count(self, picks: [Offer], at: Int) -> Bool {
+  0 <= at < @presented.size
+    and (@presented[at].counts_already or picks.any(offer => @brings_in(offer, at)))
 }
 
 spec fn Prospects.is_of_type(self, at: Int, kind: Int) -> Bool {
@@ -26,7 +27,7 @@ spec fn Prospects.is_of_type(self, at: Int, kind: Int) -> Bool {
 
 // How many documents of this type would count.
 pub spec fn Prospects.count_with(self, picks: [Offer], kind: Int) -> Int {
-  range_list(0, @presented.size).count(at => @is_counted(picks, at) and @is_of_type(at, kind))
+  range_list(0, @presented.size).count(at => @would_count(picks, at) and @is_of_type(at, kind))
     + picks.count(offer => offer.kind == kind)
 }
 
@@ -50,7 +51,7 @@ spec fn Prospects.offer_proves(self, offer: Offer, fact: Fact) -> Bool {
 pub spec fn Prospects.lacks(self, picks: [Offer], fact: Fact) -> Bool {
   fact != :name_change
     and not picks.any(offer => @offer_proves(offer, fact))
-    and every at, worth in @presented { not (@is_counted(picks, at) and worth.facts.has(fact)) }
+    and every at, worth in @presented { not (@would_count(picks, at) and worth.facts.has(fact)) }
 }
 
 pub spec fn Prospects.is_enough_with(self, picks: [Offer]) -> Bool {
@@ -101,7 +102,7 @@ pub proof fn picks_only_add(prospects: Prospects, few: [Offer], many: [Offer]) {
   claim if prospects.is_enough_with(few) { prospects.is_enough_with(many) }
 
   prove every at in 0..prospects.presented.size {
-    if prospects.is_counted(few, at) { prospects.is_counted(many, at) }
+    if prospects.would_count(few, at) { prospects.would_count(many, at) }
   }
 
   prove every kind: Size {

@@ -73,7 +73,7 @@ pub spec fn Prospects.is_survey_of(
     and every at, worth in @presented {
       worth.kind < @kinds.size
         and @kinds[worth.kind].name.key == documents[at].kind.key
-        and worth.is_linked == counts_for(policy, documents, documents[at], customer.name.key)
+        and worth.counts_already == counts_for(policy, documents, documents[at], customer.name.key)
         and every fact: Fact {
           fact == :name_change
             or worth.facts.has(fact) == attests(policy, customer, documents, documents[at], fact)
@@ -107,15 +107,6 @@ pub proof fn picks_match_documents(
   }
 }
 
-spec fn is_linked(
-  policy: Policy,
-  customer: Customer,
-  documents: [Document],
-  document: Document,
-) -> Bool {
-  counts_for(policy, documents, document, customer.name.key)
-}
-
 spec fn Prospects.counts_the_same(
   self,
   policy: Policy,
@@ -125,8 +116,11 @@ spec fn Prospects.counts_the_same(
   extra: [Document],
 ) -> Bool {
   (every at, document in documents {
-    @is_counted(picks, at) == is_linked(policy, customer, documents + extra, document)
-  }) and every document in extra { is_linked(policy, customer, documents + extra, document) }
+    @would_count(picks, at) == counts_for(policy, documents + extra, document, customer.name.key)
+  })
+    and every document in extra {
+      counts_for(policy, documents + extra, document, customer.name.key)
+    }
 }
 
 proof fn same_documents_count(
@@ -142,12 +136,13 @@ proof fn same_documents_count(
   claim prospects.counts_the_same(policy, customer, documents, picks, extra)
 
   prove every at, document in documents {
-    prospects.is_counted(picks, at) == is_linked(policy, customer, documents + extra, document)
+    prospects.would_count(picks, at)
+      == counts_for(policy, documents + extra, document, customer.name.key)
   } by {
     counts_with_more(policy, documents, extra, document, customer.name.key)
-    if not prospects.presented[at].is_linked {
+    if not prospects.presented[at].counts_already {
       prove every i, offer in picks {
-        prospects.links(offer, at) == brings_in(policy, documents, extra[i], document)
+        prospects.brings_in(offer, at) == brings_in(policy, documents, extra[i], document)
       }
     }
   }
@@ -167,22 +162,24 @@ proof fn same_points(
   claim prospects.points_with(picks) == points_earned(policy, customer, documents + extra)
 
   all = documents + extra
-  linked = linked_documents(policy, customer, all)
+  counting = counting_documents(policy, customer, all)
   prove every at, kind in policy.document_types {
-    prospects.count_with(picks, at) == linked.count(document => document.kind.key == kind.name.key)
+    prospects.count_with(picks, at)
+      == counting.count(document => document.kind.key == kind.name.key)
   } by {
     prove every i, document in extra {
       (picks[i].kind == at) == (document.kind.key == kind.name.key)
     }
 
     prove range_list(0, documents.size)
-        .count(i => prospects.is_counted(picks, i) and prospects.is_of_type(i, at))
+        .count(i => prospects.would_count(picks, i) and prospects.is_of_type(i, at))
       == documents.count(
-        document => is_linked(policy, customer, all, document)
+        document => counts_for(policy, all, document, customer.name.key)
           and document.kind.key == kind.name.key
       )
-    prove linked.count(document => document.kind.key == kind.name.key) == all.count(
-      document => is_linked(policy, customer, all, document) and document.kind.key == kind.name.key
+    prove counting.count(document => document.kind.key == kind.name.key) == all.count(
+      document => counts_for(policy, all, document, customer.name.key)
+        and document.kind.key == kind.name.key
     )
   }
 }
@@ -227,7 +224,7 @@ proof fn same_name(
   prove picks.any(offer => prospects.offer_proves(offer, :name))
     == extra.any(document => adds_name(policy, customer, documents, document))
   prove is_proved(policy, customer, documents, :name) == any at, worth in prospects.presented {
-    prospects.is_counted(picks, at) and worth.facts.has(:name)
+    prospects.would_count(picks, at) and worth.facts.has(:name)
   }
 }
 

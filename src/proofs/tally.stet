@@ -3,13 +3,13 @@ part of offers
 
 pub spec fn Tally.describes(self, prospects: Prospects) -> Bool {
   @agrees(prospects)
-    and (every at, is_counted in @is_counted { is_counted == prospects.is_counted(@picks, at) })
+    and (every at, is_tallied in @is_tallied { is_tallied == prospects.would_count(@picks, at) })
     and (every kind, count in @counts { count == prospects.count_with(@picks, kind) })
     and @points_short == prospects.required_points - prospects.points_with(@picks)
     and (every fact: Fact { @missing_facts.has(fact) == prospects.lacks(@picks, fact) })
 }
 
-spec fn Tally.has_counted(self, at: Int) -> Bool { 0 <= at < @is_counted.size and @is_counted[at] }
+spec fn Tally.has_tallied(self, at: Int) -> Bool { 0 <= at < @is_tallied.size and @is_tallied[at] }
 
 spec fn Tally.count_at(self, kind: Int) -> Int { @counts.get(kind) else 0 }
 
@@ -21,14 +21,14 @@ spec fn Tally.adds_up(self, prospects: Prospects) -> Bool {
         - range_list(0, @counts.size).sum(kind => prospects.worth(kind, @count_at(kind)))
 }
 
-// The counts and the facts follow from what's been counted, even partway through an `add`.
+// The counts and the facts follow from what's been tallied, even partway through an `add`.
 spec fn Tally.agrees(self, prospects: Prospects) -> Bool {
   @adds_up(prospects)
-    and @is_counted.size == prospects.presented.size
+    and @is_tallied.size == prospects.presented.size
     and (every kind, count in @counts {
       count
-        == range_list(0, @is_counted.size)
-            .count(at => @has_counted(at) and prospects.is_of_type(at, kind))
+        == range_list(0, @is_tallied.size)
+            .count(at => @has_tallied(at) and prospects.is_of_type(at, kind))
           + @picks.count(offer => offer.kind == kind)
     })
     and every fact: Fact {
@@ -36,15 +36,15 @@ spec fn Tally.agrees(self, prospects: Prospects) -> Bool {
         == (fact != :name_change
           and not @picks.any(offer => prospects.offer_proves(offer, fact))
           and every at, worth in prospects.presented {
-            not (@has_counted(at) and worth.facts.has(fact))
+            not (@has_tallied(at) and worth.facts.has(fact))
           })
     }
 }
 
 proof fn tally_is_right(tally: Tally, prospects: Prospects) {
   require tally.agrees(prospects)
-  require every at, is_counted in tally.is_counted {
-    is_counted == prospects.is_counted(tally.picks, at)
+  require every at, is_tallied in tally.is_tallied {
+    is_tallied == prospects.would_count(tally.picks, at)
   }
 
   claim tally.describes(prospects)

@@ -1,10 +1,18 @@
-part of short_forms
+part of counting
 
 // The names that lead to the target are all that's needed to tell which documents count.
-pub proof fn bearers_count(policy: Policy, documents: [Document], names: Set<Text>, target: Str) {
-  require every name: Text { names.has(name) == leads_to(policy, documents, name, target) }
+pub proof fn linked_names_decide(
+  policy: Policy,
+  documents: [Document],
+  linked: Set<Text>,
+  target: Str,
+) {
+  require every name: Text {
+    linked.has(name) == leads_to(policy, documents, name, target)
+  }
+
   claim every document: Document {
-    is_borne(policy, document, names) == counts_for(policy, documents, document, target)
+    counts_given(policy, document, linked) == counts_for(policy, documents, document, target)
   }
 }
 
