@@ -45,41 +45,41 @@ spec fn exceeds_limit(policy: Policy, document: Document, counting: [Document]) 
 spec fn is_truthful(
   finding: Finding,
   policy: Policy,
-  application: Application,
+  respelled: Application,
   today: Date,
   usable: [Document],
   at: Int,
 ) -> Bool {
-  document = application.documents.get(at) else return false
+  document = respelled.documents.get(at) else return false
   should_count = (every before in 0..at {
-    application.documents.get(before)?.id.key != document.id.key
+    respelled.documents.get(before)?.id.key != document.id.key
   })
     and is_valid(policy, document, today)
-    and counts_for(policy, usable, document, application.customer.name.key)
+    and counts_for(policy, usable, document, respelled.customer.name.key)
 
   :counts(credit) = finding.status else return not should_count
   should_count
     and credit.points == (if credit.is_over_limit { 0 } else { face_value(policy, document) })
     and (if credit.is_over_limit {
-      exceeds_limit(policy, document, counting_documents(policy, application.customer, usable))
+      exceeds_limit(policy, document, counting_documents(policy, respelled.customer, usable))
     })
-    and (credit.name_form == :current) == (document.name.key == application.customer.name.key)
+    and (credit.name_form == :current) == (document.name.key == respelled.customer.name.key)
     and (credit.name_form != :short)
-      == leads_to(policy, usable, document.name.key, application.customer.name.key)
+      == leads_to(policy, usable, document.name.key, respelled.customer.name.key)
     and credit.has_other_address
-      == (document.address is some(address) and address.key != application.customer.address.key)
+      == (document.address is some(address) and address.key != respelled.customer.address.key)
     and every fact: Fact {
-      credit.facts.has(fact) == attests(policy, application.customer, usable, document, fact)
+      credit.facts.has(fact) == attests(policy, respelled.customer, usable, document, fact)
     }
 }
 
 // Whether the entry failed for lack of a chain, under a policy that takes short forms, and the
 // customer's name is a short form of the one on it.
-spec fn is_fuller(finding: Finding, policy: Policy, application: Application, at: Int) -> Bool {
+spec fn is_fuller(finding: Finding, policy: Policy, respelled: Application, at: Int) -> Bool {
   finding.status is :name_not_linked
     and policy.document_types.any(kind => kind.short_names)
-    and application.documents.get(at) is some(document)
-    and shortens(application.customer.name.key, document.name.key)
+    and respelled.documents.get(at) is some(document)
+    and shortens(respelled.customer.name.key, document.name.key)
 }
 
 // Returns one finding for each entry, in the same order. The decision is what `decide` gave for
@@ -90,28 +90,21 @@ pub fn explain(
   today: Date,
   decision: Decision,
 ) -> List<Finding> {
-  spec respelled = typed.respelled(policy.spelling)
-
   claim result.map(finding => finding.document) == typed.documents
   claim every at, finding in result {
-    is_truthful(
-      finding,
-      policy,
-      respelled,
-      today,
-      usable_documents(policy, respelled.documents, today),
-      at,
-    )
+    respelled = typed.respelled(policy.spelling)
+    usable = usable_documents(policy, respelled.documents, today)
+    is_truthful(finding, policy, respelled, today, usable, at)
   }
 
   // Staff are told to check the customer's full name just when it may be why a paper failed.
   claim every at, finding in result {
-    finding.has_fuller_name == is_fuller(finding, policy, respelled, at)
+    finding.has_fuller_name == is_fuller(finding, policy, typed.respelled(policy.spelling), at)
   }
 
-  application = typed.respelled(policy.spelling)
-  customer = application.customer
-  usable = usable_documents(policy, application.documents, today)
+  respelled = typed.respelled(policy.spelling)
+  customer = respelled.customer
+  usable = usable_documents(policy, respelled.documents, today)
   linked = names_leading_to(policy, usable, customer.name.key)
   proof linked_names_decide(policy, usable, linked, customer.name.key)
   spec counting = counting_documents(policy, customer, usable)
@@ -122,17 +115,17 @@ pub fn explain(
   in_turn.sort_by(document => not is_relied_on(document, decision))
 
   var findings = List<Finding>()
-  for at, document in application.documents {
+  for at, document in respelled.documents {
     invariant findings.size == at
 
     // Each finding so far is about its own entry, and tells the truth of it.
     invariant every i, done in findings {
       done.document == typed.documents[i]
-        and is_truthful(done, policy, application, today, usable, i)
-        and done.has_fuller_name == is_fuller(done, policy, application, i)
+        and is_truthful(done, policy, respelled, today, usable, i)
+        and done.has_fuller_name == is_fuller(done, policy, respelled, i)
     }
 
-    status: Status = if is_repeat(application.documents, at) {
+    status: Status = if is_repeat(respelled.documents, at) {
       :repeated
     } else if document.flaw(policy, today) is some(flaw) {
       :invalid(flaw)
@@ -160,7 +153,7 @@ pub fn explain(
       and policy.document_types.any(kind => kind.short_names)
       and is_short_form(customer.name.key, document.name.key)
     finding = Finding { document: typed.documents[at], status, has_fuller_name }
-    prove is_truthful(finding, policy, application, today, usable, at)
+    prove is_truthful(finding, policy, respelled, today, usable, at)
     findings.push(finding)
   }
 

@@ -2,14 +2,14 @@ part of checklist
 
 proof fn no_selection_is_enough(
   policy: Policy,
-  application: Application,
+  respelled: Application,
   today: Date,
   usable: [Document],
 ) {
-  spec presented = application.documents
+  spec presented = respelled.documents
 
-  require is_consistent(application, today)
-  require not establishes_identity(policy, application.customer, usable)
+  require is_consistent(respelled, today)
+  require not establishes_identity(policy, respelled.customer, usable)
   require every at, document in presented {
     if is_valid(policy, document, today) and not is_repeat(presented, at) { usable.has(document) }
   }
@@ -17,11 +17,11 @@ proof fn no_selection_is_enough(
   claim every few: List<Document> {
     if has_distinct_ids(few)
         and few.all(document => presented.has(document) and is_valid(policy, document, today)) {
-      not establishes_identity(policy, application.customer, few)
+      not establishes_identity(policy, respelled.customer, few)
     }
   } by {
-    if establishes_identity(policy, application.customer, few) {
-      more_is_still_enough(policy, application.customer, few, usable)
+    if establishes_identity(policy, respelled.customer, few) {
+      more_is_still_enough(policy, respelled.customer, few, usable)
     }
   }
 
@@ -55,5 +55,36 @@ proof fn entries_are_the_same_papers(policy: Policy, documents: [Document], entr
   prove every document in documents {
     first_entry(document, entries).under(policy.spelling) == document
       and entries.has(first_entry(document, entries))
+  }
+}
+
+proof fn new_ids_stay_distinct(
+  policy: Policy,
+  entries: [Document],
+  usable: [Document],
+  extra: [Document],
+) {
+  require has_distinct_ids(usable), has_distinct_ids(extra)
+  require every document in usable { all_under(entries, policy.spelling).has(document) }
+  require every document in extra { entries.all(entry => entry.id.key != document.id.key) }
+  claim has_distinct_ids(usable + all_under(extra, policy.spelling))
+
+  prove every document in usable {
+    every new in all_under(extra, policy.spelling) { new.id.key != document.id.key }
+  }
+}
+
+proof fn fewer_are_consistent(many: Application, few: Application, today: Date, at: Size) {
+  require at < many.documents.size, is_consistent(many, today)
+  require few.customer == many.customer, few.documents == many.documents.without(at)
+  claim is_consistent(few, today)
+}
+
+proof fn first_entries_are_kept(documents: [Document], entries: [Document], at: Size) {
+  require at < entries.size, every document in documents { document.id.key != entries[at].id.key }
+  claim first_entries(documents, entries.without(at)) == first_entries(documents, entries)
+
+  prove every document in documents {
+    first_entry(document, entries.without(at)) == first_entry(document, entries)
   }
 }
