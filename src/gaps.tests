@@ -2,8 +2,8 @@ import ./samples { ann, as_printed_policy, date, marriage, paper, phrase, sample
 
 fn gaps_in(documents: [Document]) -> List<Gap> { find_gaps(sample_policy(), ann(), documents) }
 
-fn gap(name: Str, waiting: List<Size>, proves_name: Bool = true) -> Gap {
-  Gap { name: phrase(name), waiting, proves_name }
+fn gap(name: Str, waiting: List<Size>, supplies_name: Bool = true) -> Gap {
+  Gap { name: phrase(name), benefit: Benefit { waiting, supplies_name } }
 }
 
 test "a whole chain has no gap" {
@@ -20,18 +20,18 @@ test "the gap is where the records stop" {
 
 test "unrelated names each have a gap" {
   expect gaps_in([paper("P1", "passport", "Smith"), paper("U1", "utility bill", "Green")])
-    == [gap("Smith", [0]), gap("Green", [1], proves_name: false)]
+    == [gap("Smith", [0]), gap("Green", [1], supplies_name: false)]
 }
 
 test "a circle has one gap, at its newest name" {
   back = Document { ..marriage("M2", "Jones", "Smith"), issued: date("2026-12-02") }
   expect gaps_in([marriage("M1", "Smith", "Jones"), back])
-    == [gap("Smith", [0, 1], proves_name: false)]
+    == [gap("Smith", [0, 1], supplies_name: false)]
 }
 
-test "a document that's already linked isn't waiting" {
+test "a document that counts already isn't waiting, and a name that's proved isn't supplied" {
   expect gaps_in([paper("P1", "passport"), marriage("M1", "Ann Brown", "Green")])
-    == [gap("Green", [1])]
+    == [gap("Green", [1], supplies_name: false)]
 }
 
 fn gaps_as_printed(documents: [Document]) -> List<Gap> {
@@ -51,7 +51,7 @@ test "of names that shorten one another, only the fullest is a gap" {
     ["Ann M Smith", "Ann Smith", "A Smith"],
   )
   expect gaps_as_printed(names.map(name => paper(name, "utility bill", name)))
-    == [gap("Ann M Smith", [0, 1, 2], proves_name: false)]
+    == [gap("Ann M Smith", [0, 1, 2], supplies_name: false)]
 }
 
 test "a paper that has to be in full keeps its own gap" {
@@ -64,7 +64,7 @@ test "a short form that would prove the name is a gap, unless a fuller one would
     paper("D1", "driving licence", "A Smith"),
     paper("U1", "utility bill", "Ann M Smith"),
   ]
-  fullest = gap("Ann M Smith", [0, 1], proves_name: false)
+  fullest = gap("Ann M Smith", [0, 1], supplies_name: false)
   expect gaps_as_printed(documents) == [gap("A Smith", [0]), fullest]
 
   // It's enough that one of two fuller names would, and it doesn't help that an unrelated one

@@ -6,7 +6,7 @@ import ./counting {
 }
 import ./documents { Customer, Document }
 import ./evidence { attests, establishes_identity, is_proved, points_earned, shows }
-import ./gaps { Gap, find_gaps, lists_its_documents }
+import ./gaps { Gap, find_gaps }
 import ./policy { DocumentType, Fact, Policy, required_facts }
 import ./spelling { Phrase }
 
@@ -130,14 +130,14 @@ pub fn Tally.add(edit self, prospects: Prospects, offer: Offer, copies: Size = 1
   if copies == 0 { return }
   spec before = self
   @count(prospects, offer.kind, prospects.kinds[offer.kind].proves, copies)
-  if offer.gap is some(closed) and prospects.gaps[closed].proves_name {
+  if offer.gap is some(closed) and prospects.gaps[closed].benefit.supplies_name {
     @missing_facts.retain(fact => fact != :name)
   }
 
   @picks = proof_only(@picks + repeated(offer, copies))
   prove @agrees(prospects)
   if offer.gap is some(gap) {
-    waiting = prospects.gaps[gap].waiting
+    waiting = prospects.gaps[gap].benefit.waiting
     for done, at in waiting {
       invariant @agrees(prospects) and @picks == before.picks + repeated(offer, copies)
       invariant every i, is_tallied in @is_tallied {

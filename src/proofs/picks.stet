@@ -12,7 +12,7 @@ pub spec fn repeated<T: Exact>(item: T, copies: Int) -> [T] {
 spec fn Prospects.brings_in(self, offer: Offer, at: Int) -> Bool {
   offer.gap is some(gap)
     and gap < @gaps.size
-    and any waiting in @gaps[gap].waiting { waiting == at }
+    and any waiting in @gaps[gap].benefit.waiting { waiting == at }
 }
 
 // Whether the presented document at this position would count.
@@ -39,13 +39,13 @@ pub spec fn Prospects.points_with(self, picks: [Offer]) -> Int {
   range_list(0, @kinds.size).sum(kind => @worth(kind, @count_with(picks, kind)))
 }
 
-spec fn Prospects.links_proof_of_name(self, offer: Offer) -> Bool {
-  offer.gap is some(gap) and gap < @gaps.size and @gaps[gap].proves_name
+spec fn Prospects.gap_supplies_name(self, offer: Offer) -> Bool {
+  offer.gap is some(gap) and gap < @gaps.size and @gaps[gap].benefit.supplies_name
 }
 
 spec fn Prospects.offer_proves(self, offer: Offer, fact: Fact) -> Bool {
   (offer.kind < @kinds.size and @kinds[offer.kind].proves.has(fact))
-    or (fact == :name and @links_proof_of_name(offer))
+    or (fact == :name and @gap_supplies_name(offer))
 }
 
 pub spec fn Prospects.lacks(self, picks: [Offer], fact: Fact) -> Bool {

@@ -68,7 +68,9 @@ pub spec fn Prospects.is_survey_of(
   @kinds == policy.document_types
     and @required_points == policy.required_points
     and (every offer: Offer { @offers.has(offer) == @is_on_offer(offer) })
-    and (every gap in @gaps { lists_its_documents(policy, customer, documents, gap) })
+    and (every gap in @gaps {
+      gap.benefit.is_right_for(policy, customer, documents, gap.name)
+    })
     and @presented.size == documents.size
     and every at, worth in @presented {
       worth.kind < @kinds.size
@@ -217,12 +219,15 @@ proof fn same_name(
   claim prospects.lacks(picks, :name) != is_proved(policy, customer, documents + extra, :name)
 
   name_with_more(policy, customer, documents, extra)
-  prove every i, offer in picks {
-    prospects.offer_proves(offer, :name) == adds_name(policy, customer, documents, extra[i])
+  if not is_proved(policy, customer, documents, :name) {
+    prove every i, offer in picks {
+      prospects.offer_proves(offer, :name) == adds_name(policy, customer, documents, extra[i])
+    }
+
+    prove picks.any(offer => prospects.offer_proves(offer, :name))
+      == extra.any(document => adds_name(policy, customer, documents, document))
   }
 
-  prove picks.any(offer => prospects.offer_proves(offer, :name))
-    == extra.any(document => adds_name(policy, customer, documents, document))
   prove is_proved(policy, customer, documents, :name) == any at, worth in prospects.presented {
     prospects.would_count(picks, at) and worth.facts.has(:name)
   }
