@@ -10,6 +10,8 @@ import ./src/contradictions
 import ./src/documents
 import ./src/evidence
 import ./src/findings
+import ./src/ids
+import ./src/phrases
 import ./src/policy as policies
 import ./src/report as reports
 import ./src/spelling
@@ -28,8 +30,8 @@ pub type Word = spelling.Word
 pub type Application = documents.Application
 pub type Customer = documents.Customer
 pub type Document = documents.Document
-pub type DocumentId = spelling.DocumentId
-pub type Phrase = spelling.Phrase
+pub type DocumentId = ids.DocumentId
+pub type Phrase = phrases.Phrase
 
 // What's decided.
 pub type Decision = checklist.Decision

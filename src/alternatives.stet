@@ -14,8 +14,8 @@ import ./offers {
   needed_is_useful, one_fewer, one_supplies, order_is_ignored, picks_match_documents, repeated,
   repeated_counts, survey, tally_decides, within_counts,
 }
+import ./phrases { Phrase }
 import ./policy { Count, DocumentType, Fact, Policy, ordinary_types_suffice }
-import ./spelling { Phrase }
 
 part proofs/bound, proofs/goals, proofs/listing, proofs/plans, proofs/requests
 

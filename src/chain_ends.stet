@@ -2,8 +2,8 @@
 // the name Smith and a record from Smith to Jones, that's Jones. The documents have to be valid.
 import ./chains { chains_join, leads_to, leads_to_itself, names_leading_to }
 import ./documents { Document }
+import ./phrases { Phrase }
 import ./policy { Policy }
-import ./spelling { Phrase }
 
 pub data ChainEnd {
   name: Phrase,

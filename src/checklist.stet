@@ -16,8 +16,8 @@ import ./evidence {
   no_points_count_twice, points_earned, select, weigh,
 }
 import ./gaps { Gap, find_gaps }
+import ./phrases { Phrase }
 import ./policy { Count, Policy }
-import ./spelling { Phrase }
 
 part guarantees, proofs/checklist
 

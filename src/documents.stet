@@ -1,8 +1,10 @@
 // What a customer brings to the counter, and whether each paper is valid when taken by itself.
 import json { Json }
 import time { Date }
+import ./ids { DocumentId }
+import ./phrases { Phrase }
 import ./policy { Fact, Policy }
-import ./spelling { DocumentId, Phrase, Spelling }
+import ./spelling { Spelling }
 
 part proofs/documents
 

@@ -5,8 +5,8 @@ import ./chains { leads_to, names_leading_to }
 import ./counting { counts, counts_for, linked_names_decide }
 import ./documents { Customer, Document }
 import ./evidence { is_proved, shows }
+import ./phrases { Phrase }
 import ./policy { Policy }
-import ./spelling { Phrase }
 
 part proofs/gaps
 

@@ -1,8 +1,8 @@
 // Small generated cases, and a slow model of the rules that calls none of the library's logic.
 import ./documents { Application, Document }
+import ./phrases { Phrase }
 import ./policy { AgeLimit, DocumentType, Fact, Policy }
 import ./samples { ann, as_printed_policy, date, paper, phrase }
-import ./spelling { Phrase }
 
 type Tens = Int where 0 <= it <= 5
 type Limit = Int where 1 <= it <= 2

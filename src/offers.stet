@@ -7,8 +7,8 @@ import ./counting {
 import ./documents { Customer, Document }
 import ./evidence { attests, establishes_identity, is_proved, points_earned, shows }
 import ./gaps { Gap, find_gaps }
+import ./phrases { Phrase }
 import ./policy { DocumentType, Fact, Policy, required_facts }
-import ./spelling { Phrase }
 
 part proofs/gains, proofs/picks, proofs/survey, proofs/tally
 

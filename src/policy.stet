@@ -1,7 +1,8 @@
 // What an organization accepts as proof of identity.
 import json { Json }
 import time { Date }
-import ./spelling { Phrase, Spelling }
+import ./phrases { Phrase }
+import ./spelling { Spelling }
 
 // The upper limits are far beyond any real scheme, and keep the totals within an Int.
 pub type Points = Int where 0 <= it <= 1_000_000

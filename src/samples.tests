@@ -1,9 +1,11 @@
 // Short ways for tests to make values.
 import json
 import time { Date }
+import unicode
 import ./documents { Customer, Document }
+import ./ids { DocumentId }
+import ./phrases { Phrase }
 import ./policy { Policy }
-import ./spelling { DocumentId, Phrase }
 
 pub const policy_json: [u8] = embed "../examples/policy.json"
 pub const as_printed_json: [u8] = embed "../examples/policy-as-printed.json"
@@ -44,4 +46,25 @@ pub fn paper(id: Str, kind: Str, name: Str = "Ann Brown") -> Document {
 
 pub fn marriage(id: Str, former_name: Str, name: Str) -> Document {
   Document { ..paper(id, "marriage certificate", name), former_name: phrase(former_name) }
+}
+
+// Every character that Unicode has given a meaning.
+pub fn every_char() -> List<Char> {
+  var chars = List<Char>()
+  for code in 0..=0x10ffff {
+    char = Char.of(u32(code)) else continue
+    if unicode.category(char) is not :unassigned | :private_use { chars.push(char) }
+  }
+
+  chars
+}
+
+// Pairs every letter with each of its forms in upper and lower case.
+pub fn letters_in_other_cases() -> List<(Char, Text)> {
+  every_char().filter(char => unicode.is_letter(char)).flat_map(char => {
+    letter = "{char}"
+    [unicode.upper(letter), unicode.lower(letter), unicode.lower_simple(letter)].map(
+      other => (char, other)
+    )
+  })
 }

@@ -1,29 +1,7 @@
-// Decides when two things that staff typed are the same. Nothing here guesses: "Ann" isn't "Anne",
-// and "Rd" isn't "Road", since a wrong guess would credit a customer with somebody else's papers.
-// Only a policy's Spelling can make more things the same.
+// The differences in names and addresses that a policy chooses to accept, beyond the plain matching
+// of src/phrases.stet.
 import unicode
-
-// A name, an address or the name of a document type. Two phrases match if they have the same words,
-// in any case and with any shape of apostrophe. Spaces, commas, full stops and hyphens end a word.
-pub type Phrase { written: Text, pub readonly key: Text }
-
-pub Phrase is Shown, FromText {
-  misfit = "must not be blank"
-
-  fn text(self) -> Text { @written }
-
-  fn read(text: Str) -> Phrase? {
-    words = plain_words(text)
-    if words.is_empty() { return none }
-    Phrase { written: unicode.trim(text), key: words.join(" ") }
-  }
-}
-
-pub fn Phrase.matches(self, other: Phrase) -> Bool { @key == other.key }
-
-pub spec fn Phrase.is_one_of(self, others: [Phrase]) -> Bool {
-  any other in others { other.key == @key }
-}
+import ./phrases { Phrase, plain_words }
 
 // A title, a suffix or a word of an address, as a policy lists it.
 pub type Word { written: Text, key: Text }
@@ -78,7 +56,7 @@ pub fn Spelling.name(self, name: Phrase) -> Phrase {
 
   var first = 0
   while words.size - first > 2 and is_listed(words[first], @titles) { first += 1 }
-  Phrase { written: name.written, key: words[first..].join(" ") }
+  name.with_key(words[first..].join(" "))
 }
 
 // Returns the words of a name, with those before its only comma moved after the rest. A suffix
@@ -111,7 +89,7 @@ pub fn Spelling.address(self, address: Phrase) -> Phrase {
     key.add(if group is some(same) { same[0].key } else { word })
   }
 
-  Phrase { written: address.written, key }
+  address.with_key(key)
 }
 
 fn is_listed(key: Str, words: [Word]) -> Bool { words.any(word => word.key == key) }
@@ -126,84 +104,4 @@ fn could_be_postcode(first: Str, second: Str) -> Bool {
 // Whether the word could be part of a postcode.
 fn is_code(word: Str) -> Bool {
   has_digit(word) and word.chars.any(char => unicode.is_letter(char))
-}
-
-// What tells one paper from another, such as its serial number. Only its letters and digits count,
-// and not the zeros before a number, so "PA 012/34" is the same as "pa1234". This errs the other
-// way from a Phrase: two papers that are taken for one go to a person or count once, but one that's
-// taken for two earns its points twice.
-pub type DocumentId { written: Text, pub readonly key: Text }
-
-pub DocumentId is Shown, FromText {
-  misfit = "must have a letter or a digit"
-
-  fn text(self) -> Text { @written }
-
-  fn read(text: Str) -> DocumentId? {
-    key = without_leading_zeros(letters_and_digits(text))
-    if key.is_empty() { return none }
-    DocumentId { written: unicode.trim(text), key }
-  }
-}
-
-// Returns them in their plainest form: in lower case, of ordinary width, and without accents.
-fn letters_and_digits(text: Str) -> Text {
-  var kept = ""
-  for char in unicode.nfd(without_case(unicode.nfkc(text))).chars {
-    if unicode.digit_value(char) is some(digit) {
-      kept.add_int(digit)
-    } else if is_letter_or_numeral(char) and not unicode.is_default_ignorable(char) {
-      kept.push_char(char)
-    }
-  }
-
-  kept
-}
-
-// Drops the zeros at the start of each run of digits. A run of only zeros keeps one.
-fn without_leading_zeros(id: Str) -> Text {
-  var kept = "", is_lone_zero = false
-  for char in id.chars {
-    if is_lone_zero and char.is_digit() { _ = kept.pop() }
-    is_lone_zero = char == '0' and not (kept.bytes.last() is some(byte) and byte.is_digit())
-    kept.push_char(char)
-  }
-
-  kept
-}
-
-// Modifier letters are left out, since some of them are typed for a hyphen or an apostrophe.
-fn is_letter_or_numeral(char: Char) -> Bool {
-  unicode.category(char) is :uppercase_letter | :lowercase_letter | :titlecase_letter
-    | :other_letter | :letter_number | :other_number
-}
-
-fn plain_words(text: Str) -> List<Text> {
-  // Invisible characters come along with pasted text, and would make one name look like two.
-  var visible = ""
-  for char in text.chars {
-    if not unicode.is_default_ignorable(char) { visible.push_char(char) }
-  }
-
-  var key = ""
-  for char in without_case(visible).chars { key.push_char(plain_char(char)) }
-  unicode.words(key).map(word => copy word)
-}
-
-// Turkish pairs I with ı and İ with i, and other languages pair I with i. Nothing says which
-// language a name is in, so all four are one letter.
-fn without_case(text: Str) -> Text {
-  unicode.name_key(text).replace("ı", "i").replace("i\u{307}", "i")
-}
-
-fn plain_char(char: Char) -> Char {
-  match char {
-    ',' | '.' | '-' | '\u{2010}'..='\u{2015}' => ' '
-    // The minus sign, and the small and full-width forms that East Asian keyboards type.
-    '\u{2212}' | '\u{fe63}' | '\u{ff0c}'..='\u{ff0e}' => ' '
-    '\u{2018}' | '\u{2019}' | '\u{201b}' | '\u{2bc}' | '\u{ff07}' => '\''
-    // Accents and the prime, which are often typed for an apostrophe.
-    '`' | '\u{b4}' | '\u{2032}' => '\''
-    else => char
-  }
 }

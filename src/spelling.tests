@@ -1,143 +1,3 @@
-fn do_match(a: Str, b: Str) -> Bool {
-  first = Phrase.read(a) else panic("it isn't blank")
-  first.matches(Phrase.read(b) else panic("it isn't blank"))
-}
-
-test "case, spacing and light punctuation don't matter" {
-  expect do_match("Ann Smith-Jones", "  ANN   SMITH JONES ")
-  expect do_match("Seán O'Neill", "SEA\u{301}N O\u{2019}NEILL")
-  expect do_match("1 High St., Leeds", "1 high st\nleeds")
-}
-
-test "nothing else is guessed" {
-  expect not do_match("Ann Smith", "Anne Smith")
-  expect not do_match("Ann Smith", "Smith, Ann")
-  expect not do_match("Ann Smith", "Ann M. Smith")
-  expect not do_match("Ann Aston", "Anna Ston")
-  expect not do_match("Seán", "Sean")
-  expect not do_match("1-2 High St", "12 High St")
-  expect not do_match("1/23 High St", "12/3 High St")
-}
-
-test "an id is the same however it's spaced or accented" {
-  id = each("PA1234", "pa 12-34", " P.A. 1234", "PA\u{200b}1234", "PÁ1234")
-  expect DocumentId.read(id)?.key == "pa1234"
-}
-
-// Every character that Unicode has given a meaning.
-fn every_char() -> List<Char> {
-  var chars = List<Char>()
-  for code in 0..=0x10ffff {
-    char = Char.of(u32(code)) else continue
-    if unicode.category(char) is not :unassigned | :private_use { chars.push(char) }
-  }
-
-  chars
-}
-
-// The mark is at the end too, since a zero doesn't count before the 34.
-fn id_with(mark: Str) -> Text? { DocumentId.read("PA{mark}34{mark}")?.key }
-
-test "no punctuation, space or control character makes one paper into two" {
-  for char in every_char() {
-    label = unicode.category(char).label
-    if label[0] is 'P' | 'Z' | 'C' or (Int(char) < 128 and label[0] == 'S') {
-      expect (char, id_with("{char}")) == (char, id_with(""))
-    }
-  }
-}
-
-test "no other form of a letter or a digit makes one paper into two" {
-  for char in every_char() {
-    plain: Text = if unicode.digit_value(char) is some(digit) {
-      "{digit}"
-    } else {
-      unicode.nfkc("{char}")
-    }
-
-    expect (char, id_with("{char}")) == (char, id_with(plain))
-  }
-}
-
-test "every letter matches itself in the other case, in a name and in an id" {
-  for char in every_char() {
-    if not unicode.is_letter(char) { continue }
-    letter = "{char}"
-    for other in [unicode.upper(letter), unicode.lower(letter), unicode.lower_simple(letter)] {
-      expect (char, Phrase.read("a{letter}a")?.key) == (char, Phrase.read("a{other}a")?.key)
-      expect (char, id_with(letter)) == (char, id_with(other))
-    }
-  }
-}
-
-test "papers whose ids differ in a letter or a digit are different" {
-  marks = "0123456789abcdefghijklmnopqrstuvwxyzβж中あ".char_list()
-  expect Set.of(marks.map(mark => id_with("{mark}")) + [id_with("")]).size == marks.size + 1
-}
-
-test "zeros are dropped only after an id is cut down to its letters and digits" {
-  (id, key) = each(
-    ("12-034", "12034"),
-    ("00-09/12", "912"),
-    ("A-00-B 007", "a0b7"),
-    ("000", "0"),
-    ("１００ж０５", "100ж5"),
-  )
-  expect DocumentId.read(id)?.key == key
-}
-
-type Zeros = Int where 0 <= it <= 2
-
-// Two numbers with a letter between them, and perhaps more at either end.
-data Serial { numbers: [u8; 2], has_prefix: Bool, has_ending: Bool }
-
-// How each number is padded, and what's typed after the padding.
-data Typing { zeros: [Zeros; 2], is_arabic: Bool, has_hyphen: Bool }
-
-fn Serial.id(self, typing: Typing) -> Text? {
-  zero = if typing.is_arabic { "\u{660}" } else { "0" }
-  hyphen = if typing.has_hyphen { "-" } else { "" }
-  [first, second] = [0, 1].map(at => "{zero.repeat(typing.zeros[at])}{hyphen}{@numbers[at]}")
-    else panic("there are two")
-  prefix = if @has_prefix { "GAS" } else { "" }
-  ending = if @has_ending { "X" } else { "" }
-  DocumentId.read("{prefix}{first}O{second}{ending}")?.key
-}
-
-test "ids are one paper just if they have the same letters and numbers, however those are padded" (
-  serial: Serial,
-  at: Bool,
-  one_way: Typing,
-  other_way: Typing,
-) {
-  id = serial.id(one_way)
-  for number in 0..=255 {
-    var other = serial
-    other.numbers[Int(at)] = u8(number)
-    expect (other, other.id(other_way) == id) == (other, other == serial)
-  }
-}
-
-test "every shape of hyphen, comma and full stop is ignored, so that one paper isn't two" {
-  mark = each("\u{2212}", "\u{fe63}", "\u{ff0d}", "\u{ff0c}", "\u{ff0e}", "\u{2010}", "\u{2015}")
-  expect DocumentId.read("PA{mark}1234")?.key == "pa1234"
-  expect do_match("Smith{mark}Jones", "Smith Jones")
-}
-
-test "every shape of apostrophe is the same" {
-  mark = each("`", "\u{b4}", "\u{2bc}", "\u{2018}", "\u{2019}", "\u{201b}", "\u{2032}", "\u{ff07}")
-  expect do_match("O{mark}Neill", "O'Neill")
-}
-
-test "blank text is refused" {
-  text = each("", " \t", "-", "\u{a0}\u{200b}")
-  expect Phrase.read(text) is none and DocumentId.read(text) is none
-}
-
-test "a phrase is shown as it was written" {
-  expect Phrase.read(" Ann McLeod ").map(name => "{name}") == "Ann McLeod"
-}
-
 fn listed(texts: [Str]) -> List<Word> {
   texts.map(text => Word.read(text) else panic("that's one word"))
 }
@@ -154,6 +14,8 @@ fn lenient() -> Spelling {
 
 fn typed(text: Str) -> Phrase { Phrase.read(text) else panic("it isn't blank") }
 
+fn text_and_key(phrase: Phrase) -> (Text, Text) { (phrase.written, phrase.key) }
+
 test "a name is reordered at its only comma, and then loses its titles down to two words" {
   (written, key) = each(
     ("BROWN, Ann Marie", "ann marie brown"),
@@ -168,7 +30,7 @@ test "a name is reordered at its only comma, and then loses its titles down to t
     ("Mrs Brown", "mrs brown"),
     ("Ann St John", "ann st john"),
   )
-  expect lenient().name(typed(written)) == Phrase { written, key }
+  expect text_and_key(lenient().name(typed(written))) == (written, key)
 }
 
 test "a listed last word stays last, and is one word with the surname" {
@@ -186,7 +48,7 @@ test "a listed last word stays last, and is one word with the surname" {
     (", Jr,", "jr"),
     ("Jr Robert Smith", "jr robert smith"),
   )
-  expect lenient().name(typed(written)) == Phrase { written, key }
+  expect text_and_key(lenient().name(typed(written))) == (written, key)
 }
 
 test "a suffix that isn't listed, or isn't the last word, is like any other word" {
@@ -195,7 +57,7 @@ test "a suffix that isn't listed, or isn't the last word, is like any other word
     ("Smith, Jr., Robert", "smith jr robert"),
     ("Robert Smith Jr III", "robert smith jr,iii"),
   )
-  expect lenient().name(typed(written)) == Phrase { written, key }
+  expect text_and_key(lenient().name(typed(written))) == (written, key)
 }
 
 test "a suffix is one word with the surname even if names aren't reordered" {
@@ -215,7 +77,7 @@ test "an address has one word for each group, and its postcode run together" {
     ("Ottawa K1A 0B1", "ottawa k1a0b1"),
     ("Dr Johnson House, Leeds", "dr johnson house leeds"),
   )
-  expect lenient().address(typed(written)) == Phrase { written, key }
+  expect text_and_key(lenient().address(typed(written))) == (written, key)
 }
 
 type Mark = letter | accented | digit
