@@ -34,13 +34,16 @@ fn letters_and_digits(text: Str) -> Text {
   kept
 }
 
-// Drops the zeros at the start of each run of digits. A run of only zeros keeps one.
+// Drops the zeros at the start of each run of digits, since a spreadsheet may have dropped them
+// from one entry and not another. A run's last digit always stays, so that "A00" isn't just "A".
 fn without_leading_zeros(id: Str) -> Text {
-  var kept = "", is_lone_zero = false
+  var kept = "", rest = id, is_in_number = false
   for char in id.chars {
-    if is_lone_zero and char.is_digit() { _ = kept.pop() }
-    is_lone_zero = char == '0' and not (kept.bytes.last() is some(byte) and byte.is_digit())
+    rest = rest[char.utf8_size()..]
+    is_before_digit = rest.get(0) is some(next) and next.is_digit()
+    if char == '0' and not is_in_number and is_before_digit { continue }
     kept.push_char(char)
+    is_in_number = char.is_digit()
   }
 
   kept

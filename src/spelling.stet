@@ -50,7 +50,8 @@ pub fn Spelling.name(self, name: Phrase) -> Phrase {
   var words = if @surname_first { @reordered(name.written) } else { plain_words(name.written) }
 
   // A suffix is one word with its surname. No other word has a comma, so none can match that one.
-  if words.size >= 2 and @pop_suffix(edit words) is some(suffix) {
+  if words.size >= 2 and @ends_in_suffix(words) {
+    suffix = words.remove(words.size - 1)
     words[words.size - 1].add(",{suffix}")
   }
 
@@ -62,20 +63,27 @@ pub fn Spelling.name(self, name: Phrase) -> Phrase {
 // Returns the words of a name, with those before its only comma moved after the rest. A suffix
 // stays last, and a comma just before it doesn't count.
 fn Spelling.reordered(self, name: Str) -> List<Text> {
-  var parts = name.replace("\u{ff0c}", ",").split(',').map(part => plain_words(part))
-  var ending = List<Text>()
-  if parts.find_last_where(part => not part.is_empty()) is some(last)
-      and @pop_suffix(edit parts[last]) is some(suffix) {
-    ending.push(suffix)
-    if parts[last].is_empty() { _ = parts.remove(last) }
+  var words = List<Text>(), commas = List<Size>()  // For each comma, how many words are before it.
+  for at, piece in name.replace("\u{ff0c}", ",").split(',').list() {
+    if at > 0 { commas.push(words.size) }
+    words.append(plain_words(piece))
   }
 
-  if parts is [surname, rest] { rest + surname + ending } else { plain_words(name) }
+  var end = words.size
+  if @ends_in_suffix(words) {
+    end -= 1
+    if commas.find(end) is some(at) { _ = commas.remove(at) }
+  }
+
+  if commas is [comma] and comma < end {
+    words[comma..end] + words[..comma] + words[end..]
+  } else {
+    words
+  }
 }
 
-// Removes and returns the last word, if it's a listed suffix.
-fn Spelling.pop_suffix(self, edit words: List<Text>) -> Text? {
-  if words.last() is some(word) and is_listed(word, @suffixes) { words.pop() } else { none }
+fn Spelling.ends_in_suffix(self, words: [Text]) -> Bool {
+  words.last() is some(word) and is_listed(word, @suffixes)
 }
 
 // Returns the address as it was written, with the key that it has under this spelling.
