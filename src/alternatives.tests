@@ -1,10 +1,10 @@
 import ./checklist { decide, default_alternatives }
 import ./documents { Application, usable_documents }
 import ./model {
-  Cast, Name, PaperSketch, Papers, PolicySketch, TypeNames, build_application, build_type_names,
   model_can_bring, model_is_enough, model_is_short_for, model_leads, model_links, name_of,
 }
 import ./samples { ann, as_printed_policy, marriage, paper, phrase, sample_policy, today }
+import ./sketches { CaseSketch, Cast, Name, SmallCaseSketch, TypeNames, build_type_names }
 
 fn Alternative.summary(self) -> Text {
   @requests
@@ -220,15 +220,10 @@ fn expect_just_enough(policy: Policy, documents: [Document], sets: [List<Documen
   }
 }
 
-type FewPapers = List<PaperSketch> where it.size <= 5
-
 test "the alternatives are all the sets that are just enough, shortest first" (
-  sketch: PolicySketch,
-  papers: FewPapers,
-  cast: Cast,
+  case: SmallCaseSketch,
 ) {
-  policy = sketch.build()
-  application = build_application(papers, cast, sketch.has_spelling)
+  (policy, application) = case.build()
   documents = application.documents
   respelled = application.respelled(policy.spelling)
   usable = usable_documents(policy, respelled.documents, today())
@@ -239,13 +234,10 @@ test "the alternatives are all the sets that are just enough, shortest first" (
 }
 
 test "leaving types out loses just the sets that have them" (
-  sketch: PolicySketch,
-  papers: FewPapers,
-  cast: Cast,
+  case: SmallCaseSketch,
   names: TypeNames,
 ) {
-  policy = sketch.build()
-  application = build_application(papers, cast, sketch.has_spelling)
+  (policy, application) = case.build()
   documents = application.documents
   cannot_bring = build_type_names(names)
   respelled = application.respelled(policy.spelling)
@@ -262,13 +254,10 @@ test "leaving types out loses just the sets that have them" (
 fn has_record(extra: [Document]) -> Bool { extra.any(document => document.former_name is not none) }
 
 test "a decision lists the shortest sets up to its limit, and one that needs no record" (
-  sketch: PolicySketch,
-  papers: FewPapers,
-  cast: Cast,
+  case: SmallCaseSketch,
   names: TypeNames,
 ) {
-  policy = sketch.build()
-  var application = build_application(papers, cast, sketch.has_spelling)
+  var (policy, application) = case.build()
   application.cannot_bring = each([], build_type_names(names))
   documents = application.documents
   with_any_type = model_sets(policy, documents)
@@ -310,13 +299,10 @@ fn made_bare(policy: Policy, document: Document) -> Document {
 }
 
 test "a customer who comes back with a listed set is accepted, and all of it is relied on" (
-  sketch: PolicySketch,
-  papers: Papers,
-  cast: Cast,
+  case: CaseSketch,
   are_bare: Bool,
 ) {
-  policy = sketch.build()
-  application = build_application(papers, cast, sketch.has_spelling)
+  (policy, application) = case.build()
   :incomplete(shortfall) = decide(policy, application, today()) else return
   for way in shortfall.alternatives {
     extra =

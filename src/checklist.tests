@@ -1,9 +1,7 @@
 import ./documents { Customer }
-import ./model {
-  Cast, Papers, PolicySketch, TypeNames, build_application, build_type_names, model_is_enough,
-  model_standing,
-}
+import ./model { model_is_enough, model_standing }
 import ./samples { ann, as_printed_policy, date, paper, phrase, sample_policy, today }
+import ./sketches { CaseSketch, TypeNames, build_type_names }
 
 fn decide_on(documents: List<Document>) -> Decision {
   decide(sample_policy(), Application { customer: ann(), documents }, today())
@@ -64,9 +62,8 @@ test "a conflicting birth date is referred, although the other documents are eno
     == :referred([:other_birth_date(odd)])
 }
 
-test "the decision matches the model" (sketch: PolicySketch, papers: Papers, cast: Cast) {
-  policy = sketch.build()
-  application = build_application(papers, cast, sketch.has_spelling)
+test "the decision matches the model" (case: CaseSketch) {
+  (policy, application) = case.build()
   match decide(policy, application, today()) {
     :accepted(selection) => {
       expect model_is_enough(policy, application.documents)
@@ -122,14 +119,12 @@ fn Slip.spoil(self, original: Document) -> (Document, Contradiction) {
 }
 
 test "one contradiction refers any application, and is the only reason given" (
-  sketch: PolicySketch,
-  papers: Papers,
-  cast: Cast,
+  case: CaseSketch,
   slip: Slip,
   original: u8,
   place: u8,
 ) {
-  var application = build_application(papers, cast, sketch.has_spelling)
+  var (policy, application) = case.build()
   application.documents.push(paper("last", "type 0"))
   size = application.documents.size
   (entry, contradiction) = slip.spoil(application.documents[original % size])
@@ -137,16 +132,11 @@ test "one contradiction refers any application, and is the only reason given" (
   // Of two entries that differ, it's the later one that's reported.
   at = if slip is :entered_again_with_other_details { size } else { place % (size + 1) }
   application.documents.insert(at, entry)
-  expect decide(sketch.build(), application, today()) == :referred([contradiction])
+  expect decide(policy, application, today()) == :referred([contradiction])
 }
 
-test "the order of the papers changes neither the answer nor the points so far" (
-  sketch: PolicySketch,
-  papers: Papers,
-  cast: Cast,
-) {
-  policy = sketch.build()
-  application = build_application(papers, cast, sketch.has_spelling)
+test "the order of the papers changes neither the answer nor the points so far" (case: CaseSketch) {
+  (policy, application) = case.build()
   reversed = Application { ..application, documents: application.documents.reversed() }
   other = decide(policy, reversed, today())
   if decide(policy, application, today()) is :incomplete(shortfall) {
@@ -157,13 +147,10 @@ test "the order of the papers changes neither the answer nor the points so far" 
 }
 
 test "what a customer can't bring changes only the sets, and only if some are left" (
-  sketch: PolicySketch,
-  papers: Papers,
-  cast: Cast,
+  case: CaseSketch,
   names: TypeNames,
 ) {
-  policy = sketch.build()
-  plain = build_application(papers, cast, sketch.has_spelling)
+  (policy, plain) = case.build()
   limited = Application { ..plain, cannot_bring: build_type_names(names) }
   decision = decide(policy, limited, today())
   match decide(policy, plain, today()) {

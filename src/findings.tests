@@ -1,9 +1,7 @@
 import ./checklist { decide }
-import ./model {
-  Cast, EmptyRecordSketch, Papers, PolicySketch, build_application, model_short_forms,
-  model_standing,
-}
+import ./model { model_short_forms, model_standing }
 import ./samples { ann, as_printed_policy, date, paper, phrase, sample_policy, today }
+import ./sketches { CaseSketch, EmptyRecordSketch }
 
 fn findings_for(policy: Policy, application: Application) -> List<Finding> {
   explain(policy, application, today(), decide(policy, application, today()))
@@ -59,25 +57,17 @@ fn points_shown(findings: [Finding]) -> Int {
   findings.sum(finding => if finding.status is :counts(credit) { credit.points } else { 0 })
 }
 
-test "the points of the entries add up to the total" (
-  sketch: PolicySketch,
-  papers: Papers,
-  cast: Cast,
-) {
-  policy = sketch.build()
-  application = build_application(papers, cast, sketch.has_spelling)
+test "the points of the entries add up to the total" (case: CaseSketch) {
+  (policy, application) = case.build()
   findings = findings_for(policy, application)
   expect findings.map(finding => finding.document) == application.documents
   expect points_shown(findings) == model_standing(policy, application.documents).0
 }
 
 test "the points of the papers that are relied on add up to those that were accepted" (
-  sketch: PolicySketch,
-  papers: Papers,
-  cast: Cast,
+  case: CaseSketch,
 ) {
-  policy = sketch.build()
-  application = build_application(papers, cast, sketch.has_spelling)
+  (policy, application) = case.build()
   :accepted(selection) = decide(policy, application, today()) else return
   relied_on =
     findings_for(policy, application).filter(finding => selection.documents.has(finding.document))
@@ -85,17 +75,14 @@ test "the points of the papers that are relied on add up to those that were acce
 }
 
 test "a record of no change of name alters neither the decision nor any other entry's finding" (
-  sketch: PolicySketch,
-  papers: Papers,
-  cast: Cast,
+  case: CaseSketch,
   record: EmptyRecordSketch,
   place: u8,
 ) {
-  policy = sketch.build()
-  without = build_application(papers, cast, sketch.has_spelling)
+  (policy, without) = case.build()
   at = place % (without.documents.size + 1)
   var with_record = copy without
-  with_record.documents.insert(at, record.build(cast, sketch.has_spelling))
+  with_record.documents.insert(at, record.build(case))
   expect decide(policy, with_record, today()) == decide(policy, without, today())
 
   var findings = findings_for(policy, with_record)

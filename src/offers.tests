@@ -1,6 +1,7 @@
 import ./documents { usable_documents }
-import ./model { Cast, Papers, PolicySketch, build_application, model_standing }
+import ./model { model_standing }
 import ./samples { ann, marriage, paper, sample_policy, today }
+import ./sketches { CaseSketch }
 
 test "records are on offer only where there's a gap" {
   policy = sample_policy()
@@ -28,9 +29,8 @@ test "a document that waits on two gaps counts once" {
   expect tally.points_short == 50
 }
 
-test "the first tally matches the model" (sketch: PolicySketch, papers: Papers, cast: Cast) {
-  policy = sketch.build()
-  application = build_application(papers, cast, sketch.has_spelling)
+test "the first tally matches the model" (case: CaseSketch) {
+  (policy, application) = case.build()
   documents = application.documents
   respelled = application.respelled(policy.spelling)
   usable = usable_documents(policy, respelled.documents, today())
