@@ -1,4 +1,7 @@
+import ./model { model_gaps }
+import ./policy { DocumentType }
 import ./samples { ann, as_printed_policy, date, marriage, paper, phrase, sample_policy }
+import ./sketches { Cast, Name }
 
 fn gaps_in(documents: [Document]) -> List<Gap> { find_gaps(sample_policy(), ann(), documents) }
 
@@ -73,4 +76,22 @@ test "a short form that would prove the name is a gap, unless a fuller one would
     == [fullest, gap("Amy Smith", [0, 2])]
   expect gaps_as_printed(documents + [paper("P1", "passport", "Ann Jones")])
     == [gap("A Smith", [0]), fullest, gap("Ann Jones", [2])]
+}
+
+type Kind = passport | driving_licence | utility_bill
+type FewPairs = List<(Kind, Name)> where it.size <= 5
+
+// The other generated cases seldom have papers that shorten one another's names.
+test "records are asked for from just the names that the model gives" (papers: FewPairs) {
+  cast = each(Cast.all)
+  printed = as_printed_policy()
+  ageless = printed.document_types.map(kind => DocumentType { ..kind, max_age: none })
+  policy = Policy { ..printed, document_types: ageless }
+  var documents = List<Document>()
+  for at, (kind, name) in papers {
+    documents.push(paper("{at}", kind.name.replace("_", " "), cast.written(name)))
+  }
+
+  expect Set.of(find_gaps(policy, ann(), documents).map(gap => gap.name.key))
+    == Set.of(model_gaps(policy, documents))
 }

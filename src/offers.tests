@@ -1,6 +1,5 @@
-import ./documents { usable_documents }
 import ./model { model_standing }
-import ./samples { ann, marriage, paper, sample_policy, today }
+import ./samples { ann, customer_and_usable, marriage, paper, sample_policy }
 import ./sketches { CaseSketch }
 
 test "records are on offer only where there's a gap" {
@@ -31,10 +30,8 @@ test "a document that waits on two gaps counts once" {
 
 test "the first tally matches the model" (case: CaseSketch) {
   (policy, application) = case.build()
-  documents = application.documents
-  respelled = application.respelled(policy.spelling)
-  usable = usable_documents(policy, respelled.documents, today())
-  (_, tally) = survey(policy, respelled.customer, usable)
+  (customer, usable) = customer_and_usable(policy, application)
+  (_, tally) = survey(policy, customer, usable)
   expect (policy.required_points - tally.points_short, tally.missing_facts)
-    == model_standing(policy, documents)
+    == model_standing(policy, application.documents)
 }

@@ -2,7 +2,7 @@
 import json
 import time { Date }
 import unicode
-import ./documents { Customer, Document }
+import ./documents { Application, Customer, Document, usable_documents }
 import ./ids { DocumentId }
 import ./phrases { Phrase }
 import ./policy { Policy }
@@ -46,6 +46,12 @@ pub fn paper(id: Str, kind: Str, name: Str = "Ann Brown") -> Document {
 
 pub fn marriage(id: Str, former_name: Str, name: Str) -> Document {
   Document { ..paper(id, "marriage certificate", name), former_name: phrase(former_name) }
+}
+
+// What `decide` passes on to the functions that weigh the papers and look for sets.
+pub fn customer_and_usable(policy: Policy, application: Application) -> (Customer, List<Document>) {
+  respelled = application.respelled(policy.spelling)
+  (respelled.customer, usable_documents(policy, respelled.documents, today()))
 }
 
 // Every character that Unicode has given a meaning.
