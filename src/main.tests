@@ -3,6 +3,7 @@
 import server/scenarios { CommandResult, run_command }
 import ./command/inputs { as_printed, plain }
 
+const readme: [u8] = embed "../README.md"
 const accepted: [u8] = embed "../examples/accepted.json"
 const broken_chain: [u8] = embed "../examples/broken-chain.json"
 
@@ -66,6 +67,11 @@ test "a customer whose chain of names is broken" with scenarios {
 
     """
   expect run_on(plain, broken_chain) == CommandResult { exit_code: 1, stdout }
+}
+
+test "README.md shows its example's files and report as they are" with scenarios {
+  expect readme.contains(plain) and readme.contains(broken_chain)
+  expect readme.contains("```text\n{run_on(plain, broken_chain).stdout}```")
 }
 
 test "a customer who has brought nothing" with scenarios {
