@@ -188,8 +188,9 @@ pub proof fn empty_record_never_helps(
   }
 
   invalid_entry_is_ignored(policy, presented, today, at)
-  prove all_under(without.documents, policy.spelling) == presented.without(at)
   usable = usable_documents(policy, presented, today)
+
+  // So the same papers are usable without it, and they're all that the answer depends on.
   prove usable_documents(policy, all_under(without.documents, policy.spelling), today) == usable
   fewer_are_consistent(
     with_record.respelled(policy.spelling),

@@ -68,10 +68,6 @@ proof fn new_ids_stay_distinct(
   require every document in usable { all_under(entries, policy.spelling).has(document) }
   require every document in extra { entries.all(entry => entry.id.key != document.id.key) }
   claim has_distinct_ids(usable + all_under(extra, policy.spelling))
-
-  prove every document in usable {
-    every new in all_under(extra, policy.spelling) { new.id.key != document.id.key }
-  }
 }
 
 proof fn fewer_are_consistent(many: Application, few: Application, today: Date, at: Size) {
@@ -83,8 +79,4 @@ proof fn fewer_are_consistent(many: Application, few: Application, today: Date, 
 proof fn first_entries_are_kept(documents: [Document], entries: [Document], at: Size) {
   require at < entries.size, every document in documents { document.id.key != entries[at].id.key }
   claim first_entries(documents, entries.without(at)) == first_entries(documents, entries)
-
-  prove every document in documents {
-    first_entry(document, entries.without(at)) == first_entry(document, entries)
-  }
 }

@@ -54,10 +54,5 @@ proof fn papers_wait_on_their_ends(
               })
       }
     }
-  } by {
-    if ends.find_where(end => leads_to(policy, documents, document.name.key, end.name.key))
-        is some(i) {
-      prove benefits[i].waiting.has(at)
-    }
   }
 }
