@@ -49,19 +49,27 @@ pub spec fn Benefit.is_right_for(
     }
 }
 
-// Whether some paper that waits on this gap needs it. One whose type takes no short forms always
-// does. Any other does unless another gap brings it in too, and supplies the name if this one does.
-spec fn is_worth_asking(policy: Policy, documents: [Document], gaps: [Gap], gap: Gap) -> Bool {
+// Whether this record would do something that the others wouldn't. It would if a paper that waits
+// on it has to be in full. It also would if, for some paper that waits on it, each of the others
+// either leaves that paper out or fails to supply the name as this one does.
+spec fn Benefit.is_worth_asking(
+  self,
+  policy: Policy,
+  documents: [Document],
+  others: [Benefit],
+) -> Bool {
   any at, document in documents {
-    gap.benefit.waiting.has(at)
+    @waiting.has(at)
       and (if policy.takes_short_names(document.kind) {
-        every other in gaps {
-          other.name.key == gap.name.key
-            or not other.benefit.waiting.has(at)
-            or (gap.benefit.supplies_name and not other.benefit.supplies_name)
+        every other in others {
+          not other.waiting.has(at) or (@supplies_name and not other.supplies_name)
         }
       })
   }
+}
+
+spec fn Gap.rivals(self, gaps: [Gap]) -> [Benefit] {
+  gaps.filter(other => other.name.key != @name.key).map(other => other.benefit)
 }
 
 // The documents have to be valid ones.
@@ -71,7 +79,9 @@ pub fn find_gaps(policy: Policy, customer: Customer, documents: [Document]) -> L
     gap.benefit.is_right_for(policy, customer, documents, gap.name)
   }
 
-  claim every gap in result { is_worth_asking(policy, documents, result, gap) }
+  claim every gap in result {
+    gap.benefit.is_worth_asking(policy, documents, gap.rivals(result))
+  }
 
   // No paper is overlooked.
   claim every at, document in documents {
@@ -93,7 +103,7 @@ pub fn find_gaps(policy: Policy, customer: Customer, documents: [Document]) -> L
   benefits = find_benefits(policy, customer, documents, ends)
   proof papers_wait_on_their_ends(policy, customer, documents, ends, benefits)
 
-  // An end that's been dropped can't cover another, or two could each be dropped for the other.
+  // Only an end that hasn't been dropped can cover another, so no two are dropped for each other.
   var gaps = List<Gap>()
   for done, benefit in benefits {
     invariant every gap in gaps {
@@ -101,9 +111,13 @@ pub fn find_gaps(policy: Policy, customer: Customer, documents: [Document]) -> L
     }
 
     invariant gaps.all_distinct(gap => gap.name.key)
-    invariant gaps.all(gap => stays_worth_asking(policy, documents, gaps, benefits[done..], gap))
+    invariant every gap in gaps {
+      gap.benefit.is_worth_asking(policy, documents, gap.rivals(gaps) + benefits[done..])
+    }
+
     invariant benefits[..done].all(earlier => is_kept(earlier, gaps, benefits[done..]))
 
+    proof still_worth_asking(policy, documents, gaps, ends[done].name, benefits[done..])
     if not is_covered(policy, documents, benefit, gaps, benefits[done + 1..]) {
       gaps.push(Gap { name: ends[done].name, benefit })
     }
@@ -121,6 +135,9 @@ fn is_covered(
   gaps: [Gap],
   later: [Benefit],
 ) -> Bool {
+  claim result
+    == not benefit.is_worth_asking(policy, documents, gaps.map(gap => gap.benefit) + later)
+
   benefit.waiting.all(at => policy.takes_short_names(documents[at].kind))
     and benefit.waiting.all(
       at => gaps.any(gap => gap.benefit.covers(benefit, at))

@@ -1,29 +1,66 @@
 part of gaps
 
-// Whether some paper needs this gap, even if all the later ends turn out to be gaps too.
-spec fn stays_worth_asking(
-  policy: Policy,
-  documents: [Document],
-  gaps: [Gap],
-  later: [Benefit],
-  gap: Gap,
-) -> Bool {
-  any at, document in documents {
-    gap.benefit.waiting.has(at)
-      and (if policy.takes_short_names(document.kind) {
-        (every other in gaps {
-          other.name.key == gap.name.key or not other.benefit.covers(gap.benefit, at)
-        }) and every other in later { not other.covers(gap.benefit, at) }
-      })
-  }
-}
-
 // Whether the gaps so far and the later ends would do all that this record would.
 spec fn is_kept(benefit: Benefit, gaps: [Gap], later: [Benefit]) -> Bool {
   every at in benefit.waiting {
     gaps.any(gap => gap.benefit.covers(benefit, at))
       or later.any(other => other.covers(benefit, at))
   }
+}
+
+// The gaps so far stay worth asking from, whether the first of the remaining ends joins them or
+// not.
+proof fn still_worth_asking(
+  policy: Policy,
+  documents: [Document],
+  gaps: [Gap],
+  name: Phrase,
+  remaining: [Benefit],
+) {
+  spec later = remaining[1..]
+  spec joined = gaps + [Gap { name, benefit: remaining[0] }]
+
+  require remaining.size > 0
+  require every gap in gaps {
+    gap.benefit.is_worth_asking(policy, documents, gap.rivals(gaps) + remaining)
+  }
+
+  claim every gap in gaps {
+    gap.benefit.is_worth_asking(policy, documents, gap.rivals(gaps) + later)
+  } by {
+    fewer_rivals(
+      policy,
+      documents,
+      gap.benefit,
+      gap.rivals(gaps) + later,
+      gap.rivals(gaps) + remaining,
+    )
+  }
+
+  claim every gap in joined {
+    if remaining[0].is_worth_asking(policy, documents, gaps.map(other => other.benefit) + later) {
+      gap.benefit.is_worth_asking(policy, documents, gap.rivals(joined) + later)
+    }
+  } by {
+    before = if gaps.has(gap) {
+      gap.rivals(gaps) + remaining
+    } else {
+      gaps.map(other => other.benefit) + later
+    }
+
+    fewer_rivals(policy, documents, gap.benefit, gap.rivals(joined) + later, before)
+  }
+}
+
+proof fn fewer_rivals(
+  policy: Policy,
+  documents: [Document],
+  benefit: Benefit,
+  few: [Benefit],
+  many: [Benefit],
+) {
+  require every other in few { many.has(other) }, benefit.is_worth_asking(policy, documents, many)
+  claim benefit.is_worth_asking(policy, documents, few)
 }
 
 // Each paper that doesn't count waits on the end of its own chain, which links it in full.
