@@ -117,6 +117,8 @@ pub fn find_gaps(policy: Policy, customer: Customer, documents: [Document]) -> L
 
     invariant benefits[..done].all(earlier => is_kept(earlier, gaps, benefits[done..]))
 
+    // Both of those still hold after this end, whether it's dropped or not.
+    proof still_kept(benefits[..done], gaps, ends[done].name, benefits[done..])
     proof still_worth_asking(policy, documents, gaps, ends[done].name, benefits[done..])
     if not is_covered(policy, documents, benefit, gaps, benefits[done + 1..]) {
       gaps.push(Gap { name: ends[done].name, benefit })

@@ -8,6 +8,20 @@ spec fn is_kept(benefit: Benefit, gaps: [Gap], later: [Benefit]) -> Bool {
   }
 }
 
+// Nothing is lost if the first of the remaining ends joins the gaps, or is covered and dropped.
+proof fn still_kept(earlier: [Benefit], gaps: [Gap], name: Phrase, remaining: [Benefit]) {
+  spec later = remaining[1..]
+  spec joined = gaps + [Gap { name, benefit: remaining[0] }]
+
+  require remaining.size > 0, every benefit in earlier { is_kept(benefit, gaps, remaining) }
+
+  claim is_kept(remaining[0], joined, later)
+  claim every benefit in earlier { is_kept(benefit, joined, later) }
+  claim every benefit in earlier {
+    if is_kept(remaining[0], gaps, later) { is_kept(benefit, gaps, later) }
+  }
+}
+
 // The gaps so far stay worth asking from, whether the first of the remaining ends joins them or
 // not.
 proof fn still_worth_asking(
